@@ -1,0 +1,25 @@
+// Amounts of the three pollutants, which travel together and add up separately.
+
+pub type Pollutant = first | second | third
+
+// Either emission rates in grams a second, or concentrations in micrograms a cubic meter.
+pub data Mix { first: F64, second: F64, third: F64 }
+
+pub Mix is vector
+
+pub const clean = Mix { first: 0, second: 0, third: 0 }
+
+pub fn Mix.amount(self, pollutant: Pollutant) -> F64 {
+  match pollutant {
+    :first => @first
+    :second => @second
+    :third => @third
+  }
+}
+
+pub proof fn mixes_add_pollutant_by_pollutant(a: Mix, b: Mix, pollutant: Pollutant) {
+  claim identical((a + b).amount(pollutant), a.amount(pollutant) + b.amount(pollutant))
+}
+
+expect Pollutant.all.map(each_one => Mix { first: 1, second: 2, third: 3 }.amount(each_one))
+  == [1, 2, 3]
