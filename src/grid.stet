@@ -1,0 +1,71 @@
+// The grid of cells, and the turn that lines it up with the wind.
+import vectors { Vec2, vec2 }
+import extra/space
+import ./plume { WindPoint }
+
+// Angles are exact, so that turning two of them by the same amount keeps their difference exactly.
+pub type Degrees = Decimal(2)
+
+// Degrees clockwise from north.
+pub type Bearing = Degrees where 0 <= it <= 360, "must be from 0 to 360 degrees"
+
+// Meters on the site plan. The range has room for any map projection's eastings and northings.
+pub type Coordinate = F64 where -1e8 <= it <= 1e8, "must be from -100000000 to 100000000 meters"
+pub type PlanPoint = Vec2<F64>
+
+pub type CellSize = Int where 1 <= it <= 100_000
+pub type Reach = Int where 0 <= it <= 10_000_000
+
+// This keeps the largest map and its picture to about a gigabyte of memory.
+const max_cells_in_reach = 2000
+
+// The grid is pinned to a point of the site plan, and swings around it so that its rows run
+// downwind. It doesn't depend on the stacks, so maps of different stacks have the same cells.
+pub data Grid {
+  x: Coordinate = 0,
+  y: Coordinate = 0,
+  rotation: Bearing = 0,  // where the plan's y axis points
+  cell_size: CellSize = 5,
+  upwind: Reach = 500,
+  downwind: Reach = 4500,
+  crosswind: Reach = 700,  // on each side
+}
+  where max(upwind, max(downwind, crosswind)) <= max_cells_in_reach * cell_size,
+    "can reach at most 2000 cells in each direction, so it needs a larger cell_size"
+
+// Column 0 is the farthest upwind, and row 0 is the farthest to the left, facing downwind.
+pub data Cell { column: Int, row: Int }
+
+// The cell whose center is the point that the grid is pinned to.
+pub fn Grid.pin(self) -> Cell {
+  Cell { column: @upwind.ceil_div(@cell_size), row: @crosswind.ceil_div(@cell_size) }
+}
+
+pub fn Grid.columns(self) -> Int { @pin().column + 1 + @downwind.ceil_div(@cell_size) }
+pub fn Grid.rows(self) -> Int { 2 * @pin().row + 1 }
+pub fn Grid.cell_count(self) -> Int { @columns() * @rows() }
+
+// Cells are numbered row by row.
+pub fn Grid.cell(self, index: Int) -> Cell {
+  Cell { column: index % @columns(), row: index / @columns() }
+}
+
+pub fn Grid.center(self, cell: Cell) -> WindPoint {
+  pin = @pin()
+  vec2(F64((cell.column - pin.column) * @cell_size), F64((pin.row - cell.row) * @cell_size))
+}
+
+// Converts between the site plan and the wind's frame, whose origin is the grid's pin.
+pub type Frame { origin: PlanPoint, downwind: Vec2<F64> }
+
+pub fn Grid.frame(self, wind_from: Bearing) -> Frame {
+  // A wind from the plan's west, at 270 degrees, blows along the plan's x axis.
+  angle = Degrees.units((270 - wind_from + @rotation).units.floor_mod(Degrees(360).units))
+  Frame { origin: vec2(@x, @y), downwind: space.direction_from_degrees(F64(angle)) }
+}
+
+pub fn Frame.from_plan(self, point: PlanPoint) -> WindPoint {
+  (point - @origin).rotate(vec2(@downwind.x, -@downwind.y))
+}
+
+pub fn Frame.to_plan(self, point: WindPoint) -> PlanPoint { point.rotate(@downwind) + @origin }
