@@ -42,7 +42,7 @@ fn spread(stability: Stability, x: F64) -> Spread {
 // The ground reflects the plume, which doubles it there. That's why this divides by pi, not 2 pi.
 pub fn Source.concentration(self, at: WindPoint, speed: Speed, stability: Stability) -> Mix {
   // No smoke travels against the wind.
-  claim if at.x <= @at.x and @at.x.is_finite() { identical(result, clean) }
+  claim if at.x < @at.x { identical(result, clean) }
 
   offset = at - @at
   if offset.x < nearest_meters { return clean }

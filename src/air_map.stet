@@ -1,0 +1,140 @@
+// The concentration in each cell of a grid, from all the stacks.
+import vectors { vec2 }
+import ./grid { Bearing, Coordinate, Frame, Grid }
+import ./mix { Mix, clean }
+import ./plume { Height, Source, Speed, Stability, WindPoint }
+
+pub type Rate = F64 where 0 <= it <= 1e9, "must be from 0 to 1000000000 grams a second"
+
+// A chimney on the site plan, with an emission rate for each pollutant.
+pub data Stack { name: Text = "", x: Coordinate, y: Coordinate, height: Height, rates: [Rate; 3] }
+
+pub data Wind { speed: Speed, from: Bearing, stability: Stability }
+
+pub type AirMap { pub readonly grid: Grid, pub readonly cells: List<Mix> }
+  claim @cells.size == @grid.cell_count()
+
+pub fn Stack.position(self, frame: Frame) -> WindPoint { frame.from_plan(vec2(@x, @y)) }
+
+fn Stack.source(self, frame: Frame) -> Source {
+  rates = Mix { first: @rates[0], second: @rates[1], third: @rates[2] }
+  Source { at: @position(frame), height: @height, rates }
+}
+
+// Negative zero is the one float that's changed by being added to zero.
+spec fn has_negative_zero(amounts: Mix) -> Bool {
+  identical(amounts.first, -0.0)
+    or identical(amounts.second, -0.0)
+    or identical(amounts.third, -0.0)
+}
+
+// Adds the stacks' plumes in the order that they're listed.
+spec fn total_at(
+  stacks: [Stack],
+  frame: Frame,
+  at: WindPoint,
+  speed: Speed,
+  stability: Stability,
+) -> Mix {
+  claim not has_negative_zero(result)
+  claim if every stack in stacks { at.x < stack.position(frame).x } { identical(result, clean) }
+
+  last = stacks.last() else return clean
+  total_at(stacks[..stacks.size - 1], frame, at, speed, stability)
+    + last.source(frame).concentration(at, speed, stability)
+}
+
+fn concentration(
+  stacks: [Stack],
+  frame: Frame,
+  at: WindPoint,
+  speed: Speed,
+  stability: Stability,
+) -> Mix {
+  claim identical(result, total_at(stacks, frame, at, speed, stability))
+
+  var total = clean
+  for index, stack in stacks {
+    invariant identical(total, total_at(stacks[..index], frame, at, speed, stability))
+
+    total += stack.source(frame).concentration(at, speed, stability)
+  }
+
+  total
+}
+
+pub fn compute(stacks: [Stack], wind: Wind, grid: Grid) -> AirMap {
+  claim identical(result.grid, grid)
+  claim every index in 0..grid.cell_count() {
+    identical(
+      result.cells[index],
+      total_at(
+        stacks,
+        grid.frame(wind.from),
+        grid.center(grid.cell(index)),
+        wind.speed,
+        wind.stability,
+      ),
+    )
+  }
+
+  frame = grid.frame(wind.from)
+  cells = List.filled_by(grid.cell_count(), index => {
+    concentration(stacks, frame, grid.center(grid.cell(index)), wind.speed, wind.stability)
+  })
+
+  AirMap { grid, cells }
+}
+
+proof fn adding_clean_air_changes_nothing(total: Mix, added: Mix) {
+  require not has_negative_zero(total)
+
+  claim identical(total + (clean + added), total + added)
+}
+
+// Adding a stack to any list adds that stack's own map, to the last bit. A map of no stacks is
+// clean, so the map of a list is the sum of its stacks' maps.
+pub proof fn maps_add_up(stacks: [Stack], wind: Wind, grid: Grid, index: Int) {
+  require stacks.size > 0, 0 <= index < grid.cell_count()
+
+  spec last = stacks.size - 1
+  claim identical(
+    compute(stacks, wind, grid).cells[index],
+    compute(stacks[..last], wind, grid).cells[index]
+      + compute(stacks[last..], wind, grid).cells[index],
+  )
+
+  frame = grid.frame(wind.from)
+  at = grid.center(grid.cell(index))
+  before = total_at(stacks[..last], frame, at, wind.speed, wind.stability)
+  added = stacks[last].source(frame).concentration(at, wind.speed, wind.stability)
+  prove identical(total_at(stacks, frame, at, wind.speed, wind.stability), before + added)
+  prove identical(total_at(stacks[last..], frame, at, wind.speed, wind.stability), clean + added)
+  adding_clean_air_changes_nothing(before, added)
+}
+
+pub proof fn turning_changes_nothing(
+  stacks: [Stack],
+  wind: Wind,
+  grid: Grid,
+  from: Bearing,
+  rotation: Bearing,
+  index: Int,
+) {
+  require ((from - wind.from) - (rotation - grid.rotation)) % 360 == 0
+  require 0 <= index < grid.cell_count()
+
+  claim identical(
+    compute(stacks, Wind { ..wind, from }, Grid { ..grid, rotation }).cells[index],
+    compute(stacks, wind, grid).cells[index],
+  )
+}
+
+pub proof fn upwind_cells_are_clean(stacks: [Stack], wind: Wind, grid: Grid, index: Int) {
+  require 0 <= index < grid.cell_count()
+  require every stack in stacks {
+    grid.center(grid.cell(index)).x < stack.position(grid.frame(wind.from)).x
+  }
+
+  claim compute(stacks, wind, grid).cells[index] == clean
+}
