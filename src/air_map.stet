@@ -1,7 +1,7 @@
 // The concentration in each cell of a grid, from all the stacks.
 import vectors { vec2 }
 import ./grid { Bearing, Coordinate, Frame, Grid }
-import ./mix { Mix, clean }
+import ./mix { Mix, Pollutant, clean }
 import ./plume { Height, Source, Speed, Stability, WindPoint }
 
 pub type Rate = F64 where 0 <= it <= 1e9, "must be from 0 to 1000000000 grams a second"
@@ -84,6 +84,34 @@ pub fn compute(stacks: [Stack], wind: Wind, grid: Grid) -> AirMap {
   })
 
   AirMap { grid, cells }
+}
+
+// Returns the index of the first cell with the most of a pollutant, or none if no cell has any.
+pub fn AirMap.peak(self, pollutant: Pollutant) -> Int? {
+  claim (result is none) == every cell in @cells { not (cell.amount(pollutant) > 0) }
+  claim if result is some(peak) {
+    0 <= peak < @cells.size and @cells[peak].amount(pollutant) > 0 and every cell in @cells {
+      not (cell.amount(pollutant) > @cells[peak].amount(pollutant))
+    }
+  }
+
+  var peak: Int? = none, highest = 0.0
+  for index, cell in @cells {
+    invariant if peak is some(at) {
+      0 <= at < index and highest > 0 and identical(highest, @cells[at].amount(pollutant))
+    } else {
+      highest == 0
+    }
+
+    invariant every earlier in 0..index { not (@cells[earlier].amount(pollutant) > highest) }
+
+    if cell.amount(pollutant) > highest {
+      peak = index
+      highest = cell.amount(pollutant)
+    }
+  }
+
+  peak
 }
 
 proof fn adding_clean_air_changes_nothing(total: Mix, added: Mix) {

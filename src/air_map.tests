@@ -1,6 +1,5 @@
 import math { pi }
 import ./grid { Degrees }
-import ./mix { Pollutant }
 
 const small_grid = Grid { cell_size: 100, upwind: 300, downwind: 900, crosswind: 300 }
 
@@ -115,4 +114,33 @@ test "the strongest source in the calmest air is finite at its nearest cell" {
   stacks = [Stack { x: -1, y: 0, height: 0, rates: [1e9, 1e9, 1e9] }]
   map = compute(stacks, Wind { speed: 0.01, from: 270, stability: :f }, small_grid)
   expect 1e19 < map.cells[3 * 13 + 3].first < 1e20
+}
+
+test "each pollutant has its own peak, and one that nobody emits has none" {
+  stacks = [
+    Stack { x: 0, y: 200, height: 0, rates: [5, 1, 0] },
+    Stack { x: 400, y: -100, height: 0, rates: [1, 5, 0] },
+  ]
+  map = compute(stacks, Wind { speed: 3, from: 270, stability: :d }, small_grid)
+  expect map.peak(:first) == 1 * 13 + 4
+  expect map.peak(:second) == 4 * 13 + 8
+  expect map.peak(:third) is none
+}
+
+test "of two equal peaks, the first is chosen" {
+  stacks = [Stack { x: 0, y: 50, height: 10, rates: [1, 1, 1] }]
+  map = compute(stacks, Wind { speed: 3, from: 270, stability: :a }, small_grid)
+  peak = map.peak(:first) else panic("the plume crosses the grid")
+  expect small_grid.cell(peak).row == 2
+  expect map.cells[peak + 13] == map.cells[peak]
+}
+
+// In class A, both spreads grow nearly in step with the distance, so the peak is where the vertical
+// one is the height over the square root of 2: 354 m from a stack of 100 m.
+test "the peak is where theory puts it" {
+  grid = Grid { cell_size: 2, upwind: 0, downwind: 1000, crosswind: 20 }
+  stacks = [Stack { x: 0, y: 0, height: 100, rates: [1, 1, 1] }]
+  map = compute(stacks, Wind { speed: 3, from: 270, stability: :a }, grid)
+  peak = map.peak(:first) else panic("the plume crosses the grid")
+  expect (grid.center(grid.cell(peak)) - vec2(354.0, 0.0)).length() <= 2
 }
