@@ -1,4 +1,5 @@
 // The concentration in each cell of a grid, from all the stacks.
+import json { Json }
 import vectors { vec2 }
 import ./grid { Bearing, Coordinate, Frame, Grid }
 import ./mix { Mix, Pollutant, clean }
@@ -7,9 +8,15 @@ import ./plume { Height, Source, Speed, Stability, WindPoint }
 pub type Rate = F64 where 0 <= it <= 1e9, "must be from 0 to 1000000000 grams a second"
 
 // A chimney on the site plan, with an emission rate for each pollutant.
-pub data Stack { name: Text = "", x: Coordinate, y: Coordinate, height: Height, rates: [Rate; 3] }
+pub data Stack is Json {
+  name: Text = "",
+  x: Coordinate,
+  y: Coordinate,
+  height: Height,
+  rates: [Rate; 3],
+}
 
-pub data Wind { speed: Speed, from: Bearing, stability: Stability }
+pub data Wind is Json { speed: Speed, from: Bearing, stability: Stability }
 
 pub type AirMap { pub readonly grid: Grid, pub readonly cells: List<Mix> }
   claim @cells.size == @grid.cell_count()

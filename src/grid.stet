@@ -1,4 +1,5 @@
 // The grid of cells, and the turn that lines it up with the wind.
+import json { Json }
 import vectors { Vec2, vec2 }
 import extra/space
 import ./plume { WindPoint }
@@ -21,7 +22,7 @@ const max_cells_in_reach = 2000
 
 // The grid is pinned to a point of the site plan, and swings around it so that its rows run
 // downwind. It doesn't depend on the stacks, so maps of different stacks have the same cells.
-pub data Grid {
+pub data Grid is Json {
   x: Coordinate = 0,
   y: Coordinate = 0,
   rotation: Bearing = 0,  // where the plan's y axis points

@@ -1,4 +1,5 @@
 // The Gaussian plume: what one steady source adds to the air at ground level.
+import json { Json }
 import math { pi }
 import vectors { Vec2 }
 import ./mix { Mix, clean }
@@ -12,6 +13,15 @@ pub type Height = F64 where 0 <= it <= 100_000, "must be from 0 to 100000 meters
 
 // Pasquill's classes, from very unstable air (a) to stable air (f).
 pub type Stability = a | b | c | d | e | f
+
+pub Stability is Json {
+  a as "A"
+  b as "B"
+  c as "C"
+  d as "D"
+  e as "E"
+  f as "F"
+}
 
 // A source in the wind's frame.
 pub data Source { at: WindPoint, height: Height, rates: Mix }

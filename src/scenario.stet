@@ -1,0 +1,22 @@
+// The file that describes a site and its weather.
+import json { Json }
+import ./air_map { Stack, Wind }
+import ./grid { Grid }
+import ./mix { Pollutant }
+
+// How a pollutant is shown.
+pub data Key is Json { name: Text }
+
+pub data Scenario is Json {
+  wind: Wind,
+  stacks: List<Stack>,
+  pollutants: [Key; 3] = [Key { name: "SO₂" }, Key { name: "NO₂" }, Key { name: "PM₁₀" }],
+  grid: Grid = Grid {},
+}
+
+pub fn Scenario.key(self, pollutant: Pollutant) -> read Key { @pollutants[Int(pollutant)] }
+
+// A misspelled name is refused, since ignoring it would give a plausible map of the wrong thing.
+pub fn parse(source: [u8]) -> Scenario {
+  json.decode_strict<Scenario>(source, accepts_non_finite: false)
+}

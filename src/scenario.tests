@@ -1,0 +1,45 @@
+const sample = `
+  {
+    "wind": {"speed": 4, "from": 247.5, "stability": "C"},
+    "grid": {"rotation": 12, "cell_size": 20},
+    "stacks": [{"name": "Kiln", "x": -10, "y": 2.5, "height": 60, "rates": [40, 0, 1.5]}]
+  }
+  `
+
+// Returns what's wrong with the sample after one edit.
+fn complaint(before: Str, after: Str) -> Text {
+  _ = parse(sample.replace(before, after)) catch e { return "{e}" }
+  "nothing"
+}
+
+test "a scenario is read, with defaults for what it leaves out" {
+  scenario = parse(sample)
+  expect scenario.wind == Wind { speed: 4, from: 247.5, stability: :c }
+  expect scenario.grid == Grid { rotation: 12, cell_size: 20 }
+  expect scenario.stacks
+    == [Stack { name: "Kiln", x: -10, y: 2.5, height: 60, rates: [40, 0, 1.5] }]
+  expect scenario.key(:second).name == "NO₂"
+}
+
+test "a number that's out of range is refused, with its place" {
+  expect complaint(`"speed": 4`, `"speed": 0`)
+    == `"wind.speed": must be from 0.01 to 1000 meters a second`
+  expect complaint(`"speed": 4`, `"speed": "NaN"`) == `"wind.speed": must be a finite number`
+  expect complaint("247.5", "361") == `"wind.from": must be from 0 to 360 degrees`
+  expect complaint("247.5", "247.555") == `"wind.from": must have at most 2 digits after the point`
+  expect complaint("60", "-1") == `"stacks[0].height": must be from 0 to 100000 meters`
+  expect complaint("-10", "1e300") == `"stacks[0].x": must be from -100000000 to 100000000 meters`
+  expect complaint("1.5", "-1")
+    == `"stacks[0].rates[2]": must be from 0 to 1000000000 grams a second`
+  expect complaint("20}", "0}") == `"grid.cell_size": must be 1 to 100000`
+  expect complaint("20}", "2}")
+    == `"grid": can reach at most 2000 cells in each direction, so it needs a larger cell_size`
+}
+
+test "what's missing or misspelled is refused, with its place" {
+  expect complaint(`"C"`, `"G"`) == `"wind.stability": must be A, B, C, D, E or F`
+  expect complaint(", 1.5", "") == `"stacks[0].rates": has the wrong number of items`
+  expect complaint(`"height": 60, `, "") == `"stacks[0].height": is needed`
+  expect complaint("rotation", "rotaton")
+    == `"grid": line 3: rotaton isn't allowed here. Did you mean rotation?`
+}
