@@ -51,6 +51,10 @@ pub fn Grid.cell(self, index: Int) -> Cell {
   Cell { column: index % @columns(), row: index / @columns() }
 }
 
+pub fn Grid.is_on_edge(self, cell: Cell) -> Bool {
+  cell.column == 0 or cell.column == @columns() - 1 or cell.row == 0 or cell.row == @rows() - 1
+}
+
 pub fn Grid.center(self, cell: Cell) -> WindPoint {
   pin = @pin()
   vec2(F64((cell.column - pin.column) * @cell_size), F64((pin.row - cell.row) * @cell_size))

@@ -4,6 +4,9 @@ test "a grid covers its reach in whole cells, with one centered on its pin" {
   expect grid.center(grid.pin()) == vec2(0, 0)
   expect grid.center(grid.cell(0)) == vec2(-20, 10)
   expect grid.center(grid.cell(grid.cell_count() - 1)) == vec2(40, -10)
+  for index in 0..grid.cell_count() {
+    expect grid.is_on_edge(grid.cell(index)) == not (8 <= index <= 12)
+  }
 }
 
 expect Grid { upwind: 0, downwind: 0, crosswind: 0 }.cell_count() == 1
