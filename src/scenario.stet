@@ -1,11 +1,12 @@
 // The file that describes a site and its weather.
 import json { Json }
 import ./air_map { Stack, Wind }
+import ./bands { Thresholds }
 import ./grid { Grid }
 import ./mix { Pollutant }
 
 // How a pollutant is shown.
-pub data Key is Json { name: Text }
+pub data Key is Json { name: Text, thresholds: Thresholds = [1, 2, 5, 10, 20, 50, 100, 200] }
 
 pub data Scenario is Json {
   wind: Wind,

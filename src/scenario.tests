@@ -43,3 +43,19 @@ test "what's missing or misspelled is refused, with its place" {
   expect complaint("rotation", "rotaton")
     == `"grid": line 3: rotaton isn't allowed here. Did you mean rotation?`
 }
+
+// Returns what's wrong with the sample once its first pollutant has these members too.
+fn key_complaint(members: Str) -> Text {
+  complaint(
+    `"grid"`,
+    `"pollutants": [{"name": "a", ` + members + `}, {"name": "b"}, {"name": "c"}], "grid"`,
+  )
+}
+
+test "thresholds have to be positive and rising" {
+  expect key_complaint(`"thresholds": [0.5, 3]`) == "nothing"
+  expect key_complaint(`"thresholds": [0, 3]`) == `"pollutants[0].thresholds[0]": must be above 0`
+  wrong = each("[]", "[3, 3]", "[3, 1]", "[1, 2, 3, 4, 5, 6, 7, 8, 9, 10, 11, 12, 13]")
+  expect key_complaint(`"thresholds": ` + wrong)
+    == `"pollutants[0].thresholds": must be 1 to 12 numbers, each above the last`
+}
