@@ -2,18 +2,28 @@
 import cli
 import io
 import ./air_map
+import ./image { Image, is_whole_ppm }
+import ./poster
 import ./report
 import ./scenario
 
 // Maps the smoke from several stacks at ground level, and prints each pollutant's peak.
 data Options {
   scenario: cli.File,  // a JSON file with the wind and the stacks
+  map: cli.File,       // the PPM picture to write
 }
 
-Options is cli.Cli { scenario as "SCENARIO" }
+Options is cli.Cli { scenario as "SCENARIO", map as "MAP" }
 
 const bad_input: u8 = 2
 const lost_output: u8 = 3
+
+// The only thing that the program ever writes to a file is a whole PPM.
+claim before io.save(_, file, _) {
+  any Image.to_ppm(picture) returned _ { is_whole_ppm(file, picture.width, picture.height) }
+}
+
+claim never uses files except [files.read, io.save]
 
 fn main() -> u8 {
   options = cli.read<Options>("plume") catch e { return cli.report(e) }
@@ -22,7 +32,19 @@ fn main() -> u8 {
     return io.report(bad_input, "plume: {options.scenario}: {e}")
   }
 
+  would_overwrite = io.is_same_file(options.scenario.path(), options.map.path()) catch e {
+    return io.report(lost_output, "plume: the map wasn't saved: {e}")
+  }
+
+  if would_overwrite {
+    return io.report(bad_input, "plume: the map would overwrite the scenario")
+  }
+
   map = air_map.compute(site.stacks, site.wind, site.grid)
+  io.save(options.map.path(), poster.draw(site, map).to_ppm()) catch e {
+    return io.report(lost_output, "plume: the map wasn't saved: {e}")
+  }
+
   io.write_stdout(report.peaks(site, map)) catch e {
     return io.report(lost_output, "plume: the peaks weren't printed: {e}")
   }

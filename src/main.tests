@@ -1,5 +1,5 @@
 // These tests run the real main on a simulated machine.
-import server/scenarios { CommandResult, run_command, write_file }
+import server/scenarios { CommandResult, read_file, read_file_bytes, run_command, write_file }
 
 const site = `
   {
@@ -16,7 +16,7 @@ fn with_tool(scene: fn()) {
 // The expected concentrations were worked out separately.
 test "it prints each pollutant's peak cell, and where that is on the plan" with scenarios {
   with_tool(() => {
-    expect run_command("site.json") == CommandResult {
+    expect run_command("site.json map.ppm") == CommandResult {
       stdout: """
         SO₂: peak 968.3 µg/m³ in column 10, row 3 (x 30 m, y 870 m)
         NO₂: peak 484.2 µg/m³ in column 10, row 3 (x 30 m, y 870 m)
@@ -30,7 +30,7 @@ test "it prints each pollutant's peak cell, and where that is on the plan" with 
 test "it warns of a grid that stops short of the peak" with scenarios {
   with_tool(() => {
     write_file("site.json", site.replace("2000", "500"))
-    expect run_command("site.json").stdout.lines()[0]
+    expect run_command("site.json map.ppm").stdout.lines()[0]
       == "SO₂: peak 632.8 µg/m³ in column 7, row 3 (x 30 m, y 570 m); "
         + "that's on the grid's edge, so it may be higher outside"
   })
@@ -38,13 +38,43 @@ test "it warns of a grid that stops short of the peak" with scenarios {
 
 test "a scenario that's missing or wrong is refused" with scenarios {
   with_tool(() => {
-    expect run_command("none.json")
+    expect run_command("none.json map.ppm")
       == CommandResult { exit_code: 2, stderr: "plume: \"none.json\": no such file or folder\n" }
 
     write_file("site.json", site.replace("180", "400"))
-    expect run_command("site.json") == CommandResult {
+    expect run_command("site.json map.ppm") == CommandResult {
       exit_code: 2,
       stderr: "plume: site.json: \"wind.from\": must be from 0 to 360 degrees\n",
+    }
+
+    expect read_file_bytes("map.ppm") is none
+  })
+}
+
+test "the file has three bytes for each pixel that its header declares" with scenarios {
+  with_tool(() => {
+    expect run_command("site.json map.ppm").exit_code == 0
+    file = read_file_bytes("map.ppm") else panic("there's no map")
+    [magic, size, depth, ..] = file[..30].split('\n').list() else panic("there's no header")
+    [width, height] = size.words().filter_map(word => word.to_int()) else panic("there's no size")
+    expect magic == "P6".bytes and depth == "255".bytes
+    expect file.size == "P6\n{width} {height}\n255\n".size + 3 * width * height
+  })
+}
+
+test "the scenario is never overwritten" with scenarios {
+  with_tool(() => {
+    expect run_command("site.json ./site.json")
+      == CommandResult { exit_code: 2, stderr: "plume: the map would overwrite the scenario\n" }
+    expect read_file("site.json") == site
+  })
+}
+
+test "a map that can't be saved is reported" with scenarios {
+  with_tool(() => {
+    expect run_command("site.json none/map.ppm") == CommandResult {
+      exit_code: 3,
+      stderr: "plume: the map wasn't saved: \"none/map.ppm\": no such file or folder\n",
     }
   })
 }

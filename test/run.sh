@@ -24,11 +24,15 @@ cat > site.json <<'END'
   "stacks": [{"x": 0, "y": 0, "height": 50, "rates": [100, 50, 0]}]
 }
 END
-expect_exit 0 "$PROGRAM" site.json
+expect_exit 0 "$PROGRAM" site.json map.ppm
 expect_text out 'SO₂: peak'
 expect_text out 'PM₁₀: zero in every cell'
 
-expect_exit 2 "$PROGRAM" missing
+size=$(head -n 2 map.ppm | tail -n 1)
+header_bytes=$(head -n 3 map.ppm | wc -c)
+[ "$(wc -c < map.ppm)" -eq $((header_bytes + 3 * ${size% *} * ${size#* })) ]
+
+expect_exit 2 "$PROGRAM" missing map.ppm
 expect_text err 'no such file or folder'
 
 expect_exit 0 "$PROGRAM" --help

@@ -1,0 +1,51 @@
+import ./air_map { Stack, Wind }
+import ./bands
+import ./grid { Grid }
+import ./image { Pixel, pixel }
+import ./scenario { Key }
+
+const site = Scenario {
+  wind: Wind { speed: 3, from: 250, stability: :b },
+  stacks: [
+    Stack { x: 0, y: 0, height: 30, rates: [50, 1, 0] },
+    Stack { x: 100, y: 250, height: 10, rates: [0, 20, 3] },
+  ],
+  pollutants: [
+    Key { name: "a", thresholds: [10, 100] },
+    Key { name: "b" },
+    Key { name: "c", thresholds: [0.5] },
+  ],
+  grid: Grid { cell_size: 100, upwind: 300, downwind: 2000, crosswind: 500 },
+}
+
+fn map_of(scenario: Scenario) -> AirMap {
+  air_map.compute(scenario.stacks, scenario.wind, scenario.grid)
+}
+
+// Returns the color that most of a cell has, which ignores the lines and marks that cross it.
+fn main_color(picture: Image, view: View, column: Int, row: Int) -> Pixel {
+  var counts = Map<Pixel, Int>()
+  for y in 0..view.zoom {
+    for x in 0..view.zoom {
+      counts.increment(
+        picture.get(view.left + column * view.zoom + x, view.top + row * view.zoom + y)
+      )
+    }
+  }
+
+  commonest = counts.entry_list().max_by(entry => entry.value) else panic("a cell has pixels")
+  commonest.key
+}
+
+test "each cell of each pollutant's map has the color of its band" {
+  map = map_of(site)
+  picture = draw(site, map)
+  for index, view in lay_out(site).views {
+    thresholds = site.pollutants[index].thresholds
+    for at, cell in map.cells {
+      amount = [cell.first, cell.second, cell.third][index]
+      band = thresholds.count(threshold => threshold <= amount)
+      expect main_color(picture, view, at % 24, at / 24) == pixel(bands.color(thresholds, band))
+    }
+  }
+}
