@@ -13,6 +13,18 @@ fn light(pixel: Pixel) -> Rgb {
   Rgba.from_packed(u32(pixel[0]) | (u32(pixel[1]) << 8) | (u32(pixel[2]) << 16)).rgb()
 }
 
+// A rectangle of pixels, which stops just short of its right and bottom.
+pub data Area { left: Int, top: Int, right: Int, bottom: Int }
+
+pub fn Area.intersection(self, other: Area) -> Area {
+  Area {
+    left: max(@left, other.left),
+    top: max(@top, other.top),
+    right: min(@right, other.right),
+    bottom: min(@bottom, other.bottom),
+  }
+}
+
 // The origin is at the top left.
 pub type Image { pub readonly width: Int, pub readonly height: Int, bytes: List<u8> }
   claim @width > 0 and @height > 0 and @bytes.size == 3 * @width * @height
@@ -23,6 +35,7 @@ pub fn Image.blank(width: Int, height: Int) -> Image {
   Image { width, height, bytes: List.filled(3 * width * height, u8(255)) }
 }
 
+pub fn Image.area(self) -> Area { Area { left: 0, top: 0, right: @width, bottom: @height } }
 pub fn Image.has(self, x: Int, y: Int) -> Bool { 0 <= x < @width and 0 <= y < @height }
 
 pub fn Image.get(self, x: Int, y: Int) -> Pixel {
