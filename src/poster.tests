@@ -49,3 +49,25 @@ test "each cell of each pollutant's map has the color of its band" {
     }
   }
 }
+
+test "a line is drawn between two cells of different bands" {
+  map = map_of(site)
+  picture = draw(site, map)
+  view = lay_out(site).views[2]
+  thresholds = site.pollutants[2].thresholds
+  fills = [pixel(bands.color(thresholds, 0)), pixel(bands.color(thresholds, 1))]
+  x = view.left + 20 * view.zoom + view.zoom / 2
+  var crossings = 0
+  for row in 0..10 {
+    if (map.cells[row * 24 + 20].third < 0.5) == (map.cells[(row + 1) * 24 + 20].third < 0.5) {
+      continue
+    }
+
+    center = view.top + row * view.zoom + view.zoom / 2
+    between = List.filled_by(view.zoom + 1, down => picture.get(x, center + down))
+    expect 1 <= between.count(color => not fills.has(color)) <= 3
+    crossings += 1
+  }
+
+  expect crossings > 0
+}

@@ -1,5 +1,7 @@
 // Where a grid's cells fall in the picture.
+import shading { Vec2, vec2 }
 import ./grid { Grid }
+import ./image { Area }
 
 // Each cell is a square of `zoom` pixels a side.
 pub data View { grid: Grid, left: Int, top: Int, zoom: Int }
@@ -17,6 +19,13 @@ pub fn View.width(self) -> Int { @grid.columns() * @zoom }
 pub fn View.height(self) -> Int { @grid.rows() * @zoom }
 pub fn View.right(self) -> Int { @left + @width() }
 pub fn View.bottom(self) -> Int { @top + @height() }
+
+pub fn View.area(self) -> Area {
+  Area { left: @left, top: @top, right: @right(), bottom: @bottom() }
+}
+
+// `cells` is measured from the grid's top left corner.
+pub fn View.place(self, cells: Vec2) -> Vec2 { vec2(F32(@left), F32(@top)) + cells * F32(@zoom) }
 
 expect [1, 5, 50].map(cell_size => View(Grid { cell_size, downwind: 1500 }, 0, 0).zoom)
   == [1, 1, 13]
