@@ -1,0 +1,127 @@
+// Turns a line of text into strokes, and draws them.
+import shading { Vec2, direction, vec2 }
+import unicode
+import ./glyphs
+import ./image { Image }
+import ./pen { Pen, Segment, polyline }
+
+// `size` is the height of a capital, in pixels.
+pub data Style { size: F32, pen: Pen }
+
+// Strokes in the font's units, with y upward, and how far right they reach.
+data Shape { strokes: List<Segment> = [], width: F32 = 0 }
+
+const capital_height: F32 = 14
+const letter_gap: F32 = 3.2
+const space_width: F32 = 3
+
+fn stroke_points(stroke: Str) -> List<Vec2> {
+  var points = List<Vec2>()
+  for word in stroke.words() {
+    match word.split(',').map(number => number.to_f32() else panic("a glyph has a bad number")) {
+      [x, y] => points.push(vec2(x, y))
+      [x, y, x_radius, y_radius, first, last] => for step in 0..=24 {
+        angle = (first + (last - first) * F32(step) / 24).to_radians()
+        points.push(vec2(x, y) + direction(angle) * vec2(x_radius, y_radius))
+      }
+      else => panic("a glyph has something that's neither a point nor an arc")
+    }
+  }
+
+  points
+}
+
+fn Shape.parse(outline: Str) -> Shape {
+  strokes = outline.split(';').list().flat_map(stroke => polyline(stroke_points(stroke)))
+  width = strokes.map(stroke => max(stroke.from.x, stroke.to.x)).max() else space_width
+  Shape { strokes, width }
+}
+
+fn Shape.height(self) -> F32 {
+  @strokes.map(stroke => max(stroke.from.y, stroke.to.y)).max() else 0
+}
+
+fn Shape.add(edit self, other: Shape, at: Vec2, scale: F32 = 1) {
+  for stroke in other.strokes {
+    @strokes.push(Segment { from: at + stroke.from * scale, to: at + stroke.to * scale })
+  }
+
+  @width = max(@width, at.x + other.width * scale)
+}
+
+const digits = "0123456789".char_list()
+const lowered_digits = "₀₁₂₃₄₅₆₇₈₉".char_list()
+const raised_digits = "⁰¹²³⁴⁵⁶⁷⁸⁹".char_list()
+
+// Puts a character after the others, and returns its outline.
+fn Shape.add_character(edit self, character: Char) -> Shape {
+  (plain, scale, baseline): (Char, F32, F32) = if lowered_digits.find(character) is some(digit) {
+    (digits[digit], 0.65, -3)
+  } else if raised_digits.find(character) is some(digit) {
+    (digits[digit], 0.6, 6.5)
+  } else {
+    (character, 1, 0)
+  }
+
+  glyph = Shape.parse(glyphs.outline(plain))
+  @add(glyph, vec2(if @width == 0 { 0 } else { @width + letter_gap }, baseline), scale)
+  glyph
+}
+
+// A line of text that's ready to be drawn.
+pub type Label { shape: Shape, style: Style }
+
+// Text that's wider than `room` pixels is cut short, and ends with three dots.
+pub fn Style.label(self, text: Str, room: F32 = F32.infinity()) -> Label {
+  limit = room * capital_height / @size
+  dots = Shape.parse(glyphs.outline('…'))
+  var line = Shape {}, letter = Shape {}
+  var kept_strokes = 0, kept_width: F32 = 0
+  for character in unicode.nfd(text).chars {
+    if glyphs.accent(character) is some(accent) {
+      line.add(Shape.parse(accent), vec2(line.width - letter.width / 2, letter.height()))
+    } else {
+      letter = line.add_character(character)
+    }
+
+    if line.width > limit {
+      line.strokes.truncate(kept_strokes)
+      line.width = kept_width
+      _ = line.add_character('…')
+      break
+    }
+
+    if line.width + letter_gap + dots.width <= limit {
+      kept_strokes = line.strokes.size
+      kept_width = line.width
+    }
+  }
+
+  Label { shape: line, style: self }
+}
+
+fn Label.scale(self) -> F32 { @style.size / capital_height }
+
+pub fn Label.width(self) -> F32 { @shape.width * @scale() }
+
+// `start` is the left end of the baseline.
+fn Label.strokes(self, start: Vec2) -> List<Segment> {
+  flip = vec2(@scale(), -@scale())
+  @shape.strokes.map(stroke => Segment {
+    from: start + stroke.from * flip,
+    to: start + stroke.to * flip,
+  })
+}
+
+// Which part of a label is at the point where it's drawn.
+pub table Anchor | fraction: F32 {
+  start          | 0
+  middle         | 0.5
+  end            | 1
+}
+
+// The capitals are centered on the height of `at`.
+pub fn Label.draw(self, edit picture: Image, at: Vec2, anchor: Anchor = :start) {
+  start = at + vec2(-@width() * anchor.fraction, @style.size / 2)
+  @style.pen.draw(edit picture, @strokes(start))
+}

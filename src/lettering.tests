@@ -1,0 +1,44 @@
+import shading { black }
+
+const style = Style { size: 14, pen: Pen { color: black, width: 2 } }
+
+fn strokes_of(text: Str) -> List<Segment> { style.label(text).strokes(vec2(0, 0)) }
+
+test "every letter and digit has a shape of its own" {
+  characters =
+    "ABCDEFGHIJKLMNOPQRSTUVWXYZabcdefghijklmnopqrstuvwxyz0123456789.,-+°µ³₂é☃".char_list()
+  shapes = characters.map(character => strokes_of("{character}"))
+  for shape in shapes { expect shapes.count(other => other == shape) == 1 }
+}
+
+test "every glyph stays within its width and its line" {
+  for code in 32..0x2100 {
+    label = style.label("{Char.of(u32(code)) else panic("it's below the surrogates")}")
+    for stroke in label.strokes(vec2(0, 0)) {
+      expect -3 <= stroke.to.x <= label.width() + 0.01 and -20 <= stroke.to.y <= 4.01
+    }
+  }
+}
+
+test "an accent sits over its letter, and takes no room" {
+  expect style.label("Malmö").width() == style.label("Malmo").width()
+  expect strokes_of("ö").count(stroke => stroke.to.y < -11) == 2
+}
+
+test "text that's too wide is cut short with dots" {
+  expect style.label("Boiler house", 60).strokes(vec2(0, 0)) == strokes_of("Boiler…")
+  expect style.label("Boiler", 60).strokes(vec2(0, 0)) == strokes_of("Boiler")
+}
+
+test "a label never overflows its room" (text: Text, extra: u8) {
+  room = 20 + F32(extra)
+  expect style.label(text, room).width() <= room + 0.01
+}
+
+test "a label is drawn around its anchor" {
+  (anchor, left) = each((Anchor.start, 20), (Anchor.middle, 15), (Anchor.end, 10))
+  var picture = Image.blank(40, 20)
+  style.label("H").draw(edit picture, vec2(20, 10), anchor)
+  inked = List.filled_by(40, x => x).filter(x => picture.get(x, 5) != [255, 255, 255])
+  expect inked == [left - 1, left, left + 9, left + 10]
+}
