@@ -52,9 +52,9 @@ pub fn Image.set(edit self, x: Int, y: Int, color: Pixel) {
   for channel in 0..3 { @bytes[at + channel] = color[channel] }
 }
 
-pub fn Image.fill(edit self, left: Int, top: Int, width: Int, height: Int, color: Pixel) {
-  for y in top..top + height {
-    for x in left..left + width { @set(x, y, color) }
+pub fn Image.fill(edit self, area: Area, color: Pixel) {
+  for y in area.top..area.bottom {
+    for x in area.left..area.right { @set(x, y, color) }
   }
 }
 

@@ -2,7 +2,7 @@ import shading { black, srgb }
 
 test "a PPM has its header, and then each row of pixels from the top" {
   var image = Image.blank(3, 2)
-  image.fill(1, 0, 2, 1, [1, 2, 3])
+  image.fill(Area { left: 1, top: 0, right: 3, bottom: 1 }, [1, 2, 3])
   image.set(0, 1, [4, 5, 6])
   rows: List<u8> = [255, 255, 255, 1, 2, 3, 1, 2, 3, 4, 5, 6, 255, 255, 255, 255, 255, 255]
   expect image.to_ppm() == concat(["P6\n3 2\n255\n", rows])

@@ -1,28 +1,20 @@
 // One pollutant's map, with the wind blowing from left to right.
-import shading { srgb }
 import ./air_map { AirMap }
 import ./bands
 import ./contours { Field }
 import ./image { Image, pixel }
 import ./mix { Pollutant }
-import ./pen { Pen, Segment }
+import ./pen { Segment, outline }
 import ./scenario { Key }
+import ./theme
 import ./view { View }
-
-const threshold_pen = Pen { color: srgb(0x3d2018), width: 1 }
 
 fn draw_bands(edit picture: Image, view: View, field: Field, key: Key) {
   palette =
     List.filled_by(key.thresholds.size + 1, band => pixel(bands.color(key.thresholds, band)))
   for index, amount in field.values {
-    cell = view.grid.cell(index)
-    picture.fill(
-      view.left + cell.column * view.zoom,
-      view.top + cell.row * view.zoom,
-      view.zoom,
-      view.zoom,
-      palette[bands.band(key.thresholds, amount)],
-    )
+    band = bands.band(key.thresholds, amount)
+    picture.fill(view.cell_area(view.grid.cell(index)), palette[band])
   }
 }
 
@@ -39,6 +31,8 @@ pub fn draw_map(edit picture: Image, view: View, map: AirMap, pollutant: Polluta
 
   draw_bands(edit picture, view, field, key)
   for threshold in key.thresholds {
-    threshold_pen.draw_within(edit picture, contour(view, field, threshold), view.area())
+    theme.threshold.draw_within(edit picture, contour(view, field, threshold), view.area())
   }
+
+  theme.rule.draw(edit picture, outline(view.area()))
 }

@@ -37,6 +37,19 @@ pub fn polyline(points: [Vec2]) -> List<Segment> {
   segments
 }
 
+// Runs through the pixels just outside an area.
+pub fn outline(area: Area) -> List<Segment> {
+  (left, right) = (F32(area.left) - 0.5, F32(area.right) + 0.5)
+  (top, bottom) = (F32(area.top) - 0.5, F32(area.bottom) + 0.5)
+  polyline([
+    vec2(left, top),
+    vec2(right, top),
+    vec2(right, bottom),
+    vec2(left, bottom),
+    vec2(left, top),
+  ])
+}
+
 pub fn circle(center: Vec2, radius: F32) -> List<Segment> {
   sides = 48
   polyline(

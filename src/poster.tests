@@ -40,7 +40,8 @@ fn main_color(picture: Image, view: View, column: Int, row: Int) -> Pixel {
 test "each cell of each pollutant's map has the color of its band" {
   map = map_of(site)
   picture = draw(site, map)
-  for index, view in lay_out(site).views {
+  for index, section in lay_out(site).sections {
+    view = section.view
     thresholds = site.pollutants[index].thresholds
     for at, cell in map.cells {
       amount = [cell.first, cell.second, cell.third][index]
@@ -53,7 +54,7 @@ test "each cell of each pollutant's map has the color of its band" {
 test "a line is drawn between two cells of different bands" {
   map = map_of(site)
   picture = draw(site, map)
-  view = lay_out(site).views[2]
+  view = lay_out(site).sections[2].view
   thresholds = site.pollutants[2].thresholds
   fills = [pixel(bands.color(thresholds, 0)), pixel(bands.color(thresholds, 1))]
   x = view.left + 20 * view.zoom + view.zoom / 2

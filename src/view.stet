@@ -1,6 +1,6 @@
 // Where a grid's cells fall in the picture.
 import shading { Vec2, vec2 }
-import ./grid { Grid }
+import ./grid { Cell, Grid }
 import ./image { Area }
 
 // Each cell is a square of `zoom` pixels a side.
@@ -22,6 +22,11 @@ pub fn View.bottom(self) -> Int { @top + @height() }
 
 pub fn View.area(self) -> Area {
   Area { left: @left, top: @top, right: @right(), bottom: @bottom() }
+}
+
+pub fn View.cell_area(self, cell: Cell) -> Area {
+  (left, top) = (@left + cell.column * @zoom, @top + cell.row * @zoom)
+  Area { left, top, right: left + @zoom, bottom: top + @zoom }
 }
 
 // `cells` is measured from the grid's top left corner.

@@ -1,0 +1,15 @@
+const key = Key { name: "a", thresholds: [0.25, 10, 1500] }
+
+expect [0, 1, 2, 3].map(band => band_name(key.thresholds, band))
+  == ["under 0.25", "0.25 to 10", "10 to 1500", "1500 or more"]
+
+test "each band's name is beside its color, with the highest at the top" {
+  (row, band, name) = each((0, 3, "1500 or more"), (2, 1, "0.25 to 10"), (3, 0, "under 0.25"))
+  var picture = Image.blank(200, 200), only_name = Image.blank(200, 200)
+  Legend(key).draw(edit picture, 0, 30)
+  middle = 30 + row * row_height + row_height / 2
+  expect picture.get(swatch_width / 2, middle) == pixel(bands.color(key.thresholds, band))
+
+  theme.body.label(name).draw(edit only_name, vec2(F32(label_indent), F32(middle)))
+  for x in swatch_width + 1..200 { expect picture.get(x, middle) == only_name.get(x, middle) }
+}
