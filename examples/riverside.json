@@ -1,9 +1,9 @@
 {
   "wind": {"speed": 4, "from": 250, "stability": "C"},
   "pollutants": [
-    {"name": "SO₂", "thresholds": [5, 10, 20, 50, 100, 150, 250]},
-    {"name": "NO₂", "thresholds": [5, 10, 20, 50, 100, 150, 250]},
-    {"name": "PM₁₀", "thresholds": [1, 2, 5, 10, 20, 50, 100]}
+    {"name": "SO₂", "thresholds": [5, 10, 20, 50, 100, 150, 250], "limit": 196},
+    {"name": "NO₂", "thresholds": [5, 10, 20, 50, 100, 150, 250], "limit": 188},
+    {"name": "PM₁₀", "thresholds": [1, 2, 5, 10, 20, 50, 100], "limit": 150}
   ],
   "stacks": [
     {"name": "Boilers", "x": 0, "y": 0, "height": 70, "rates": [32, 12, 1.5]},

@@ -3,7 +3,7 @@ import shading { vec2 }
 import ./bands { Thresholds }
 import ./image { Area, Image, pixel }
 import ./lettering { Label }
-import ./pen { outline }
+import ./pen { outline, polyline }
 import ./scenario { Key }
 import ./theme
 
@@ -11,7 +11,7 @@ const row_height = 22
 const swatch_width = 28
 const label_indent = swatch_width + 10
 
-type Symbol = band(Int)
+type Symbol = band(Int) | limit
 
 data Row { symbol: Symbol, label: Label }
 
@@ -29,6 +29,10 @@ pub fn Legend.new(key: Key) -> Legend {
   var rows = List<Row>()
   for band in reverse 0..key.thresholds.size + 1 {
     rows.push(Row { symbol: :band(band), label: theme.body.label(band_name(key.thresholds, band)) })
+  }
+
+  if key.limit is some(limit) {
+    rows.push(Row { symbol: :limit, label: theme.body.label("limit of {limit}") })
   }
 
   Legend { thresholds: key.thresholds, rows }
@@ -58,6 +62,10 @@ pub fn Legend.draw(self, edit picture: Image, left: Int, top: Int) {
 
         picture.fill(swatch, pixel(bands.color(@thresholds, band)))
         theme.threshold.draw(edit picture, outline(swatch))
+      }
+      :limit => for limit_pen in theme.limit_pens {
+        sample = polyline([vec2(F32(left), middle), vec2(F32(left + swatch_width), middle)])
+        limit_pen.draw(edit picture, sample)
       }
     }
 

@@ -27,6 +27,19 @@ test "it prints each pollutant's peak cell, and where that is on the plan" with 
   })
 }
 
+test "it says whether each peak is over its limit" with scenarios {
+  with_tool(() => {
+    named =
+      `"pollutants": [{"name": "CO", "limit": 900}, {"name": "H₂S", "limit": 900}, {"name": "Pb"}]`
+    write_file("site.json", site.replace(`"stacks"`, named + `, "stacks"`))
+    expect run_command("site.json map.ppm").stdout.lines() == [
+      "CO: peak 968.3 µg/m³ in column 10, row 3 (x 30 m, y 870 m), over the limit of 900",
+      "H₂S: peak 484.2 µg/m³ in column 10, row 3 (x 30 m, y 870 m), within the limit of 900",
+      "Pb: zero in every cell",
+    ]
+  })
+}
+
 test "it warns of a grid that stops short of the peak" with scenarios {
   with_tool(() => {
     write_file("site.json", site.replace("2000", "500"))

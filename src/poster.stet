@@ -5,7 +5,8 @@ import ./image { Image }
 import ./legend { Legend }
 import ./mix { Pollutant }
 import ./panel
-import ./scenario { Scenario }
+import ./report
+import ./scenario { Key, Scenario }
 import ./theme
 import ./view { View }
 
@@ -13,7 +14,8 @@ const margin = 32
 const heading_height = 36
 
 // A narrow map still gets this much room, for the words above it.
-const min_map_room = 720
+const min_map_room = 1000
+const name_room: F32 = 260
 
 data Section { pollutant: Pollutant, view: View, legend: Legend }
 
@@ -33,14 +35,23 @@ fn lay_out(scenario: Scenario) -> Layout {
   layout
 }
 
+fn draw_heading(edit picture: Image, view: View, key: Key, summary: Str) {
+  start = vec2(F32(view.left), F32(view.top - 18))
+  name = theme.heading.label(key.name, room: name_room)
+  name.draw(edit picture, start)
+
+  indent = name.width() + 16
+  theme.body.label(summary, room: F32(min_map_room) - indent)
+    .draw(edit picture, start + vec2(indent, 2.5))
+}
+
 pub fn draw(scenario: Scenario, map: AirMap) -> Image {
   layout = lay_out(scenario)
   var picture = Image.blank(layout.width, layout.height)
   for section in layout.sections {
     view = section.view
     key = scenario.key(section.pollutant)
-    heading = theme.heading.label(key.name, room: F32(min_map_room / 2))
-    heading.draw(edit picture, vec2(F32(view.left), F32(view.top - 18)))
+    draw_heading(edit picture, view, key, report.summary(key, map, section.pollutant))
     panel.draw_map(edit picture, view, map, section.pollutant, key)
     section.legend.draw(edit picture, layout.legend_left, view.top)
   }

@@ -1,8 +1,7 @@
 import ./air_map { Stack, Wind }
-import ./bands
+import ./bands { Level }
 import ./grid { Grid }
 import ./image { Pixel, pixel }
-import ./scenario { Key }
 
 const site = Scenario {
   wind: Wind { speed: 3, from: 250, stability: :b },
@@ -12,7 +11,7 @@ const site = Scenario {
   ],
   pollutants: [
     Key { name: "a", thresholds: [10, 100] },
-    Key { name: "b" },
+    Key { name: "b", limit: 30 },
     Key { name: "c", thresholds: [0.5] },
   ],
   grid: Grid { cell_size: 100, upwind: 300, downwind: 2000, crosswind: 500 },
@@ -71,4 +70,25 @@ test "a line is drawn between two cells of different bands" {
   }
 
   expect crossings > 0
+}
+
+fn count_pixels(picture: Image, view: View, color: Pixel) -> Int {
+  var count = 0
+  for y in view.top..view.bottom() {
+    for x in view.left..view.right() {
+      if picture.get(x, y) == color { count += 1 }
+    }
+  }
+
+  count
+}
+
+test "a limit's line is drawn only on its own map, and only if it's reached" {
+  (limit, is_reached) = each((30.0, true), (1e6, false))
+  var scenario = copy site
+  scenario.pollutants[1].limit = Level.of(limit)
+  picture = draw(scenario, map_of(scenario))
+  blue = pixel(theme.limit_pens[1].color)
+  expect lay_out(scenario).sections.map(section => count_pixels(picture, section.view, blue) > 0)
+    == [false, is_reached, false]
 }

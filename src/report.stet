@@ -1,31 +1,49 @@
-// The lines that say where each pollutant peaks.
+// What's said about each pollutant's peak, in print and in the picture.
 import printf
 import ./air_map { AirMap }
 import ./mix { Pollutant }
 import ./numbers
-import ./scenario { Scenario }
+import ./scenario { Key, Scenario }
 
-fn describe_peak(scenario: Scenario, map: AirMap, pollutant: Pollutant) -> Text {
+// Compares the exact peak, and not the rounded one that's shown.
+fn against_limit(key: Key, peak: F64) -> Text {
+  limit = key.limit else return ""
+  if peak > limit { ", over the limit of {limit}" } else { ", within the limit of {limit}" }
+}
+
+// `location` says where the peak is. The picture leaves it out, since it marks the place.
+pub fn summary(key: Key, map: AirMap, pollutant: Pollutant, location: Str = "") -> Text {
   peak = map.peak(pollutant) else return "zero in every cell"
-  cell = map.grid.cell(peak)
-  on_plan = map.grid.frame(scenario.wind.from).to_plan(map.grid.center(cell))
-
-  var line = "peak {numbers.concentration(map.cells[peak].amount(pollutant))} µg/m³"
-  line += " in column {cell.column}, row {cell.row}"
-  line += " (x {numbers.meters(on_plan.x)}, y {numbers.meters(on_plan.y)})"
-  if map.grid.is_on_edge(cell) {
+  amount = map.cells[peak].amount(pollutant)
+  var line = "peak {numbers.concentration(amount)} µg/m³{location}{against_limit(key, amount)}"
+  if map.grid.is_on_edge(map.grid.cell(peak)) {
     line += "; that's on the grid's edge, so it may be higher outside"
   }
 
   line
 }
 
+fn peak_location(scenario: Scenario, map: AirMap, pollutant: Pollutant) -> Text {
+  cell = map.grid.cell(map.peak(pollutant) else return "")
+  on_plan = map.grid.frame(scenario.wind.from).to_plan(map.grid.center(cell))
+  " in column {cell.column}, row {cell.row}"
+    + " (x {numbers.meters(on_plan.x)}, y {numbers.meters(on_plan.y)})"
+}
+
 pub fn peaks(scenario: Scenario, map: AirMap) -> Text {
   var lines = ""
   for pollutant in Pollutant.all {
-    name = printf.replace_control_chars(scenario.key(pollutant).name)
-    lines += "{name}: {describe_peak(scenario, map, pollutant)}\n"
+    key = scenario.key(pollutant)
+    location = peak_location(scenario, map, pollutant)
+    lines += "{printf.replace_control_chars(key.name)}: {summary(key, map, pollutant, location)}\n"
   }
 
   lines
+}
+
+test "a peak that only reaches the limit is within it" {
+  key = Key { name: "a", limit: 196 }
+  expect against_limit(key, 196) == ", within the limit of 196"
+  expect against_limit(key, 196.001) == ", over the limit of 196"
+  expect against_limit(Key { name: "a" }, 196) == ""
 }

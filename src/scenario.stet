@@ -1,12 +1,16 @@
 // The file that describes a site and its weather.
 import json { Json }
 import ./air_map { Stack, Wind }
-import ./bands { Thresholds }
+import ./bands { Level, Thresholds }
 import ./grid { Grid }
 import ./mix { Pollutant }
 
 // How a pollutant is shown.
-pub data Key is Json { name: Text, thresholds: Thresholds = [1, 2, 5, 10, 20, 50, 100, 200] }
+pub data Key is Json {
+  name: Text,
+  thresholds: Thresholds = [1, 2, 5, 10, 20, 50, 100, 200],
+  limit: Level? = none,  // such as a legal standard, which gets a bold line of its own
+}
 
 pub data Scenario is Json {
   wind: Wind,

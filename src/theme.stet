@@ -1,5 +1,5 @@
 // The pens and lettering that the parts of the picture share.
-import shading { srgb }
+import shading { srgb, white }
 import ./lettering { Style }
 import ./pen { Pen }
 
@@ -11,3 +11,6 @@ pub const body = Style { size: 11, pen: Pen { color: ink, width: 1.5 } }
 
 pub const rule = Pen { color: soft_ink, width: 1 }
 pub const threshold = Pen { color: srgb(0x3d2018), width: 1 }
+
+// A white line goes under the limit's, so that it shows against the darkest bands.
+pub const limit_pens = [Pen { color: white, width: 4.5 }, Pen { color: srgb(0x0b57d0), width: 2.8 }]
