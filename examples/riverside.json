@@ -1,4 +1,5 @@
 {
+  "title": "Riverside Works on a summer afternoon",
   "wind": {"speed": 4, "from": 250, "stability": "C"},
   "pollutants": [
     {"name": "SO₂", "thresholds": [5, 10, 20, 50, 100, 150, 250], "limit": 196},

@@ -1,6 +1,7 @@
 // The whole picture: the three pollutants' maps, one above another, each with its legend.
 import shading { vec2 }
-import ./air_map { AirMap }
+import ./air_map { AirMap, Wind }
+import ./compass
 import ./image { Image }
 import ./legend { Legend }
 import ./mix { Pollutant }
@@ -11,6 +12,7 @@ import ./theme
 import ./view { View }
 
 const margin = 32
+const header_height = 100
 const heading_height = 36
 
 // A narrow map still gets this much room, for the words above it.
@@ -22,7 +24,7 @@ data Section { pollutant: Pollutant, view: View, legend: Legend }
 data Layout { sections: List<Section>, legend_left: Int, width: Int, height: Int }
 
 fn lay_out(scenario: Scenario) -> Layout {
-  var layout = Layout { sections: [], legend_left: 0, width: 0, height: margin }
+  var layout = Layout { sections: [], legend_left: 0, width: 0, height: header_height }
   for pollutant in Pollutant.all {
     view = View(scenario.grid, margin, layout.height + heading_height)
     legend = Legend(scenario.key(pollutant))
@@ -33,6 +35,19 @@ fn lay_out(scenario: Scenario) -> Layout {
   }
 
   layout
+}
+
+fn weather(wind: Wind) -> Text {
+  from = wind.from.text().without_trailing_zeros()
+  "Wind from {from}° at {wind.speed} m/s, stability class {wind.stability.name.upper_ascii()}"
+}
+
+fn draw_header(edit picture: Image, scenario: Scenario, left: Int) {
+  room = F32(min_map_room - 80)
+  subtitle = "{weather(scenario.wind)}. Ground-level concentrations, in cells of {scenario.grid.cell_size} m."
+  theme.title.label(scenario.title, room).draw(edit picture, vec2(F32(left), 40))
+  theme.body.label(subtitle, room).draw(edit picture, vec2(F32(left), 72.5))
+  compass.draw(edit picture, vec2(F32(picture.width - margin - 36), 54), scenario.wind.from)
 }
 
 fn draw_heading(edit picture: Image, view: View, key: Key, summary: Str) {
@@ -48,6 +63,7 @@ fn draw_heading(edit picture: Image, view: View, key: Key, summary: Str) {
 pub fn draw(scenario: Scenario, map: AirMap) -> Image {
   layout = lay_out(scenario)
   var picture = Image.blank(layout.width, layout.height)
+  draw_header(edit picture, scenario, margin)
   for section in layout.sections {
     view = section.view
     key = scenario.key(section.pollutant)

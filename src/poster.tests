@@ -1,4 +1,4 @@
-import ./air_map { Stack, Wind }
+import ./air_map { Stack }
 import ./bands { Level }
 import ./grid { Grid }
 import ./image { Pixel, pixel }
@@ -92,3 +92,8 @@ test "a limit's line is drawn only on its own map, and only if it's reached" {
   expect lay_out(scenario).sections.map(section => count_pixels(picture, section.view, blue) > 0)
     == [false, is_reached, false]
 }
+
+expect weather(site.wind) == "Wind from 250° at 3 m/s, stability class B"
+
+expect weather(Wind { speed: 0.5, from: 22.5, stability: :f })
+  == "Wind from 22.5° at 0.5 m/s, stability class F"

@@ -13,6 +13,7 @@ pub data Key is Json {
 }
 
 pub data Scenario is Json {
+  title: Text = "Air quality at ground level",
   wind: Wind,
   stacks: List<Stack>,
   pollutants: [Key; 3] = [Key { name: "SO₂" }, Key { name: "NO₂" }, Key { name: "PM₁₀" }],

@@ -6,10 +6,12 @@ import ./pen { Pen }
 const ink = srgb(0x14181f)
 const soft_ink = srgb(0x3c4450)
 
+pub const title = Style { size: 22, pen: Pen { color: ink, width: 3.1 } }
 pub const heading = Style { size: 16, pen: Pen { color: ink, width: 2.4 } }
 pub const body = Style { size: 11, pen: Pen { color: ink, width: 1.5 } }
 
 pub const rule = Pen { color: soft_ink, width: 1 }
+pub const arrow = Pen { color: ink, width: 2 }
 pub const threshold = Pen { color: srgb(0x3d2018), width: 1 }
 
 // A white line goes under the limit's, so that it shows against the darkest bands.
