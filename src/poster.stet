@@ -1,6 +1,7 @@
 // The whole picture: the three pollutants' maps, one above another, each with its legend.
 import shading { vec2 }
 import ./air_map { AirMap, Wind }
+import ./axes
 import ./compass
 import ./image { Image }
 import ./legend { Legend }
@@ -14,6 +15,8 @@ import ./view { View }
 const margin = 32
 const header_height = 100
 const heading_height = 36
+const map_left = 84
+const axis_height = 12
 
 // A narrow map still gets this much room, for the words above it.
 const min_map_room = 1000
@@ -26,11 +29,11 @@ data Layout { sections: List<Section>, legend_left: Int, width: Int, height: Int
 fn lay_out(scenario: Scenario) -> Layout {
   var layout = Layout { sections: [], legend_left: 0, width: 0, height: header_height }
   for pollutant in Pollutant.all {
-    view = View(scenario.grid, margin, layout.height + heading_height)
+    view = View(scenario.grid, map_left, layout.height + heading_height)
     legend = Legend(scenario.key(pollutant))
     layout.legend_left = view.left + max(view.width(), min_map_room) + margin
     layout.width = max(layout.width, layout.legend_left + legend.width() + margin)
-    layout.height = view.top + max(view.height(), legend.height()) + margin
+    layout.height = view.top + max(view.height() + axis_height, legend.height()) + margin
     layout.sections.push(Section { pollutant, view, legend })
   }
 
@@ -42,11 +45,11 @@ fn weather(wind: Wind) -> Text {
   "Wind from {from}° at {wind.speed} m/s, stability class {wind.stability.name.upper_ascii()}"
 }
 
-fn draw_header(edit picture: Image, scenario: Scenario, left: Int) {
+fn draw_header(edit picture: Image, scenario: Scenario) {
   room = F32(min_map_room - 80)
   subtitle = "{weather(scenario.wind)}. Ground-level concentrations, in cells of {scenario.grid.cell_size} m."
-  theme.title.label(scenario.title, room).draw(edit picture, vec2(F32(left), 40))
-  theme.body.label(subtitle, room).draw(edit picture, vec2(F32(left), 72.5))
+  theme.title.label(scenario.title, room).draw(edit picture, vec2(F32(map_left), 40))
+  theme.body.label(subtitle, room).draw(edit picture, vec2(F32(map_left), 72.5))
   compass.draw(edit picture, vec2(F32(picture.width - margin - 36), 54), scenario.wind.from)
 }
 
@@ -63,12 +66,13 @@ fn draw_heading(edit picture: Image, view: View, key: Key, summary: Str) {
 pub fn draw(scenario: Scenario, map: AirMap) -> Image {
   layout = lay_out(scenario)
   var picture = Image.blank(layout.width, layout.height)
-  draw_header(edit picture, scenario, margin)
+  draw_header(edit picture, scenario)
   for section in layout.sections {
     view = section.view
     key = scenario.key(section.pollutant)
     draw_heading(edit picture, view, key, report.summary(key, map, section.pollutant))
     panel.draw_map(edit picture, view, map, section.pollutant, key)
+    axes.draw(edit picture, view)
     section.legend.draw(edit picture, layout.legend_left, view.top)
   }
 

@@ -9,6 +9,7 @@ const soft_ink = srgb(0x3c4450)
 pub const title = Style { size: 22, pen: Pen { color: ink, width: 3.1 } }
 pub const heading = Style { size: 16, pen: Pen { color: ink, width: 2.4 } }
 pub const body = Style { size: 11, pen: Pen { color: ink, width: 1.5 } }
+pub const note = Style { size: 10, pen: Pen { color: soft_ink, width: 1.4 } }
 
 pub const rule = Pen { color: soft_ink, width: 1 }
 pub const arrow = Pen { color: ink, width: 2 }

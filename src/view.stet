@@ -2,6 +2,7 @@
 import shading { Vec2, vec2 }
 import ./grid { Cell, Grid }
 import ./image { Area }
+import ./plume { WindPoint }
 
 // Each cell is a square of `zoom` pixels a side.
 pub data View { grid: Grid, left: Int, top: Int, zoom: Int }
@@ -31,6 +32,20 @@ pub fn View.cell_area(self, cell: Cell) -> Area {
 
 // `cells` is measured from the grid's top left corner.
 pub fn View.place(self, cells: Vec2) -> Vec2 { vec2(F32(@left), F32(@top)) + cells * F32(@zoom) }
+
+pub fn View.locate(self, point: WindPoint) -> Vec2 {
+  pin = @grid.pin()
+  cells = (point / F64(@grid.cell_size)).to_f32()
+  @place(vec2(F32(pin.column) + 0.5 + cells.x, F32(pin.row) + 0.5 - cells.y))
+}
+
+test "a cell's center is in the middle of its square" {
+  view = View(Grid { cell_size: 100 }, 7, 9)
+  cell = Cell { column: each(0, 20), row: each(0, 3, 14) }
+  area = view.cell_area(cell)
+  expect view.locate(view.grid.center(cell)) * 2
+    == vec2(F32(area.left + area.right), F32(area.top + area.bottom))
+}
 
 expect [1, 5, 50].map(cell_size => View(Grid { cell_size, downwind: 1500 }, 0, 0).zoom)
   == [1, 1, 13]

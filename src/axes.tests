@@ -1,0 +1,22 @@
+import ./grid { Grid }
+
+expect [5, 10, 1000].map(cell_size => tick_step(View {
+  grid: Grid { cell_size },
+  left: 0,
+  top: 0,
+  zoom: 1,
+})) == [500, 1000, 100_000]
+
+expect ticks(700, 1000, 500) == [-500, 0, 500, 1000]
+expect ticks(0, 0, 500) == [0]
+expect [tick_name(0, 500), tick_name(-1500, 500), tick_name(4000, 2000)] == ["0", "-1500 m", "4 km"]
+
+test "a tick is under the center of the cell at its distance" {
+  // Cells are 5 pixels wide, so 200 m is 100 pixels, and the pin is in the eleventh column.
+  grid = Grid { cell_size: 10, upwind: 100, downwind: 400, crosswind: 0 }
+  view = View { grid, left: 100, top: 10, zoom: 5 }
+  var picture = Image.blank(400, 60)
+  draw(edit picture, view)
+  inked = List.filled_by(300, x => 100 + x).filter(x => picture.get(x, 19) != [255, 255, 255])
+  expect inked == [152, 252, 352]
+}
