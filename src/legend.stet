@@ -3,6 +3,7 @@ import shading { vec2 }
 import ./bands { Thresholds }
 import ./image { Area, Image, pixel }
 import ./lettering { Label }
+import ./marks
 import ./pen { outline, polyline }
 import ./scenario { Key }
 import ./theme
@@ -11,7 +12,7 @@ const row_height = 22
 const swatch_width = 28
 const label_indent = swatch_width + 10
 
-type Symbol = band(Int) | limit
+type Symbol = band(Int) | limit | peak | stack
 
 data Row { symbol: Symbol, label: Label }
 
@@ -35,6 +36,8 @@ pub fn Legend.new(key: Key) -> Legend {
     rows.push(Row { symbol: :limit, label: theme.body.label("limit of {limit}") })
   }
 
+  rows.push(Row { symbol: :peak, label: theme.body.label("peak") })
+  rows.push(Row { symbol: :stack, label: theme.body.label("stack") })
   Legend { thresholds: key.thresholds, rows }
 }
 
@@ -63,10 +66,12 @@ pub fn Legend.draw(self, edit picture: Image, left: Int, top: Int) {
         picture.fill(swatch, pixel(bands.color(@thresholds, band)))
         theme.threshold.draw(edit picture, outline(swatch))
       }
-      :limit => for limit_pen in theme.limit_pens {
+      :limit => {
         sample = polyline([vec2(F32(left), middle), vec2(F32(left + swatch_width), middle)])
-        limit_pen.draw(edit picture, sample)
+        theme.limit.draw(edit picture, sample)
       }
+      :peak => marks.draw_peak(edit picture, vec2(F32(left + swatch_width / 2), middle))
+      :stack => marks.draw_stack(edit picture, vec2(F32(left + swatch_width / 2), middle))
     }
 
     row.label.draw(edit picture, vec2(F32(left + label_indent), middle))

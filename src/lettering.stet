@@ -100,6 +100,10 @@ pub fn Style.label(self, text: Str, room: F32 = F32.infinity()) -> Label {
   Label { shape: line, style: self }
 }
 
+pub fn Label.halo(self) -> Label {
+  Label { ..self, style: Style { ..@style, pen: @style.pen.halo() } }
+}
+
 fn Label.scale(self) -> F32 { @style.size / capital_height }
 
 pub fn Label.width(self) -> F32 { @shape.width * @scale() }

@@ -36,7 +36,8 @@ pub fn draw_map(edit picture: Image, view: View, map: AirMap, pollutant: Polluta
 
   if key.limit is some(limit) {
     line = contour(view, field, limit)
-    for limit_pen in theme.limit_pens { limit_pen.draw_within(edit picture, line, view.area()) }
+    theme.limit.halo().draw_within(edit picture, line, view.area())
+    theme.limit.draw_within(edit picture, line, view.area())
   }
 
   theme.rule.draw(edit picture, outline(view.area()))

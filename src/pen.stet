@@ -1,11 +1,14 @@
 // Antialiased lines. A pixel's center is half a unit right of and below its coordinates.
 import math { tau }
-import shading { Rgb, Vec2, direction, saturate, vec2 }
+import shading { Rgb, Vec2, direction, saturate, vec2, white }
 import ./image { Area, Image }
 
 pub data Segment { from: Vec2, to: Vec2 }
 
 pub data Pen { color: Rgb, width: F32 }
+
+// A wider white pen, to go under this one so that it shows against any band.
+pub fn Pen.halo(self) -> Pen { Pen { color: white, width: @width + 2 } }
 
 pub fn Segment.distance(self, point: Vec2) -> F32 {
   along = @to - @from

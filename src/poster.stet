@@ -5,6 +5,7 @@ import ./axes
 import ./compass
 import ./image { Image }
 import ./legend { Legend }
+import ./marks { StackMark }
 import ./mix { Pollutant }
 import ./panel
 import ./report
@@ -45,11 +46,27 @@ fn weather(wind: Wind) -> Text {
   "Wind from {from}° at {wind.speed} m/s, stability class {wind.stability.name.upper_ascii()}"
 }
 
-fn draw_header(edit picture: Image, scenario: Scenario) {
+fn stacks_in_view(scenario: Scenario, view: View) -> List<StackMark> {
+  frame = scenario.grid.frame(scenario.wind.from)
+  scenario.stacks
+    .map(stack => StackMark { name: stack.name, at: view.locate(stack.position(frame)) })
+    .filter(mark => view.shows(mark.at))
+}
+
+fn subtitle(scenario: Scenario, view: View) -> Text {
+  var line = "{weather(scenario.wind)}. Ground-level concentrations, in cells of {scenario.grid.cell_size} m."
+  unseen = scenario.stacks.size - stacks_in_view(scenario, view).size
+  if unseen > 0 {
+    line += " Includes {unseen.with_noun("stack", "stacks")} off the map."
+  }
+
+  line
+}
+
+fn draw_header(edit picture: Image, scenario: Scenario, view: View) {
   room = F32(min_map_room - 80)
-  subtitle = "{weather(scenario.wind)}. Ground-level concentrations, in cells of {scenario.grid.cell_size} m."
   theme.title.label(scenario.title, room).draw(edit picture, vec2(F32(map_left), 40))
-  theme.body.label(subtitle, room).draw(edit picture, vec2(F32(map_left), 72.5))
+  theme.body.label(subtitle(scenario, view), room).draw(edit picture, vec2(F32(map_left), 72.5))
   compass.draw(edit picture, vec2(F32(picture.width - margin - 36), 54), scenario.wind.from)
 }
 
@@ -66,13 +83,16 @@ fn draw_heading(edit picture: Image, view: View, key: Key, summary: Str) {
 pub fn draw(scenario: Scenario, map: AirMap) -> Image {
   layout = lay_out(scenario)
   var picture = Image.blank(layout.width, layout.height)
-  draw_header(edit picture, scenario)
+  draw_header(edit picture, scenario, layout.sections[0].view)
   for section in layout.sections {
     view = section.view
     key = scenario.key(section.pollutant)
     draw_heading(edit picture, view, key, report.summary(key, map, section.pollutant))
     panel.draw_map(edit picture, view, map, section.pollutant, key)
     axes.draw(edit picture, view)
+    peak =
+      map.peak(section.pollutant).map(index => view.locate(map.grid.center(map.grid.cell(index))))
+    marks.draw(edit picture, view, stacks_in_view(scenario, view), peak)
     section.legend.draw(edit picture, layout.legend_left, view.top)
   }
 

@@ -1,6 +1,6 @@
 import ./air_map { Stack }
 import ./bands { Level }
-import ./grid { Grid }
+import ./grid { Cell, Grid }
 import ./image { Pixel, pixel }
 
 const site = Scenario {
@@ -88,7 +88,7 @@ test "a limit's line is drawn only on its own map, and only if it's reached" {
   var scenario = copy site
   scenario.pollutants[1].limit = Level.of(limit)
   picture = draw(scenario, map_of(scenario))
-  blue = pixel(theme.limit_pens[1].color)
+  blue = pixel(theme.limit.color)
   expect lay_out(scenario).sections.map(section => count_pixels(picture, section.view, blue) > 0)
     == [false, is_reached, false]
 }
@@ -97,3 +97,34 @@ expect weather(site.wind) == "Wind from 250° at 3 m/s, stability class B"
 
 expect weather(Wind { speed: 0.5, from: 22.5, stability: :f })
   == "Wind from 22.5° at 0.5 m/s, stability class F"
+
+test "a stack is marked where it stands, and one that's off the map is mentioned" {
+  scenario = Scenario {
+    ..site,
+    wind: Wind { ..site.wind, from: 180 },
+    stacks: [
+      Stack { x: 300, y: 100, height: 30, rates: [0, 0, 0] },
+      Stack { x: 0, y: -1e8, height: 30, rates: [0, 0, 0] },
+    ],
+  }
+
+  // In a south wind, the first is one cell downwind of the pin, and three to its right.
+  view = lay_out(scenario).sections[0].view
+  area = view.cell_area(Cell { column: 3 + 1, row: 5 + 3 })
+  picture = draw(scenario, map_of(scenario))
+  expect picture.get(area.left + view.zoom / 2, area.top + view.zoom / 2)
+    == pixel(theme.arrow.color)
+  expect subtitle(scenario, view).ends_with("in cells of 100 m. Includes 1 stack off the map.")
+  expect subtitle(site, view).ends_with("in cells of 100 m.")
+}
+
+test "the peak's cell has a cross" {
+  map = map_of(site)
+  picture = draw(site, map)
+  for section in lay_out(site).sections {
+    view = section.view
+    area = view.cell_area(site.grid.cell(map.peak(section.pollutant) else panic("each is emitted")))
+    expect picture.get(area.left + view.zoom / 2 + 3, area.top + view.zoom / 2)
+      == pixel(theme.arrow.color)
+  }
+}

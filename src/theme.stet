@@ -1,5 +1,5 @@
 // The pens and lettering that the parts of the picture share.
-import shading { srgb, white }
+import shading { srgb }
 import ./lettering { Style }
 import ./pen { Pen }
 
@@ -14,6 +14,4 @@ pub const note = Style { size: 10, pen: Pen { color: soft_ink, width: 1.4 } }
 pub const rule = Pen { color: soft_ink, width: 1 }
 pub const arrow = Pen { color: ink, width: 2 }
 pub const threshold = Pen { color: srgb(0x3d2018), width: 1 }
-
-// A white line goes under the limit's, so that it shows against the darkest bands.
-pub const limit_pens = [Pen { color: white, width: 4.5 }, Pen { color: srgb(0x0b57d0), width: 2.8 }]
+pub const limit = Pen { color: srgb(0x0b57d0), width: 2.8 }

@@ -39,6 +39,10 @@ pub fn View.locate(self, point: WindPoint) -> Vec2 {
   @place(vec2(F32(pin.column) + 0.5 + cells.x, F32(pin.row) + 0.5 - cells.y))
 }
 
+pub fn View.shows(self, at: Vec2) -> Bool {
+  F32(@left) <= at.x <= F32(@right()) and F32(@top) <= at.y <= F32(@bottom())
+}
+
 test "a cell's center is in the middle of its square" {
   view = View(Grid { cell_size: 100 }, 7, 9)
   cell = Cell { column: each(0, 20), row: each(0, 3, 14) }
