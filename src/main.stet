@@ -25,6 +25,20 @@ claim before io.save(_, file, _) {
 
 claim never uses files except [files.read, io.save]
 
+// Says why the map mustn't be written there, if it mustn't.
+fn clash(options: Options) -> LogLine? {
+  if io.is_same_file(options.map.path(), options.scenario.path()) {
+    return "the map would overwrite the scenario"
+  }
+
+  // The peaks would end up after the picture's last pixel.
+  if io.is_same_file(options.map.path(), "/dev/stdout") {
+    return "the map can't go to standard output, since the peaks are printed there"
+  }
+
+  none
+}
+
 fn main() -> u8 {
   options = cli.read<Options>("plume") catch e { return cli.report(e) }
   source = io.read(options.scenario.path()) catch e { return io.report(bad_input, "plume: {e}") }
@@ -32,13 +46,11 @@ fn main() -> u8 {
     return io.report(bad_input, "plume: {options.scenario}: {e}")
   }
 
-  would_overwrite = io.is_same_file(options.scenario.path(), options.map.path()) catch e {
+  problem = clash(options) catch e {
     return io.report(lost_output, "plume: the map wasn't saved: {e}")
   }
 
-  if would_overwrite {
-    return io.report(bad_input, "plume: the map would overwrite the scenario")
-  }
+  if problem is some(reason) { return io.report(bad_input, "plume: {reason}") }
 
   map = air_map.compute(site.stacks, site.wind, site.grid)
   io.save(options.map.path(), poster.draw(site, map).to_ppm()) catch e {

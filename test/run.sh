@@ -32,6 +32,10 @@ size=$(head -n 2 map.ppm | tail -n 1)
 header_bytes=$(head -n 3 map.ppm | wc -c)
 [ "$(wc -c < map.ppm)" -eq $((header_bytes + 3 * ${size% *} * ${size#* })) ]
 
+expect_exit 2 "$PROGRAM" site.json /dev/stdout
+expect_text err "the map can't go to standard output"
+[ ! -s out ]
+
 expect_exit 2 "$PROGRAM" missing map.ppm
 expect_text err 'no such file or folder'
 
