@@ -1,6 +1,6 @@
 import ./air_map { Stack }
 import ./bands { Level }
-import ./grid { Cell, Grid }
+import ./grid { Cell, CellSize, Grid }
 import ./image { Pixel, pixel }
 
 const site = Scenario {
@@ -127,4 +127,34 @@ test "the peak's cell has a cross" {
     expect picture.get(area.left + view.zoom / 2 + 3, area.top + view.zoom / 2)
       == pixel(theme.arrow.color)
   }
+}
+
+// Only the grid's size is bounded here, to keep the test quick. test/largest.sh tries the largest.
+test "any scenario can be drawn, with no part overlapping the next" (
+  title: Text,
+  wind: Wind,
+  stacks: List<Stack>,
+  pollutants: [Key; 3],
+  cell_size: CellSize,
+  reaches: [u8; 3],
+) {
+  set_time_limit(120s)
+  grid = Grid {
+    cell_size,
+    upwind: Int(reaches[0] % 8) * cell_size,
+    downwind: Int(reaches[1] % 100) * cell_size,
+    crosswind: Int(reaches[2] % 8) * cell_size,
+  }
+
+  scenario = Scenario { title, wind, stacks, pollutants, grid }
+  picture = draw(scenario, map_of(scenario))
+  layout = lay_out(scenario)
+  var bottom = header_height
+  for section in layout.sections {
+    expect section.view.top > bottom and section.view.right() < layout.legend_left
+    expect layout.legend_left + section.legend.width() < picture.width
+    bottom = max(section.view.bottom(), section.view.top + section.legend.height())
+  }
+
+  expect bottom < picture.height
 }
