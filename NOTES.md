@@ -11,3 +11,16 @@
 4. A cell's band never falls as its concentration rises.
 5. A written file's length is its header plus three bytes for each pixel that the header declares.
 6. No cell is higher than the peak that's printed for its pollutant.
+
+## Other rules
+- A stack adds nothing to a cell that's less than a meter downwind of it, where the formula breaks down.
+- The grid never depends on the stacks. A stack that's off the map still counts, and the picture says how many there are.
+- Each reach is rounded up to whole cells, and can be at most 2000 of them, to bound memory.
+- So that every result is finite, wind speed is 0.01 to 1000 m/s, a height is at most 100 km, a rate at most 10⁹ g/s, a coordinate within 10⁸ m, a cell 1 m to 100 km and a reach at most 10,000 km. Angles are 0 to 360, with at most two decimal places.
+- A pollutant has 1 to 12 thresholds, since more colors couldn't be told apart. Thresholds and limits are above 0.
+- A field that the scenario doesn't define is refused, and not ignored.
+- A concentration that equals a threshold is in the band above it. A peak that equals its limit is within it.
+- Of equal peaks, the first in reading order is reported. A pollutant that's zero everywhere has no peak. A peak on the grid's edge comes with a warning that it may be higher outside.
+- Each cell is a square of one color, enlarged if the grid is coarse. Contours are interpolated between cells' centers, so they don't follow the squares' edges.
+- A title or a name that's too long is cut short in the picture. A stack's name is left off if it would cover another name or a mark. The font has Latin letters, digits and common punctuation, and draws a box for anything else.
+- The map can't be written over the scenario, or to standard output. A file is replaced whole or not at all.
