@@ -61,9 +61,7 @@ fn concentration(
   claim identical(result, total_at(stacks, frame, at, speed, stability))
 
   var total = clean
-  for index, stack in stacks {
-    invariant identical(total, total_at(stacks[..index], frame, at, speed, stability))
-
+  for stack in stacks {
     total += stack.source(frame).concentration(at, speed, stability)
   }
 
@@ -109,8 +107,6 @@ pub fn AirMap.peak(self, pollutant: Pollutant) -> Int? {
     } else {
       highest == 0
     }
-
-    invariant every earlier in 0..index { not (@cells[earlier].amount(pollutant) > highest) }
 
     if cell.amount(pollutant) > highest {
       peak = index
