@@ -1,11 +1,11 @@
 // The plume command. Only this module reads or writes anything.
 import cli
 import io
-import ./air_map
+import ./air_map { AirMap }
 import ./image { Image, is_whole_ppm }
 import ./poster
 import ./report
-import ./scenario
+import ./scenario { Scenario }
 
 // Maps the smoke from several stacks at ground level, and prints each pollutant's peak.
 data Options {
@@ -23,7 +23,49 @@ claim before io.save(_, file, _) {
   any Image.to_ppm(picture) returned _ { is_whole_ppm(file, picture.width, picture.height) }
 }
 
+// It was read from the file that the command line names.
+spec fn is_given_scenario(site: Scenario) -> Bool {
+  any cli.read<Options>(_, _, _, _, _) returned options {
+    any io.read(path, _) returned contents {
+      path == options.scenario.path() and any scenario.parse(source) returned parsed {
+        source == contents and identical(parsed, site)
+      }
+    }
+  }
+}
+
+// It was computed from all of the scenario's stacks, in its wind and on its grid.
+spec fn is_map_of(map: AirMap, site: Scenario) -> Bool {
+  any air_map.compute(stacks, wind, grid) returned computed {
+    identical(computed, map)
+      and identical(stacks, site.stacks)
+      and identical(wind, site.wind)
+      and identical(grid, site.grid)
+  }
+}
+
+// What's saved is the picture of that scenario's map, and what's printed is that map's peaks.
+claim before io.save(_, file, _) {
+  any poster.draw(site, map) returned picture {
+    is_given_scenario(site) and is_map_of(map, site) and file == picture.to_ppm()
+  }
+}
+
+claim before io.write_stdout(printed) {
+  any report.peaks(site, map) returned lines {
+    is_given_scenario(site) and is_map_of(map, site) and printed == lines.bytes
+  }
+}
+
+// The picture goes where it was asked for, and only once that's known not to be the scenario.
+claim before io.save(path, _, _) {
+  any cli.read<Options>(_, _, _, _, _) returned options {
+    path == options.map.path() and io.is_same_file(path, options.scenario.path()) returned false
+  }
+}
+
 claim never uses files except [files.read, io.save]
+claim never uses Stdout except [cli.read, cli.report, io.write_stdout]
 
 // Says why the map mustn't be written there, if it mustn't.
 fn clash(options: Options) -> LogLine? {
@@ -40,6 +82,14 @@ fn clash(options: Options) -> LogLine? {
 }
 
 fn main() -> u8 {
+  // A run that succeeds has saved the picture and printed the peaks, unless it only gave help.
+  claim if result == 0 {
+    after cli.read<Options> returned _ { io.save returned _ and io.write_stdout returned _ }
+  }
+
+  // The scenario is read once, so the picture and the peaks can't be of two versions of it.
+  claim io.read.calls.size <= 1 and scenario.parse.calls.size <= 1
+
   options = cli.read<Options>("plume") catch e { return cli.report(e) }
   source = io.read(options.scenario.path()) catch e { return io.report(bad_input, "plume: {e}") }
   site = scenario.parse(source) catch e {

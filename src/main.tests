@@ -75,6 +75,17 @@ test "the file has three bytes for each pixel that its header declares" with sce
   })
 }
 
+test "the scenario's picture replaces an older and longer file" with scenarios {
+  with_tool(() => {
+    given = scenario.parse(site)
+    picture = poster.draw(given, air_map.compute(given.stacks, given.wind, given.grid)).to_ppm()
+    write_file("map.ppm", List.filled(picture.size + 1, u8(0)))
+    expect run_command("site.json map.ppm").exit_code == 0
+    is_that_picture = read_file_bytes("map.ppm") == picture
+    expect is_that_picture
+  })
+}
+
 test "the scenario is never overwritten" with scenarios {
   with_tool(() => {
     expect run_command("site.json ./site.json")
@@ -89,5 +100,13 @@ test "a map that can't be saved is reported" with scenarios {
       exit_code: 3,
       stderr: "plume: the map wasn't saved: \"none/map.ppm\": no such file or folder\n",
     }
+  })
+}
+
+test "an older map is replaced whole or not at all" with scenarios {
+  set_time_limit(120s)
+  with_tool(() => {
+    write_file("map.ppm", "an older map")
+    scenarios.check_all_or_nothing("site.json map.ppm")
   })
 }

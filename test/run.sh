@@ -36,6 +36,11 @@ expect_exit 2 "$PROGRAM" site.json /dev/stdout
 expect_text err "the map can't go to standard output"
 [ ! -s out ]
 
+if [ -c /dev/full ]; then
+  expect_exit 3 sh -c '"$PROGRAM" site.json map.ppm > /dev/full'
+  expect_text err "the peaks weren't printed"
+fi
+
 expect_exit 2 "$PROGRAM" missing map.ppm
 expect_text err 'no such file or folder'
 
