@@ -3,7 +3,7 @@ import json { Json }
 import vectors { vec2 }
 import ./grid { Bearing, Coordinate, Frame, Grid }
 import ./mix { Mix, Pollutant, clean }
-import ./plume { Height, Source, Speed, Stability, WindPoint }
+import ./plume { Height, Source, Speed, Stability, WindPoint, is_on_site }
 
 pub type Rate = F64 where 0 <= it <= 1e9, "must be from 0 to 1000000000 grams a second"
 
@@ -20,6 +20,8 @@ pub data Wind is Json { speed: Speed, from: Bearing, stability: Stability }
 
 pub type AirMap { pub readonly grid: Grid, pub readonly cells: List<Mix> }
   claim @cells.size == @grid.cell_count()
+  // Every concentration is a finite number, and none is negative.
+  claim every cell in @cells { cell.is_within(1e50) }
 
 pub fn Stack.position(self, frame: Frame) -> WindPoint { frame.from_plan(vec2(@x, @y)) }
 
@@ -59,9 +61,12 @@ fn concentration(
   stability: Stability,
 ) -> Mix {
   claim identical(result, total_at(stacks, frame, at, speed, stability))
+  claim if is_on_site(at) { result.is_within(1e50) }
 
   var total = clean
-  for stack in stacks {
+  for count, stack in stacks {
+    invariant if is_on_site(at) { total.is_within(F64(count) * 2e32) }
+
     total += stack.source(frame).concentration(at, speed, stability)
   }
 
@@ -129,11 +134,11 @@ pub proof fn maps_add_up(stacks: [Stack], wind: Wind, grid: Grid, index: Int) {
   require stacks.size > 0, 0 <= index < grid.cell_count()
 
   spec last = stacks.size - 1
-  claim identical(
-    compute(stacks, wind, grid).cells[index],
-    compute(stacks[..last], wind, grid).cells[index]
-      + compute(stacks[last..], wind, grid).cells[index],
-  )
+  claim if compute(stacks, wind, grid) returns whole
+      and compute(stacks[..last], wind, grid) returns others
+      and compute(stacks[last..], wind, grid) returns alone {
+    identical(whole.cells[index], others.cells[index] + alone.cells[index])
+  }
 
   frame = grid.frame(wind.from)
   at = grid.center(grid.cell(index))
@@ -155,10 +160,10 @@ pub proof fn turning_changes_nothing(
   require ((from - wind.from) - (rotation - grid.rotation)) % 360 == 0
   require 0 <= index < grid.cell_count()
 
-  claim identical(
-    compute(stacks, Wind { ..wind, from }, Grid { ..grid, rotation }).cells[index],
-    compute(stacks, wind, grid).cells[index],
-  )
+  claim if compute(stacks, wind, grid) returns map
+      and compute(stacks, Wind { ..wind, from }, Grid { ..grid, rotation }) returns turned {
+    identical(turned.cells[index], map.cells[index])
+  }
 }
 
 pub proof fn upwind_cells_are_clean(stacks: [Stack], wind: Wind, grid: Grid, index: Int) {
@@ -167,5 +172,5 @@ pub proof fn upwind_cells_are_clean(stacks: [Stack], wind: Wind, grid: Grid, ind
     grid.center(grid.cell(index)).x < stack.position(grid.frame(wind.from)).x
   }
 
-  claim compute(stacks, wind, grid).cells[index] == clean
+  claim if compute(stacks, wind, grid) returns map { map.cells[index] == clean }
 }

@@ -116,6 +116,15 @@ test "the strongest source in the calmest air is finite at its nearest cell" {
   expect 1e19 < map.cells[3 * 13 + 3].first < 1e20
 }
 
+test "the far corners of the plan and of the widest grid can be computed" {
+  far: Coordinate = each(-1e8, 1e8)
+  reach = 10_000_000
+  grid = Grid { x: far, y: far, cell_size: 100_000, upwind: reach, downwind: reach, crosswind: 0 }
+  stacks = [Stack { x: -far, y: -far, height: each(0.0, 100_000.0), rates: [1e9, 1e9, 1e9] }]
+  map = compute(stacks, Wind { speed: 0.01, from: 225, stability: each(Stability.all) }, grid)
+  for cell in map.cells { expect cell.first.is_finite() and (far > 0 or cell == clean) }
+}
+
 test "each pollutant has its own peak, and one that nobody emits has none" {
   stacks = [
     Stack { x: 0, y: 200, height: 0, rates: [5, 1, 0] },

@@ -2,7 +2,7 @@
 import json { Json }
 import vectors { Vec2, vec2 }
 import extra/space
-import ./plume { WindPoint }
+import ./plume { WindPoint, is_on_site }
 
 // Angles are exact, so that turning two of them by the same amount keeps their difference exactly.
 pub type Degrees = Decimal(2)
@@ -56,20 +56,28 @@ pub fn Grid.is_on_edge(self, cell: Cell) -> Bool {
 }
 
 pub fn Grid.center(self, cell: Cell) -> WindPoint {
+  claim if 0 <= cell.column < @columns() and 0 <= cell.row < @rows() { is_on_site(result) }
+
   pin = @pin()
   vec2(F64((cell.column - pin.column) * @cell_size), F64((pin.row - cell.row) * @cell_size))
 }
 
+// A cosine and a sine. The prover can't follow those, so this is checked as a Frame is made.
+type Direction = Vec2<F64> where -1 <= it.x <= 1 and -1 <= it.y <= 1
+
 // Converts between the site plan and the wind's frame, whose origin is the grid's pin.
-pub type Frame { origin: PlanPoint, downwind: Vec2<F64> }
+pub type Frame { origin: PlanPoint, downwind: Direction }
+  claim -1e8 <= @origin.x <= 1e8 and -1e8 <= @origin.y <= 1e8
 
 pub fn Grid.frame(self, wind_from: Bearing) -> Frame {
   // A wind from the plan's west, at 270 degrees, blows along the plan's x axis.
   angle = Degrees.units((270 - wind_from + @rotation).units.floor_mod(Degrees(360).units))
-  Frame { origin: vec2(@x, @y), downwind: space.direction_from_degrees(F64(angle)) }
+  Frame { origin: vec2(@x, @y), downwind: Direction(space.direction_from_degrees(F64(angle))) }
 }
 
 pub fn Frame.from_plan(self, point: PlanPoint) -> WindPoint {
+  claim if -1e8 <= point.x <= 1e8 and -1e8 <= point.y <= 1e8 { is_on_site(result) }
+
   (point - @origin).rotate(vec2(@downwind.x, -@downwind.y))
 }
 

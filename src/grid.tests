@@ -37,3 +37,11 @@ test "a point comes back from the wind's frame" (
   frame = Grid { x: 300, y: -40, rotation }.frame(wind_from)
   expect (frame.to_plan(frame.from_plan(vec2(x, y))) - vec2(x, y)).length() < 1e-6
 }
+
+test "every wind that can be given blows the way that trigonometry says" {
+  for hundredths in 0..=36_000 {
+    toward = (F64(hundredths) / 100 + 180).to_radians()
+    downwind = Grid {}.frame(Bearing(Degrees.units(hundredths))).to_plan(vec2(1, 0))
+    expect (downwind - vec2(toward.sin(), toward.cos())).length() < 1e-12
+  }
+}

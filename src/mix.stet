@@ -17,6 +17,11 @@ pub fn Mix.amount(self, pollutant: Pollutant) -> F64 {
   }
 }
 
+// Each amount is from 0 to `most`, which one that isn't a number can't be.
+pub spec fn Mix.is_within(self, most: F64) -> Bool {
+  0 <= @first <= most and 0 <= @second <= most and 0 <= @third <= most
+}
+
 pub proof fn mixes_add_pollutant_by_pollutant(a: Mix, b: Mix, pollutant: Pollutant) {
   claim identical((a + b).amount(pollutant), a.amount(pollutant) + b.amount(pollutant))
 }

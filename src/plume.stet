@@ -7,6 +7,11 @@ import ./mix { Mix, clean }
 // Meters in the wind's frame: x runs downwind, and y to the left of someone who faces that way.
 pub type WindPoint = Vec2<F64>
 
+// Every stack and every cell is this close to the wind frame's origin.
+pub spec fn is_on_site(point: WindPoint) -> Bool {
+  -1e9 <= point.x <= 1e9 and -1e9 <= point.y <= 1e9
+}
+
 // These ranges are far wider than any real site needs. They keep every concentration finite.
 pub type Speed = F64 where 0.01 <= it <= 1000, "must be from 0.01 to 1000 meters a second"
 pub type Height = F64 where 0 <= it <= 100_000, "must be from 0 to 100000 meters"
@@ -37,6 +42,10 @@ const nearest_meters = 1.0
 
 // Briggs's 1973 formulas for open country, x meters downwind.
 fn spread(stability: Stability, x: F64) -> Spread {
+  claim if 1 <= x <= 3e9 {
+    1e-5 <= result.sideways <= 1e9 and 1e-9 <= result.vertical <= 1e9
+  }
+
   (sideways_slope, vertical) = match stability {
     :a => (0.22, 0.20 * x)
     :b => (0.16, 0.12 * x)
@@ -49,10 +58,23 @@ fn spread(stability: Stability, x: F64) -> Spread {
   Spread { sideways: sideways_slope * x / (1 + 0.0001 * x).sqrt(), vertical }
 }
 
+type Fraction = F64 where 0 <= it <= 1
+
+// The prover can't follow `exp`, so its range is checked on every call.
+fn decay(exponent: F64) -> Fraction { Fraction(exponent.exp()) }
+
 // The ground reflects the plume, which doubles it there. That's why this divides by pi, not 2 pi.
 pub fn Source.concentration(self, at: WindPoint, speed: Speed, stability: Stability) -> Mix {
   // No smoke travels against the wind.
   claim if at.x < @at.x { identical(result, clean) }
+
+  // This bound is loose. It's here to show that each amount is a finite number, and isn't negative.
+  claim if is_on_site(at) and is_on_site(@at) and @rates.is_within(1e9) { result.is_within(1e32) }
+
+  // So only a fault in `exp` itself could fail the check in `decay`.
+  claim before decay(exponent) {
+    if is_on_site(at) and is_on_site(@at) { exponent <= 0 }
+  }
 
   offset = at - @at
   if offset.x < nearest_meters { return clean }
@@ -61,6 +83,6 @@ pub fn Source.concentration(self, at: WindPoint, speed: Speed, stability: Stabil
   aside = offset.y / sideways
   below = @height / vertical
   seconds_per_cubic_meter =
-    (-(aside * aside + below * below) / 2).exp() / (pi * speed * sideways * vertical)
+    decay(-(aside * aside + below * below) / 2) / (pi * speed * sideways * vertical)
   @rates * (seconds_per_cubic_meter * micrograms_per_gram)
 }

@@ -56,3 +56,10 @@ test "a taller stack never makes the air at ground level worse" (
   under_shorter = source(min(a, b)).concentration(at, speed, stability).first
   expect 0 <= under_taller <= under_shorter
 }
+
+test "the check on exp passes for any exponent that isn't positive" (size: F64) {
+  if not size.is_nan() { expect 0 <= decay(-size.abs()) <= 1 }
+}
+
+expect [0.0, -0.0, -5e-324, -1e-17, -746.0, -F64.infinity()].map(exponent => F64(decay(exponent)))
+  == [1, 1, 1, 1, 0, 0]
