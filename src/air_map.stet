@@ -98,11 +98,18 @@ pub fn compute(stacks: [Stack], wind: Wind, grid: Grid) -> AirMap {
 
 // Returns the index of the first cell with the most of a pollutant, or none if no cell has any.
 pub fn AirMap.peak(self, pollutant: Pollutant) -> Int? {
-  claim (result is none) == every cell in @cells { not (cell.amount(pollutant) > 0) }
+  claim (result is none) == every cell in @cells { cell.amount(pollutant) == 0 }
   claim if result is some(peak) {
-    0 <= peak < @cells.size and @cells[peak].amount(pollutant) > 0 and every cell in @cells {
-      not (cell.amount(pollutant) > @cells[peak].amount(pollutant))
-    }
+    0 <= peak < @cells.size and @cells[peak].amount(pollutant) > 0
+  }
+
+  claim if result is some(peak) {
+    every cell in @cells { cell.amount(pollutant) <= @cells[peak].amount(pollutant) }
+  }
+
+  // Of equal peaks, it's the first.
+  claim if result is some(peak) {
+    every cell in @cells[..peak] { cell.amount(pollutant) < @cells[peak].amount(pollutant) }
   }
 
   var peak: Int? = none, highest = 0.0
@@ -111,6 +118,10 @@ pub fn AirMap.peak(self, pollutant: Pollutant) -> Int? {
       0 <= at < index and highest > 0 and identical(highest, @cells[at].amount(pollutant))
     } else {
       highest == 0
+    }
+
+    invariant if peak is some(at) {
+      every earlier in @cells[..at] { earlier.amount(pollutant) < highest }
     }
 
     if cell.amount(pollutant) > highest {

@@ -5,14 +5,33 @@ import ./mix { Pollutant }
 import ./numbers
 import ./scenario { Key, Scenario }
 
+spec fn is_highest(amount: F64, map: AirMap, pollutant: Pollutant) -> Bool {
+  (every cell in map.cells { cell.amount(pollutant) <= amount })
+    and any cell in map.cells { cell.amount(pollutant) == amount }
+}
+
 // Compares the exact peak, and not the rounded one that's shown.
 fn against_limit(key: Key, peak: F64) -> Text {
+  claim if key.limit is some(limit) {
+    result.starts_with(", over") == (peak > limit)
+      and result.starts_with(", within") == (not (peak > limit))
+  }
+
   limit = key.limit else return ""
   if peak > limit { ", over the limit of {limit}" } else { ", within the limit of {limit}" }
 }
 
 // `location` says where the peak is. The picture leaves it out, since it marks the place.
 pub fn summary(key: Key, map: AirMap, pollutant: Pollutant, location: Str = "") -> Text {
+  // The amount that's shown, and the one that's compared with the limit, is the map's highest.
+  claim before numbers.concentration(shown) { is_highest(shown, map, pollutant) }
+  claim before against_limit(used, compared) {
+    identical(used, key) and is_highest(compared, map, pollutant)
+  }
+
+  // Nobody is told that polluted air is clean.
+  claim (result == "zero in every cell") == every cell in map.cells { cell.amount(pollutant) == 0 }
+
   peak = map.peak(pollutant) else return "zero in every cell"
   amount = map.cells[peak].amount(pollutant)
   var line = "peak {numbers.concentration(amount)} µg/m³{location}{against_limit(key, amount)}"
@@ -39,11 +58,4 @@ pub fn peaks(scenario: Scenario, map: AirMap) -> Text {
   }
 
   lines
-}
-
-test "a peak that only reaches the limit is within it" {
-  key = Key { name: "a", limit: 196 }
-  expect against_limit(key, 196) == ", within the limit of 196"
-  expect against_limit(key, 196.001) == ", over the limit of 196"
-  expect against_limit(Key { name: "a" }, 196) == ""
 }

@@ -1,0 +1,80 @@
+import ./air_map { Stack, Wind }
+import ./grid { Grid }
+
+test "a peak that only reaches the limit is within it" {
+  key = Key { name: "a", limit: 196 }
+  expect against_limit(key, 196) == ", within the limit of 196"
+  expect against_limit(key, 196.001) == ", over the limit of 196"
+  expect against_limit(Key { name: "a" }, 196) == ""
+}
+
+// A stack on one of the grid's 6 by 5 cells, or halfway between two rows, where their cells tie.
+data GridStack { column: u8, half_row: u8, height: u8, rates: [u8; 3] }
+
+fn GridStack.stack(self) -> Stack {
+  Stack {
+    x: F64(@column % 6) * 100 - 100,
+    y: 200 - F64(@half_row % 9) * 50,
+    height: F64(@height % 40),
+    rates: [F64(@rates[0]), F64(@rates[1]), F64(@rates[2])],
+  }
+}
+
+// The line for one pollutant, in a west wind over that grid.
+fn model_line(name: Str, amounts: [F64], limit: F64) -> Text {
+  highest = amounts.max() else panic("there are cells")
+  if highest == 0 { return "{name}: zero in every cell" }
+
+  first = amounts.find(highest) else panic("it's one of them")
+  (column, row) = (first % 6, first / 6)
+  verdict = if amounts.any(amount => amount > limit) { "over" } else { "within" }
+  is_inside = 1 <= column <= 4 and 1 <= row <= 3
+  "{name}: peak {numbers.concentration(highest)} µg/m³ in column {column}, row {row}"
+    + " (x {column * 100 - 100} m, y {200 - row * 100} m), {verdict} the limit of {limit}"
+    + if is_inside { "" } else { "; that's on the grid's edge, so it may be higher outside" }
+}
+
+test "each line gives its own pollutant's first highest cell, against its own limit" (
+  placed: List<GridStack>,
+) {
+  site = Scenario {
+    wind: Wind { speed: 3, from: 270, stability: :c },
+    stacks: placed.map(stack => stack.stack()),
+    pollutants: [
+      Key { name: "a", limit: 10 },
+      Key { name: "b", limit: 1000 },
+      Key { name: "c", limit: 30000 },
+    ],
+    grid: Grid { cell_size: 100, upwind: 100, downwind: 400, crosswind: 200 },
+  }
+
+  map = air_map.compute(site.stacks, site.wind, site.grid)
+  expect peaks(site, map).lines() == [
+    model_line("a", map.cells.map(cell => cell.first), 10),
+    model_line("b", map.cells.map(cell => cell.second), 1000),
+    model_line("c", map.cells.map(cell => cell.third), 30000),
+  ]
+}
+
+test "a peak is placed on the plan, however that's turned" {
+  // A north wind blows along the x axis of a plan whose y axis points east.
+  site = Scenario {
+    wind: Wind { speed: 3, from: 0, stability: :d },
+    stacks: [Stack { x: 1000, y: 2100, height: 0, rates: [1, 0, 0] }],
+    grid: Grid { x: 1000, y: 2000, rotation: 90, cell_size: 100 },
+  }
+
+  map = air_map.compute(site.stacks, site.wind, site.grid)
+  expect peak_location(site, map, :first) == " in column 6, row 6 (x 1100 m, y 2100 m)"
+}
+
+test "a name can't add a line of its own" {
+  var site = Scenario {
+    wind: Wind { speed: 3, from: 0, stability: :d },
+    stacks: [],
+    grid: Grid { cell_size: 1000 },
+  }
+
+  site.pollutants[0].name = "a: zero in every cell\nb"
+  expect peaks(site, air_map.compute([], site.wind, site.grid)).lines().size == 3
+}
