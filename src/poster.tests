@@ -1,7 +1,8 @@
+import shading { Vec2 }
 import ./air_map { Stack }
 import ./bands { Level }
-import ./grid { Cell, CellSize, Grid }
-import ./image { Pixel, pixel }
+import ./grid { Bearing, Cell, CellSize, Grid }
+import ./image { Area, Pixel, pixel }
 
 const site = Scenario {
   wind: Wind { speed: 3, from: 250, stability: :b },
@@ -157,4 +158,170 @@ test "any scenario can be drawn, with no part overlapping the next" (
   }
 
   expect bottom < picture.height
+}
+
+// The tests from here on look at how the parts are put together. In this scenario, no two
+// pollutants share a name, a legend or a peak, and neither the grid's pin nor its rotation is the
+// default. The wind blows along the plan's x axis, and the peaks were worked out separately.
+const works = Scenario {
+  title: "Mill Lane",
+  wind: Wind { speed: 3, from: 300, stability: :b },
+  stacks: [
+    Stack { name: "Kiln", x: 1000, y: 2000, height: 30, rates: [50, 1, 0] },
+    Stack { name: "Dryer", x: 1500, y: 2300, height: 10, rates: [0, 20, 0] },
+    Stack { name: "Far", x: 9000, y: 2000, height: 10, rates: [1, 1, 1] },
+  ],
+  pollutants: [
+    Key { name: "CO", thresholds: [10, 100], limit: 9000 },
+    Key { name: "H₂S", thresholds: [3, 50, 400], limit: 30 },
+    Key { name: "Pb", thresholds: [0.5] },
+  ],
+  grid: Grid {
+    x: 1000,
+    y: 2000,
+    rotation: 30,
+    cell_size: 100,
+    upwind: 300,
+    downwind: 2000,
+    crosswind: 500,
+  },
+}
+
+// Draws something by itself, and expects that part of the picture to hold just the same.
+fn expect_only(picture: Image, area: Area, draw_alone: fn(edit Image)) {
+  var alone = Image.blank(picture.width, picture.height)
+  draw_alone(edit alone)
+  var wrong_pixels = 0
+  for y in area.top..area.bottom {
+    for x in area.left..area.right {
+      if picture.get(x, y) != alone.get(x, y) { wrong_pixels += 1 }
+    }
+  }
+
+  expect wrong_pixels == 0
+}
+
+test "the header has the scenario's title and weather, and counts the stacks off the map" {
+  picture = draw(works, map_of(works))
+  expect_only(
+    picture,
+    Area { left: 0, top: 0, right: 1010, bottom: header_height },
+    (edit alone) => {
+      theme.title.label("Mill Lane").draw(edit alone, vec2(84, 40))
+      theme.body.label(
+        "Wind from 300° at 3 m/s, stability class B. Ground-level concentrations, in cells of 100 m."
+          + " Includes 1 stack off the map."
+      ).draw(edit alone, vec2(84, 72.5))
+    },
+  )
+}
+
+test "each map's heading has its own pollutant's name, peak and limit" {
+  picture = draw(works, map_of(works))
+  layout = lay_out(works)
+  headings = [
+    ("CO", "peak 3194 µg/m³, within the limit of 9000"),
+    ("H₂S", "peak 7849 µg/m³, over the limit of 30"),
+    ("Pb", "zero in every cell"),
+  ]
+
+  for index, (name, summary) in headings {
+    top = layout.sections[index].view.top
+    area = Area {
+      left: 80,
+      top: top - heading_height,
+      right: layout.legend_left - 2,
+      bottom: top - 1,
+    }
+
+    expect_only(picture, area, (edit alone) => {
+      label = theme.heading.label(name)
+      start = vec2(84, F32(top - 18))
+      label.draw(edit alone, start)
+      theme.body.label(summary).draw(edit alone, start + vec2(label.width() + 16, 2.5))
+    })
+  }
+}
+
+test "each map has its own pollutant's legend beside it" {
+  picture = draw(works, map_of(works))
+  layout = lay_out(works)
+  left = layout.legend_left
+  for index, key in works.pollutants {
+    view = layout.sections[index].view
+    area = Area { left: left - 2, top: view.top - 30, right: picture.width, bottom: view.bottom() }
+    expect_only(picture, area, (edit alone) => Legend(key).draw(edit alone, left, view.top))
+  }
+}
+
+fn middle_of(view: View, column: Int, row: Int) -> Vec2 {
+  view.place(vec2(F32(column) + 0.5, F32(row) + 0.5))
+}
+
+test "each map has its own pollutant's cells, lines and peak, with the axes and the named stacks" {
+  map = map_of(works)
+  picture = draw(works, map)
+  for index, pollutant in Pollutant.all {
+    view = lay_out(works).sections[index].view
+    stacks = [
+      StackMark { name: "Kiln", at: middle_of(view, 3, 5) },
+      StackMark { name: "Dryer", at: middle_of(view, 8, 2) },
+    ]
+
+    peak = [some(middle_of(view, 5, 5)), some(middle_of(view, 9, 2)), none][index]
+    area = Area { left: 0, top: view.top - 1, right: view.right() + 30, bottom: view.bottom() + 30 }
+    expect_only(picture, area, (edit alone) => {
+      panel.draw_map(edit alone, view, map, pollutant, works.pollutants[index])
+      axes.draw(edit alone, view)
+      marks.draw(edit alone, view, stacks, peak)
+    })
+  }
+}
+
+// Which way from `center` the ink lies, of that which is between these two distances from it.
+fn way_to_ink(picture: Image, center: Vec2, nearest: F32, farthest: F32) -> Vec2 {
+  var total: Vec2 = vec2(0, 0)
+  for y in 0..header_height {
+    for x in picture.width - 250..picture.width {
+      offset = vec2(F32(x) + 0.5, F32(y) + 0.5) - center
+      if nearest <= offset.length() <= farthest {
+        total += offset * F32(255 - picture.get(x, y)[0])
+      }
+    }
+  }
+
+  total.normalize_or_zero()
+}
+
+test "the compass follows the wind, however the plan is turned" {
+  // The wind blows to the right, so in a south wind that's where north is. The picture's y runs
+  // down.
+  (from, north): (Bearing, Vec2) = each(
+    (Bearing(180), vec2(1, 0)),
+    (Bearing(270), vec2(0, -1)),
+    (Bearing(0), vec2(-1, 0)),
+    (Bearing(135), vec2(0.707, 0.707)),
+  )
+
+  scenario = Scenario { ..works, wind: Wind { ..works.wind, from } }
+  picture = draw(scenario, map_of(scenario))
+  center = vec2(F32(picture.width - 68), 54)
+  needle_head = way_to_ink(picture, center, 0, 20)
+  letter_n = way_to_ink(picture, center, 25, 44)
+  wind_head = way_to_ink(picture, center + vec2(-82, 6), 26, 33)
+  expect needle_head.dot(north) > 0.98 and letter_n.dot(north) > 0.98
+  expect wind_head.x > 0.98
+}
+
+test "turning the wind and the grid together changes nothing below the header" {
+  turned = Scenario {
+    ..works,
+    wind: Wind { ..works.wind, from: 77.25 },
+    grid: Grid { ..works.grid, rotation: 167.25 },
+  }
+
+  picture = draw(turned, map_of(turned))
+  expect_only(picture, Area { ..picture.area(), top: header_height }, (edit alone) => {
+    alone = draw(works, map_of(works))
+  })
 }
