@@ -1,4 +1,6 @@
 import ./grid { Grid }
+import ./image { Area }
+import ./pixels { expect_only }
 
 expect [5, 10, 1000].map(cell_size => tick_step(View {
   grid: Grid { cell_size },
@@ -19,4 +21,25 @@ test "a tick is under the center of the cell at its distance" {
   draw(edit picture, view)
   inked = List.filled_by(300, x => 100 + x).filter(x => picture.get(x, 19) != [255, 255, 255])
   expect inked == [152, 252, 352]
+}
+
+test "each tick is labeled with its distance from the pin" {
+  // Cells are 5 pixels wide, and the center of the pin's is at (202.5, 122.5).
+  grid = Grid { cell_size: 10, upwind: 200, downwind: 400, crosswind: 200 }
+  view = View { grid, left: 100, top: 20, zoom: 5 }
+  var picture = Image.blank(450, 260)
+  draw(edit picture, view)
+  expect_only(picture, Area { ..picture.area(), top: 233 }, (edit alone) => {
+    for i, name in ["-200 m", "0", "200 m", "400 m"] {
+      theme.note.label(name).draw(edit alone, vec2(102.5 + 100 * F32(i), 241.5), :middle)
+    }
+  })
+
+  expect_only(picture, Area { left: 0, top: 0, right: 100, bottom: 233 }, (edit alone) => {
+    for i, name in ["200 m", "0", "200 m"] {
+      y = 22.5 + 100 * F32(i)
+      theme.rule.draw(edit alone, polyline([vec2(99, y), vec2(94, y)]))
+      theme.note.label(name).draw(edit alone, vec2(89, y), :end)
+    }
+  })
 }

@@ -43,3 +43,8 @@ test "a contour crosses between two neighbors just if they're on opposite sides 
 }
 
 fn center_of(index: Int) -> Vec2 { vec2(F32(index % 4) + 0.5, F32(index / 4) + 0.5) }
+
+test "a cell that's exactly at the level is inside its contour, as it's in the band above" {
+  expect Field { columns: 2, rows: 1, values: [0, 8] }.contour(8).size == 2
+  expect Field { columns: 2, rows: 1, values: [8, 9] }.contour(8).is_empty()
+}

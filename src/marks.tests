@@ -1,4 +1,5 @@
 import ./grid { Grid }
+import ./pixels { expect_only }
 
 const whole_map = View(Grid {}, 0, 0)
 
@@ -29,4 +30,23 @@ test "no name covers another, or a stack" (places: List<(u8, u8)>) {
     expect spots.count(other => other.overlaps(spot)) == 1
     expect not stacks.any(stack => Spot { center: stack.at, reach: vec2(6, 6) }.overlaps(spot))
   }
+}
+
+test "every stack is drawn, with its own name" {
+  stacks = [
+    kiln(100, 20),
+    StackMark { name: "", at: vec2(150, 50) },
+    StackMark { name: "Dryer", at: vec2(100, 80) },
+  ]
+  var picture = Image.blank(200, 100)
+  draw(edit picture, whole_map, stacks, vec2(180, 20))
+  expect_only(picture, picture.area(), (edit alone) => {
+    for (name, y) in [("Kiln", F32(20)), ("Dryer", F32(80))] {
+      label = theme.body.label(name)
+      label.draw(edit alone, vec2(100 - (label.width() / 2 + 2 + 8), y), :middle)
+    }
+
+    for stack in stacks { draw_stack(edit alone, stack.at) }
+    draw_peak(edit alone, vec2(180, 20))
+  })
 }

@@ -3,6 +3,7 @@ import ./air_map { Stack }
 import ./bands { Level }
 import ./grid { Bearing, Cell, CellSize, Grid }
 import ./image { Area, Pixel, pixel }
+import ./pixels { expect_only }
 
 const site = Scenario {
   wind: Wind { speed: 3, from: 250, stability: :b },
@@ -185,20 +186,6 @@ const works = Scenario {
     downwind: 2000,
     crosswind: 500,
   },
-}
-
-// Draws something by itself, and expects that part of the picture to hold just the same.
-fn expect_only(picture: Image, area: Area, draw_alone: fn(edit Image)) {
-  var alone = Image.blank(picture.width, picture.height)
-  draw_alone(edit alone)
-  var wrong_pixels = 0
-  for y in area.top..area.bottom {
-    for x in area.left..area.right {
-      if picture.get(x, y) != alone.get(x, y) { wrong_pixels += 1 }
-    }
-  }
-
-  expect wrong_pixels == 0
 }
 
 test "the header has the scenario's title and weather, and counts the stacks off the map" {
