@@ -22,5 +22,5 @@
 - A concentration that equals a threshold is in the band above it. A peak that equals its limit is within it.
 - Of equal peaks, the first in reading order is reported. A pollutant that's zero everywhere has no peak. A peak on the grid's edge comes with a warning that it may be higher outside.
 - Each cell is a square of one color, enlarged if the grid is coarse. Contours are interpolated between cells' centers, so they don't follow the squares' edges.
-- A title or a name that's too long is cut short in the picture. A stack's name is left off if it would cover another name or a mark. The font has Latin letters, digits and common punctuation, and draws a box for anything else.
+- A title or a name that's too long is cut short in the picture. The lines about the weather and a peak are never cut, but lettered smaller. A stack's name is left off if it would cover another name or a mark. The font has Latin letters, digits and common punctuation, and draws a box for anything else.
 - The map can't be written over the scenario, or to standard output. A file is replaced whole or not at all.

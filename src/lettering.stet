@@ -100,6 +100,13 @@ pub fn Style.label(self, text: Str, room: F32 = F32.infinity()) -> Label {
   Label { shape: line, style: self }
 }
 
+// For text that has to be read to its end. If it's wider than `room` pixels, it's made smaller.
+pub fn Style.whole_label(self, text: Str, room: F32) -> Label {
+  label = @label(text)
+  if label.width() <= room { return label }
+  Label { ..label, style: Style { ..self, size: @size * room / label.width() } }
+}
+
 pub fn Label.halo(self) -> Label {
   Label { ..self, style: Style { ..@style, pen: @style.pen.halo() } }
 }

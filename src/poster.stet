@@ -66,7 +66,8 @@ fn subtitle(scenario: Scenario, view: View) -> Text {
 fn draw_header(edit picture: Image, scenario: Scenario, view: View) {
   room = F32(min_map_room - 80)
   theme.title.label(scenario.title, room).draw(edit picture, vec2(F32(map_left), 40))
-  theme.body.label(subtitle(scenario, view), room).draw(edit picture, vec2(F32(map_left), 72.5))
+  theme.body.whole_label(subtitle(scenario, view), room)
+    .draw(edit picture, vec2(F32(map_left), 72.5))
   compass.draw(edit picture, vec2(F32(picture.width - margin - 36), 54), scenario.wind.from)
 }
 
@@ -76,7 +77,7 @@ fn draw_heading(edit picture: Image, view: View, key: Key, summary: Str) {
   name.draw(edit picture, start)
 
   indent = name.width() + 16
-  theme.body.label(summary, room: F32(min_map_room) - indent)
+  theme.body.whole_label(summary, room: F32(min_map_room) - indent)
     .draw(edit picture, start + vec2(indent, 2.5))
 }
 

@@ -312,3 +312,30 @@ test "turning the wind and the grid together changes nothing below the header" {
     alone = draw(works, map_of(works))
   })
 }
+
+// Whether the line of lettering at this height ends in the three dots of text that's cut short.
+fn is_cut_short(picture: Image, y: Int, right: Int) -> Bool {
+  inked = List.filled_by(right, x => x).filter(x => picture.get(x, y + 4) != [255, 255, 255])
+  end = inked.last() else panic("there's lettering")
+  List.filled_by(8, back => end - back).all(x => picture.get(x, y) == [255, 255, 255])
+}
+
+test "a long title or name is cut short, but not a warning or the count of stacks off the map" {
+  long = "Riverside ".repeat(30)
+
+  // These numbers are 10 mph and 75 ppb, as a script might convert them.
+  var scenario = Scenario {
+    ..works,
+    title: long,
+    wind: Wind { ..works.wind, speed: 4.4704000000000004 },
+  }
+
+  scenario.grid = Grid { ..works.grid, downwind: 100 }
+  scenario.pollutants[0] = Key { name: long, limit: 196.49999999999997 }
+  picture = draw(scenario, map_of(scenario))
+  heading_y = lay_out(scenario).sections[0].view.top - 18
+  expect is_cut_short(picture, 46, 1010)
+  expect is_cut_short(picture, heading_y + 3, map_left + 265)
+  expect not is_cut_short(picture, 73, 1010)
+  expect not is_cut_short(picture, heading_y + 3, map_left + min_map_room + 5)
+}
