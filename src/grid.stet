@@ -82,3 +82,17 @@ pub fn Frame.from_plan(self, point: PlanPoint) -> WindPoint {
 }
 
 pub fn Frame.to_plan(self, point: WindPoint) -> PlanPoint { point.rotate(@downwind) + @origin }
+
+// A grid goes at least as far as it's asked to, and less than a cell farther.
+pub proof fn reaches_round_up(grid: Grid) {
+  spec pin = grid.pin()
+  claim 0 <= pin.column * grid.cell_size - grid.upwind < grid.cell_size
+  claim 0 <= (grid.columns() - 1 - pin.column) * grid.cell_size - grid.downwind < grid.cell_size
+  claim 0 <= pin.row * grid.cell_size - grid.crosswind < grid.cell_size
+  claim grid.rows() - 1 - pin.row == pin.row
+}
+
+// test/largest.sh tries this size, and no scenario can ask for more.
+pub proof fn no_grid_is_larger_than_4001_square(grid: Grid) {
+  claim 1 <= grid.columns() <= 4001 and 1 <= grid.rows() <= 4001
+}

@@ -106,6 +106,12 @@ test "a map that can't be saved is reported" with scenarios {
 test "an older map is replaced whole or not at all" with scenarios {
   set_time_limit(120s)
   with_tool(() => {
+    // One row of cells and short legends keep the picture small, since it's drawn for each fault.
+    key = `{"name": "a", "thresholds": [1]}`
+    small = site
+      .replace("300", "0")
+      .replace(`"stacks"`, "\"pollutants\": [{key}, {key}, {key}], \"stacks\"")
+    write_file("site.json", small)
     write_file("map.ppm", "an older map")
     scenarios.check_all_or_nothing("site.json map.ppm")
   })

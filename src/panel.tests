@@ -125,6 +125,14 @@ test "any map's colors and lines are true to its cells" (
   Drawing(map, :second, key).expect_true_to_its_cells()
 }
 
+test "the limit's line has a white edge, so that it shows against any band" {
+  stacks = [Stack { x: 0, y: 0, height: 10, rates: [9, 9, 9] }]
+  map = air_map.compute(stacks, Wind { speed: 3, from: 270, stability: :b }, small_grid)
+  drawing = Drawing(map, :first, Key { name: "", thresholds: [1e-30], limit: 50 })
+  across = List.filled_by(rows * zoom, y => drawing.shown(6 * zoom, y))
+  expect across.count(color => color[0] > 200 and color[1] > 200 and color[2] > 200) >= 2
+}
+
 test "a map has a frame, and no line runs past it" {
   // This plume crosses the top and the right.
   stacks = [Stack { x: 0, y: 250, height: 10, rates: [9, 9, 9] }]

@@ -59,3 +59,28 @@ test "thresholds have to be positive and rising" {
   expect key_complaint(`"thresholds": ` + wrong)
     == `"pollutants[0].thresholds": must be 1 to 12 numbers, each above the last`
 }
+
+test "the defaults are those that README.md gives" {
+  scenario = parse(`{"wind": {"speed": 5, "from": 270, "stability": "D"}, "stacks": []}`)
+  expect scenario.title == "Air quality at ground level"
+  expect scenario.grid
+    == Grid { x: 0, y: 0, rotation: 0, cell_size: 5, upwind: 500, downwind: 4500, crosswind: 700 }
+  for index, name in ["SO₂", "NO₂", "PM₁₀"] {
+    expect scenario.pollutants[index]
+      == Key { name, thresholds: [1, 2, 5, 10, 20, 50, 100, 200], limit: none }
+  }
+}
+
+test "each reach can be 2000 cells, and no more" {
+  reach = each("upwind", "downwind", "crosswind")
+  expect complaint("20}", "20, \"{reach}\": 40000}") == "nothing"
+  expect complaint("20}", "20, \"{reach}\": 40001}")
+    == `"grid": can reach at most 2000 cells in each direction, so it needs a larger cell_size`
+}
+
+test "each letter names its own stability class" {
+  classes = ["A", "B", "C", "D", "E", "F"].map(
+    letter => parse(sample.replace(`"C"`, "\"{letter}\"")).wind.stability
+  )
+  expect classes == [:a, :b, :c, :d, :e, :f]
+}

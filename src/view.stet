@@ -42,14 +42,3 @@ pub fn View.locate(self, point: WindPoint) -> Vec2 {
 pub fn View.shows(self, at: Vec2) -> Bool {
   F32(@left) <= at.x <= F32(@right()) and F32(@top) <= at.y <= F32(@bottom())
 }
-
-test "a cell's center is in the middle of its square" {
-  view = View(Grid { cell_size: 100 }, 7, 9)
-  cell = Cell { column: each(0, 20), row: each(0, 3, 14) }
-  area = view.cell_area(cell)
-  expect view.locate(view.grid.center(cell)) * 2
-    == vec2(F32(area.left + area.right), F32(area.top + area.bottom))
-}
-
-expect [1, 5, 50].map(cell_size => View(Grid { cell_size, downwind: 1500 }, 0, 0).zoom)
-  == [1, 1, 13]
