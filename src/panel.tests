@@ -149,3 +149,25 @@ test "a map has a frame, and no line runs past it" {
     }
   }
 }
+
+test "on a fine grid, as the default one is, each cell is one pixel" {
+  fine = Grid { cell_size: 5, upwind: 50, downwind: 3000, crosswind: 100 }
+  stacks = [Stack { x: 0, y: 30, height: 10, rates: [9, 0, 0] }]
+  map = air_map.compute(stacks, Wind { speed: 3, from: 270, stability: :d }, fine)
+  key = Key { name: "", thresholds: [100, 1000] }
+  var picture = Image.blank(611, 41), bands_seen = Set<Int>()
+  draw_map(edit picture, View(fine, 0, 0), map, :first, key)
+  band_of = map.cells.map(cell => key.thresholds.count(threshold => threshold <= cell.first))
+  for y in 1..40 {
+    for x in 1..610 {
+      // A line can only reach a cell that has a neighbor in another band.
+      at = y * 611 + x
+      if [-612, -611, -610, -1, 1, 610, 611, 612].all(step => band_of[at + step] == band_of[at]) {
+        expect picture.get(x, y) == pixel(bands.color(key.thresholds, band_of[at]))
+        _ = bands_seen.add(band_of[at])
+      }
+    }
+  }
+
+  expect bands_seen.size == 3
+}
