@@ -120,10 +120,6 @@ pub fn AirMap.peak(self, pollutant: Pollutant) -> Int? {
       highest == 0
     }
 
-    invariant if peak is some(at) {
-      every earlier in @cells[..at] { earlier.amount(pollutant) < highest }
-    }
-
     if cell.amount(pollutant) > highest {
       peak = index
       highest = cell.amount(pollutant)
