@@ -10,7 +10,9 @@
 3. A cell that's upwind of every stack reads zero.
 4. A cell's band never falls as its concentration rises.
 5. A written file's length is its header plus three bytes for each pixel that the header declares.
-6. No cell is higher than the peak that's printed for its pollutant.
+6. No cell is higher than the peak cell that's printed for its pollutant.
+7. Every concentration is a finite number, and none is negative.
+8. The saved picture and the printed peaks are of the same map, which is the given scenario's.
 
 ## Other rules
 - A stack adds nothing to a cell that's less than a meter downwind of it, where the formula breaks down.
@@ -20,6 +22,7 @@
 - A pollutant has 1 to 12 thresholds, since more colors couldn't be told apart. Thresholds and limits are above 0.
 - A field that the scenario doesn't define is refused, and not ignored.
 - A concentration that equals a threshold is in the band above it. A peak that equals its limit is within it.
+- A peak is shown to four significant digits, or as a whole number from 1000 up, but it's compared with its limit exactly. So a line can say that a peak of 196 is over the limit of 196.
 - Of equal peaks, the first in reading order is reported. A pollutant that's zero everywhere has no peak. A peak on the grid's edge comes with a warning that it may be higher outside.
 - Each cell is a square of one color, enlarged if the grid is coarse. Contours are interpolated between cells' centers, so they don't follow the squares' edges.
 - A title or a name that's too long is cut short in the picture. The lines about the weather and a peak are never cut, but lettered smaller. A stack's name is left off if it would cover another name or a mark. The font has Latin letters, digits and common punctuation, and draws a box for anything else.
