@@ -40,6 +40,18 @@ test "it says whether each peak is over its limit" with scenarios {
   })
 }
 
+// These peaks are 968.319 and 484.160.
+test "a peak that's close to its limit gets enough digits to bear out the verdict" with scenarios {
+  with_tool(() => {
+    keys = `[{"name": "a", "limit": 968.31}, {"name": "b", "limit": 484.18}, {"name": "c"}]`
+    write_file("site.json", site.replace(`"stacks"`, "\"pollutants\": {keys}, \"stacks\""))
+    expect run_command("site.json map.ppm").stdout.lines()[..2] == [
+      "a: peak 968.32 µg/m³ in column 10, row 3 (x 30 m, y 870 m), over the limit of 968.31",
+      "b: peak 484.16 µg/m³ in column 10, row 3 (x 30 m, y 870 m), within the limit of 484.18",
+    ]
+  })
+}
+
 test "it warns of a grid that stops short of the peak" with scenarios {
   with_tool(() => {
     write_file("site.json", site.replace("2000", "500"))
