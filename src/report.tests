@@ -1,4 +1,5 @@
-import ./air_map { Stack, Wind }
+import ./air_map { Rate, Stack, Wind }
+import ./bands { Level }
 import ./grid { Grid }
 
 test "a peak that only reaches the limit is within it" {
@@ -54,6 +55,37 @@ test "each line gives its own pollutant's first highest cell, against its own li
     model_line("b", map.cells.map(cell => cell.second), 1000),
     model_line("c", map.cells.map(cell => cell.third), 30000),
   ]
+}
+
+// Peaks run from about 1e-13 to 1e19, and the level shares from none to all of a peak's digits.
+test "a reader who compares the peak that's shown with the limit or the legend isn't misled" (
+  rate: u16,
+  magnitude: u8,
+  shared_digits: u8,
+  nudge: i8,
+) {
+  rates = [Rate((F64(rate) + 1) * (10.0).powi(4 - Int(magnitude) % 28)); 3]
+  map = air_map.compute(
+    [Stack { x: -1, y: 0, height: 0, rates }],
+    Wind { speed: 0.03, from: 270, stability: :f },
+    Grid { upwind: 0, downwind: 0, crosswind: 0 },
+  )
+
+  peak = map.cells[0].first
+  level = Level(peak * (1 + F64(nudge) / 200 / (10.0).powi(Int(shared_digits) % 17)))
+  key = each(
+    Key { name: "a", thresholds: [1e30], limit: level },
+    Key { name: "a", thresholds: [level] },
+    Key { name: "a", thresholds: [level], limit: level },
+  )
+
+  line = summary(key, map, :first)
+  shown = line.words().get(1)?.to_float() else panic("the peak comes second")
+  expect (shown - peak).abs() <= peak * 0.0005001
+  expect (shown >= key.thresholds[0]) == (peak >= key.thresholds[0])
+  if key.limit is some(limit) {
+    expect line.contains(if shown > limit { "over the limit" } else { "within the limit" })
+  }
 }
 
 test "a peak is placed on the plan, however that's turned" {
