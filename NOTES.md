@@ -22,7 +22,7 @@
 - A pollutant has 1 to 12 thresholds, since more colors couldn't be told apart. Thresholds and limits are above 0.
 - A field that the scenario doesn't define is refused, and not ignored.
 - A concentration that equals a threshold is in the band above it. A peak that equals its limit is within it.
-- A peak is shown to four significant digits, or as a whole number from 1000 up, but it's compared with its limit exactly. So a line can say that a peak of 196 is over the limit of 196.
+- A peak is compared with its limit exactly. It's shown to four significant digits, or as a whole number from 1000 up, with more digits if rounding would put it on the other side of its limit or in another band.
 - Of equal peaks, the first in reading order is reported. A pollutant that's zero everywhere has no peak. A peak on the grid's edge comes with a warning that it may be higher outside.
 - Each cell is a square of one color, enlarged if the grid is coarse. Contours are interpolated between cells' centers, so they don't follow the squares' edges.
 - A title or a name that's too long is cut short in the picture. The lines about the weather and a peak are never cut, but lettered smaller. A stack's name is left off if it would cover another name or a mark. The font has Latin letters, digits and common punctuation, and draws a box for anything else.

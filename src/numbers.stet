@@ -1,9 +1,10 @@
 // Numbers as they're shown to people.
 import printf
 
-// Four significant digits, or all of the whole part if that's longer.
-pub fn concentration(amount: F64) -> Text {
-  if amount >= 1000 { amount.to_fixed(0) } else { printf.format_double(amount, 'g', 4) }
+// That many significant digits, or all of the whole part if that's longer.
+pub fn concentration(amount: F64, digits: Int) -> Text {
+  if amount >= (10.0).powi(digits - 1) { return amount.to_fixed(0) }
+  printf.format_double(amount, 'g', digits)
 }
 
 // To the nearest meter.
@@ -12,7 +13,10 @@ pub fn meters(length: F64) -> Text {
   "{whole} m"
 }
 
-expect [0.0, 0.000012344, 0.5, 12.346, 999.96, 123456.7].map(concentration)
+expect [0.0, 0.000012344, 0.5, 12.346, 999.96, 123456.7].map(amount => concentration(amount, 4))
   == ["0", "1.234e-05", "0.5", "12.35", "1000", "123457"]
+
+expect [12.34567, 1000.44, 99999.96].map(amount => concentration(amount, 6))
+  == ["12.3457", "1000.44", "100000"]
 
 expect [-0.2, -12.6, 4500.0].map(meters) == ["0 m", "-13 m", "4500 m"]

@@ -1,6 +1,7 @@
 // What's said about each pollutant's peak, in print and in the picture.
 import printf
 import ./air_map { AirMap }
+import ./bands
 import ./mix { Pollutant }
 import ./numbers
 import ./scenario { Key, Scenario }
@@ -8,6 +9,20 @@ import ./scenario { Key, Scenario }
 spec fn is_highest(amount: F64, map: AirMap, pollutant: Pollutant) -> Bool {
   (every cell in map.cells { cell.amount(pollutant) <= amount })
     and any cell in map.cells { cell.amount(pollutant) == amount }
+}
+
+// Four significant digits, or as many more as it takes to stay in the peak's band and on its side
+// of the limit.
+fn rounded(key: Key, peak: F64) -> Text {
+  for digits in 4..=17 {
+    text = numbers.concentration(peak, digits)
+    shown = text.to_float() else panic("a concentration is finite")
+    is_same_band = bands.band(key.thresholds, shown) == bands.band(key.thresholds, peak)
+    is_same_side = key.limit.map(limit => (shown > limit) == (peak > limit)) else true
+    if is_same_band and is_same_side { return text }
+  }
+
+  panic("17 digits give any float exactly")
 }
 
 // Compares the exact peak, and not the rounded one that's shown.
@@ -24,7 +39,7 @@ fn against_limit(key: Key, peak: F64) -> Text {
 // `location` says where the peak is. The picture leaves it out, since it marks the place.
 pub fn summary(key: Key, map: AirMap, pollutant: Pollutant, location: Str = "") -> Text {
   // The amount that's shown, and the one that's compared with the limit, is the map's highest.
-  claim before numbers.concentration(shown) { is_highest(shown, map, pollutant) }
+  claim before numbers.concentration(shown, _) { is_highest(shown, map, pollutant) }
   claim before against_limit(used, compared) {
     identical(used, key) and is_highest(compared, map, pollutant)
   }
@@ -34,7 +49,7 @@ pub fn summary(key: Key, map: AirMap, pollutant: Pollutant, location: Str = "") 
 
   peak = map.peak(pollutant) else return "zero in every cell"
   amount = map.cells[peak].amount(pollutant)
-  var line = "peak {numbers.concentration(amount)} µg/m³{location}{against_limit(key, amount)}"
+  var line = "peak {rounded(key, amount)} µg/m³{location}{against_limit(key, amount)}"
   if map.grid.is_on_edge(map.grid.cell(peak)) {
     line += "; that's on the grid's edge, so it may be higher outside"
   }

@@ -9,6 +9,12 @@ test "a peak that only reaches the limit is within it" {
   expect against_limit(Key { name: "a" }, 196) == ""
 }
 
+test "a peak has four digits, unless that would put it past its limit or in another band" {
+  key = Key { name: "a", thresholds: [200], limit: 196 }
+  expect [123.456, 195.996, 196.0004, 199.96, 200.04].map(peak => rounded(key, peak))
+    == ["123.5", "196", "196.0004", "199.96", "200"]
+}
+
 // A stack on one of the grid's 6 by 5 cells, or halfway between two rows, where their cells tie.
 data GridStack { column: u8, half_row: u8, height: u8, rates: [u8; 3] }
 
@@ -22,15 +28,16 @@ fn GridStack.stack(self) -> Stack {
 }
 
 // The line for one pollutant, in a west wind over that grid.
-fn model_line(name: Str, amounts: [F64], limit: F64) -> Text {
+fn model_line(name: Str, amounts: [F64], limit: Level) -> Text {
   highest = amounts.max() else panic("there are cells")
   if highest == 0 { return "{name}: zero in every cell" }
 
   first = amounts.find(highest) else panic("it's one of them")
   (column, row) = (first % 6, first / 6)
+  shown = rounded(Key { name, limit }, highest)
   verdict = if amounts.any(amount => amount > limit) { "over" } else { "within" }
   is_inside = 1 <= column <= 4 and 1 <= row <= 3
-  "{name}: peak {numbers.concentration(highest)} µg/m³ in column {column}, row {row}"
+  "{name}: peak {shown} µg/m³ in column {column}, row {row}"
     + " (x {column * 100 - 100} m, y {200 - row * 100} m), {verdict} the limit of {limit}"
     + if is_inside { "" } else { "; that's on the grid's edge, so it may be higher outside" }
 }
