@@ -339,3 +339,23 @@ test "a long title or name is cut short, but not a warning or the count of stack
   expect not is_cut_short(picture, 73, 1010)
   expect not is_cut_short(picture, heading_y + 3, map_left + min_map_room + 5)
 }
+
+// A vent's own symbol is wider than the patch that it takes over the limit.
+test "a small patch that's over the limit isn't hidden by its stack or the peak's cross" {
+  vent = Stack { x: 0, y: 0, height: 1, rates: [0.008, 0, 0] }
+  takes_the_peak = Stack { x: 300, y: 100, height: 1, rates: [each(1.0, 0.0), 0, 0] }
+  scenario = Scenario {
+    wind: Wind { speed: 5, from: 270, stability: :d },
+    stacks: [vent, takes_the_peak],
+    pollutants: [Key { name: "a", limit: 150 }, Key { name: "b" }, Key { name: "c" }],
+    grid: Grid { crosswind: 200 },
+  }
+
+  map = map_of(scenario)
+  expect map.cells[40 * 1001 + 102].first > 150
+
+  view = lay_out(scenario).sections[0].view
+  picture = draw(scenario, map)
+  behind_vent = List.filled_by(8, x => picture.get(view.left + 100 + x, view.top + 40))
+  expect behind_vent.has(pixel(theme.limit.color))
+}
