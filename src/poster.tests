@@ -359,3 +359,42 @@ test "a small patch that's over the limit isn't hidden by its stack or the peak'
   behind_vent = List.filled_by(8, x => picture.get(view.left + 100 + x, view.top + 40))
   expect behind_vent.has(pixel(theme.limit.color))
 }
+
+test "in the finished picture, the limit's line shows wherever the cells cross the limit" (
+  places: List<(u8, i8, Bool)>,
+  limit: u8,
+) {
+  set_time_limit(120s)
+  stacks = places.map(((x, y, is_named)) => Stack {
+    name: if is_named { "Main boiler house" } else { "" },
+    x: F64(x) * 3,
+    y: F64(y),
+    height: 2,
+    rates: [0.1, 0, 0],
+  })
+
+  level = Level(F64(limit) + 0.5)
+  scenario = Scenario {
+    wind: Wind { speed: 3, from: 270, stability: :c },
+    stacks,
+    pollutants: [Key { name: "a", limit: level }, Key { name: "b" }, Key { name: "c" }],
+    grid: Grid { cell_size: 10, upwind: 500, downwind: 2000, crosswind: 150 },
+  }
+
+  map = map_of(scenario)
+  picture = draw(scenario, map)
+  view = lay_out(scenario).sections[0].view
+  (columns, rows) = (251, 31)
+  for index, here in map.cells {
+    (column, row) = (index % columns, index / columns)
+    for (right, down) in [(1, 0), (0, 1)] {
+      if column + right == columns or row + down == rows { continue }
+      there = map.cells[index + down * columns + right]
+      if (here.first > level) == (there.first > level) { continue }
+
+      along = F32((level - here.first) / (there.first - here.first))
+      at = middle_of(view, column, row).mix(middle_of(view, column + right, row + down), along)
+      expect picture.get(Int(at.x), Int(at.y)) == pixel(theme.limit.color)
+    }
+  }
+}
