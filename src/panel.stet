@@ -22,7 +22,16 @@ fn contour(view: View, field: Field, level: F64) -> List<Segment> {
   field.contour(level).map(line => Segment { from: view.place(line.from), to: view.place(line.to) })
 }
 
-pub fn draw_map(edit picture: Image, view: View, map: AirMap, pollutant: Pollutant, key: Key) {
+// The marks go under the limit's line, since one could hide the whole of a patch that's over the
+// limit.
+pub fn draw_map(
+  edit picture: Image,
+  view: View,
+  map: AirMap,
+  pollutant: Pollutant,
+  key: Key,
+  draw_marks: fn(edit Image),
+) {
   field = Field {
     columns: map.grid.columns(),
     rows: map.grid.rows(),
@@ -34,11 +43,10 @@ pub fn draw_map(edit picture: Image, view: View, map: AirMap, pollutant: Polluta
     theme.threshold.draw_within(edit picture, contour(view, field, threshold), view.area())
   }
 
-  if key.limit is some(limit) {
-    line = contour(view, field, limit)
-    theme.limit.halo().draw_within(edit picture, line, view.area())
-    theme.limit.draw_within(edit picture, line, view.area())
-  }
-
   theme.rule.draw(edit picture, outline(view.area()))
+
+  limit_line = key.limit.map(limit => contour(view, field, limit)) else []
+  theme.limit.halo().draw_within(edit picture, limit_line, view.area())
+  draw_marks(edit picture)
+  theme.limit.draw_within(edit picture, limit_line, view.area())
 }

@@ -11,11 +11,13 @@ const zoom = 16
 const small_grid = Grid { cell_size: 100, upwind: 100, downwind: 1000, crosswind: 300 }
 const small_view = View { grid: small_grid, left: 5, top: 9, zoom }
 
+fn no_marks(edit _picture: Image) {}
+
 data Drawing { key: Key, amounts: List<F64>, picture: Image }
 
 fn Drawing.new(map: AirMap, pollutant: Pollutant, key: Key) -> Drawing {
   var picture = Image.blank(small_view.right() + 4, small_view.bottom() + 4)
-  draw_map(edit picture, small_view, map, pollutant, key)
+  draw_map(edit picture, small_view, map, pollutant, key, no_marks)
   amounts = map.cells.map(cell => [cell.first, cell.second, cell.third][Int(pollutant)])
   Drawing { key, amounts, picture }
 }
@@ -156,7 +158,7 @@ test "on a fine grid, as the default one is, each cell is one pixel" {
   map = air_map.compute(stacks, Wind { speed: 3, from: 270, stability: :d }, fine)
   key = Key { name: "", thresholds: [100, 1000] }
   var picture = Image.blank(611, 41), bands_seen = Set<Int>()
-  draw_map(edit picture, View(fine, 0, 0), map, :first, key)
+  draw_map(edit picture, View(fine, 0, 0), map, :first, key, no_marks)
   band_of = map.cells.map(cell => key.thresholds.count(threshold => threshold <= cell.first))
   for y in 1..40 {
     for x in 1..610 {

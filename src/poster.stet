@@ -89,11 +89,13 @@ pub fn draw(scenario: Scenario, map: AirMap) -> Image {
     view = section.view
     key = scenario.key(section.pollutant)
     draw_heading(edit picture, view, key, report.summary(key, map, section.pollutant))
-    panel.draw_map(edit picture, view, map, section.pollutant, key)
     axes.draw(edit picture, view)
     peak =
       map.peak(section.pollutant).map(index => view.locate(map.grid.center(map.grid.cell(index))))
-    marks.draw(edit picture, view, stacks_in_view(scenario, view), peak)
+    panel.draw_map(edit picture, view, map, section.pollutant, key, (edit under) => {
+      marks.draw(edit under, view, stacks_in_view(scenario, view), peak)
+    })
+
     section.legend.draw(edit picture, layout.legend_left, view.top)
   }
 

@@ -258,9 +258,10 @@ test "each map has its own pollutant's cells, lines and peak, with the axes and 
     peak = [some(middle_of(view, 5, 5)), some(middle_of(view, 9, 2)), none][index]
     area = Area { left: 0, top: view.top - 1, right: view.right() + 30, bottom: view.bottom() + 30 }
     expect_only(picture, area, (edit alone) => {
-      panel.draw_map(edit alone, view, map, pollutant, works.pollutants[index])
       axes.draw(edit alone, view)
-      marks.draw(edit alone, view, stacks, peak)
+      panel.draw_map(edit alone, view, map, pollutant, works.pollutants[index], (edit under) => {
+        marks.draw(edit under, view, stacks, peak)
+      })
     })
   }
 }
