@@ -11,6 +11,17 @@ test "every letter and digit has a shape of its own" {
   for shape in shapes { expect shapes.count(other => other == shape) == 1 }
 }
 
+test "the name of a pollutant or a town is spelled as it was given" {
+  expect strokes_of("NOₓ") != strokes_of("NO☃")
+  expect strokes_of("Gießen") != strokes_of("Gie☃en")
+  expect strokes_of("Tromsø") != strokes_of("Troms☃")
+  expect strokes_of("Besançon") != strokes_of("Besancon")
+  expect strokes_of("Unit\u{a0}1") == strokes_of("Unit 1")
+
+  // An accent takes the place of an i's dot.
+  expect strokes_of("Almería") == strokes_of("Almerı\u{301}a")
+}
+
 test "every glyph stays within its width and its line" {
   for code in 32..0x2100 {
     label = style.label("{Char.of(u32(code)) else panic("it's below the surrogates")}")
