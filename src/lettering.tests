@@ -4,11 +4,33 @@ const style = Style { size: 14, pen: Pen { color: black, width: 2 } }
 
 fn strokes_of(text: Str) -> List<Segment> { style.label(text).strokes(vec2(0, 0)) }
 
-test "every letter and digit has a shape of its own" {
-  characters =
-    "ABCDEFGHIJKLMNOPQRSTUVWXYZabcdefghijklmnopqrstuvwxyz0123456789.,-+°µ³₂é☃".char_list()
+fn characters_from(first: Char, last: Char) -> List<Char> {
+  List.filled_by(
+    Int(last) - Int(first) + 1,
+    i => Char.of(u32(Int(first) + i)) else panic("it's below the surrogates"),
+  )
+}
+
+// These are ASCII, the letters of Latin-1 and Latin Extended-A, Romanian's, and what formulas and
+// units need. The snowman stands for the box. Đ is left out, since it does look just like Ð.
+test "every letter, digit and sign has a shape of its own" {
+  characters = characters_from('!', '~')
+    + characters_from('À', 'ſ').filter(letter => letter != 'Đ')
+    + "ȘșȚț°µ₀₁₂₃₄₅₆₇₈₉₊₋ₓ⁰¹²³⁴⁵⁶⁷⁸⁹⁺⁻☃".char_list()
   shapes = characters.map(character => strokes_of("{character}"))
-  for shape in shapes { expect shapes.count(other => other == shape) == 1 }
+  var alike = ""
+  for index, shape in shapes {
+    if shapes.count(other => other == shape) > 1 { alike.push_char(characters[index]) }
+  }
+
+  expect alike == ""
+}
+
+test "a character that looks like a plainer one is drawn as that" {
+  (plain, variants) =
+    each((" ", "\t\n\u{a0}\u{2002}\u{2009}\u{202f}"), ("-", "\u{2010}\u{2011}\u{2212}"), ("Ð", "Đ"))
+
+  for variant in variants.chars { expect strokes_of("a{variant}b") == strokes_of("a{plain}b") }
 }
 
 test "the name of a pollutant or a town is spelled as it was given" {
