@@ -26,5 +26,6 @@
 - Of equal peaks, the first in reading order is reported. A pollutant that's zero everywhere has no peak. A peak on the grid's edge comes with a warning that it may be higher outside.
 - Each cell is a square of one color, enlarged if the grid is coarse. Contours are interpolated between cells' centers, so they don't follow the squares' edges.
 - Nothing covers a limit's line, which is drawn over the stacks, their names and the peak's cross. Those do cover the bands and the other contours.
-- A title or a name that's too long is cut short in the picture. The lines about the weather and a peak are never cut, but lettered smaller. A stack's name is left off if it would cover another name or a mark. The font has Latin letters, digits and common punctuation, and draws a box for anything else.
+- A title or a name that's too long is cut short in the picture. The lines about the weather and a peak are never cut, but lettered smaller. A stack's name is left off if it would cover another name or a mark.
+- The font has ASCII, the letters of most European languages that use the Latin alphabet (Latin-1, Latin Extended-A and Romanian), and the small digits and signs of formulas such as NOₓ and Cr⁶⁺. It leaves off other accents, such as some of Vietnamese's, and draws a box for anything else.
 - The map can't be written over the scenario, or to standard output. A file is replaced whole or not at all.

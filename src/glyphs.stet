@@ -59,6 +59,34 @@ pub table outline(character: Char) -> Str {
   'x'                => "0,0 7.5,10; 0,10 7.5,0"
   'y'                => "0,10 4.1,0; 8,10 3,-3 2,-3.9 0.6,-4"
   'z'                => "0.3,10 7,10 0,0 7.2,0"
+  'Æ'                => "0,0 7.5,14 15,14; 7.5,14 7.5,0 15,0; 7.5,7.2 14,7.2; 2.4,4.4 7.5,4.4"
+  'Ð' or 'Đ'         => "1.5,0 1.5,14 5.5,7,6.4,7,90,-90 1.5,0; 0,7.2 5.5,7.2"
+  'Ħ'                => "1.5,0 1.5,14; 11.5,0 11.5,14; 1.5,6.7 11.5,6.7; 0,10.7 13,10.7"
+  'Ĳ'                => "0.5,0 0.5,14; 10,14 6.7,3.5,3.3,3.5,0,-175"
+  'Ŀ'                => "0,14 0,0 7.5,0; 5,7 5,7.6"
+  'Ł'                => "2,14 2,0 9.5,0; 0,5.5 6,9"
+  'Ŋ'                => "0,0 0,14 10,0; 10,14 7,-1,3,3,0,-100"
+  'Ø'                => "6.2,7,6.2,7,0,360; 0.7,-0.7 11.7,14.7"
+  'Œ'                => "16,14 6.2,7,6.2,7,90,270 16,0; 8.5,14 8.5,0; 8.5,7.2 15,7.2"
+  'Ŧ'                => "0,14 10,14; 5,14 5,0; 2,7 8,7"
+  'Þ'                => "0,0 0,14; 0,11 5,7,4,4,90,-90 0,3"
+  'æ'                => "3.6,7,3.2,3,155,0; 14,5.3 3.2,2.65,3.2,2.65,90,360; 10.4,5,3.6,5,4,322"
+  'ð'                => "4.2,4.6,4.2,4.6,0,360; 0,4.6,8.4,9.7,0,75; 2.5,11 7.5,13.5"
+  'đ'                => "8,14 8,0; 4,5,4,5,0,360; 4.5,12.2 10,12.2"
+  'ħ'                => "1.5,14 1.5,0; 5.2,6.3,3.7,3.7,180,0 8.9,0; 0,12.2 5.5,12.2"
+  'ı'                => "0.3,0 0.3,10"
+  'ĳ'                => "0.3,0 0.3,10; 0.3,13.5 0.3,14; 4,10 2,-2,2,2,0,-90; 4,13.5 4,14"
+  'ĸ'                => "0,10 0,0; 6.5,10 0,3.7; 2.5,6 7,0"
+  'ŀ'                => "0.3,0 0.3,14; 3.5,7 3.5,7.6"
+  'ł'                => "2.5,0 2.5,14; 0,5.5 5,9"
+  'ŉ'                => "0.8,14 0,10.5; 3.5,10 3.5,0; 7.2,6.3,3.7,3.7,180,0 10.9,0"
+  'ŋ'                => "0,10 0,0; 3.7,6.3,3.7,3.7,180,0 4.9,-1.5,2.5,2.5,0,-100"
+  'ø'                => "4.2,5,4.2,5,0,360; 0.4,-0.7 8,10.7"
+  'œ'                => "3.8,5,3.8,5,0,360; 7.6,5.3 15,5.3 11.3,5,3.7,5,4,322"
+  'ſ'                => "0.3,0 2.8,11.7,2.5,2.3,180,75"
+  'ß'                => "0,0 3.4,10.8,3.4,3.2,180,-90 4,3.8,4,3.8,90,-110"
+  'ŧ'                => "1.8,13 4,2.2,2.2,2.2,180,295; 0,9.7 5,9.7; 0,5.7 5,5.7"
+  'þ'                => "0,14 0,-4; 4,5,4,5,0,360"
   '0'                => "4,7,4,7,0,360"
   '1'                => "0,11 3.8,14 3.8,0"
   '2'                => "4,10.2,3.8,3.8,165,-38 0,0 8,0"
@@ -82,10 +110,21 @@ pub table outline(character: Char) -> Str {
   '['                => "3,15 0,15 0,-3 3,-3"
   ']'                => "0,15 3,15 3,-3 0,-3"
   '/'                => "0,-1.5 5,14.5"
-  '-'                => "0,5.5 4.5,5.5"
+  '\\'               => "0,14.5 5,-1.5"
+  '|'                => "0.3,15 0.3,-3"
+  '{'                => "4.5,15 2.3,14 2.3,7.5 0,6 2.3,4.5 2.3,-2 4.5,-3"
+  '}'                => "0,15 2.2,14 2.2,7.5 4.5,6 2.2,4.5 2.2,-2 0,-3"
+  '-' or '−'         => "0,5.5 4.5,5.5"
+  '‐' or '‑'         => "0,5.5 4.5,5.5"
   '–' or '—'         => "0,5.5 9,5.5"
   '_'                => "0,-2 8,-2"
   '+'                => "0,6 8,6; 4,2 4,10"
+  '×'                => "0,3 6,9; 0,9 6,3"
+  '÷'                => "0,6 8,6; 4,9.4 4,10; 4,2 4,2.6"
+  '~'                => "2,5.5,2,1.5,180,20 6,6.5,2,1.5,200,360"
+  '^'                => "0,9 3.5,14 7,9"
+  '`'                => "0,14 2.5,11.5"
+  '$'                => "4.6,10.6,4.2,3.4,25,255 4.5,3.6,4.5,3.6,75,-160; 4.5,16 4.5,-2"
   '='                => "0,4 8,4; 0,8.5 8,8.5"
   '<'                => "8,11 0,6.5 8,2"
   '>'                => "0,11 8,6.5 0,2"
@@ -101,16 +140,28 @@ pub table outline(character: Char) -> Str {
   else               => "0,0 0,14 8,14 8,0 0,0"
 }
 
-// An accent is centered on x = 0, and its baseline is the top of its letter. Rarer ones are left
-// off.
-pub table accent(character: Char) -> Str? {
-  '\u{300}'             => "-1.5,5 1,2.6"
-  '\u{301}'             => "1.5,5 -1,2.6"
-  '\u{302}'             => "-2.4,2.6 0,5 2.4,2.6"
-  '\u{303}'             => "-3,3 -1.4,4.3 1.4,3 3,4.3"
-  '\u{308}'             => "-2,3.2 -2,3.8; 2,3.2 2,3.8"
-  '\u{30a}'             => "0,4,1.7,1.7,0,360"
-  '\u{30c}'             => "-2.4,5 0,2.6 2.4,5"
+// An accent is centered on x = 0, and its baseline is the top of its letter.
+pub table accent_above(character: Char) -> Str? {
+  '\u{300}' => "-1.5,5 1,2.6"
+  '\u{301}' => "1.5,5 -1,2.6"
+  '\u{302}' => "-2.4,2.6 0,5 2.4,2.6"
+  '\u{303}' => "-3,3 -1.4,4.3 1.4,3 3,4.3"
+  '\u{304}' => "-2.6,3.4 2.6,3.4"
+  '\u{306}' => "0,5,2.5,2.2,180,360"
+  '\u{307}' => "0,3.2 0,3.8"
+  '\u{308}' => "-2,3.2 -2,3.8; 2,3.2 2,3.8"
+  '\u{30a}' => "0,4,1.7,1.7,0,360"
+  '\u{30b}' => "0,5 -2,2.6; 3,5 1,2.6"
+  '\u{30c}' => "-2.4,5 0,2.6 2.4,5"
+  else      => none
+}
+
+// These are centered on x = 0 too, but share their letter's baseline. Rarer accents, above or
+// below, are left off.
+pub table other_accent(character: Char) -> Str? {
+  '\u{326}'             => "0.4,-2.4 -0.6,-4"
+  '\u{327}'             => "0.3,0 0,-1.5 1.8,-2.5 1,-3.8 -1.4,-4"
+  '\u{328}'             => "3,0 1.2,-2.2 1.8,-3.8 3.6,-3.8"
   '\u{300}'..='\u{36f}' => ""
   else                  => none
 }

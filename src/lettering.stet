@@ -49,18 +49,18 @@ fn Shape.add(edit self, other: Shape, at: Vec2, scale: F32 = 1) {
   @width = max(@width, at.x + other.width * scale)
 }
 
-const digits = "0123456789".char_list()
-const lowered_digits = "₀₁₂₃₄₅₆₇₈₉".char_list()
-const raised_digits = "⁰¹²³⁴⁵⁶⁷⁸⁹".char_list()
+const full_size = "0123456789+-x".char_list()
+const lowered = "₀₁₂₃₄₅₆₇₈₉₊₋ₓ".char_list()
+const raised = "⁰¹²³⁴⁵⁶⁷⁸⁹⁺⁻".char_list()
 
 // Puts a character after the others, and returns its outline.
 fn Shape.add_character(edit self, character: Char) -> Shape {
-  (plain, scale, baseline): (Char, F32, F32) = if lowered_digits.find(character) is some(digit) {
-    (digits[digit], 0.65, -3)
-  } else if raised_digits.find(character) is some(digit) {
-    (digits[digit], 0.6, 6.5)
+  (plain, scale, baseline): (Char, F32, F32) = if lowered.find(character) is some(index) {
+    (full_size[index], 0.65, -3)
+  } else if raised.find(character) is some(index) {
+    (full_size[index], 0.6, 6.5)
   } else {
-    (character, 1, 0)
+    (if character.is_space() { ' ' } else { character }, 1, 0)
   }
 
   glyph = Shape.parse(glyphs.outline(plain))
@@ -77,11 +77,16 @@ pub fn Style.label(self, text: Str, room: F32 = F32.infinity()) -> Label {
   dots = Shape.parse(glyphs.outline('…'))
   var line = Shape {}, letter = Shape {}
   var kept_strokes = 0, kept_width: F32 = 0
-  for character in unicode.nfd(text).chars {
-    if glyphs.accent(character) is some(accent) {
+  characters = unicode.nfd(text).char_list()
+  for index, character in characters {
+    if glyphs.accent_above(character) is some(accent) {
       line.add(Shape.parse(accent), vec2(line.width - letter.width / 2, letter.height()))
+    } else if glyphs.other_accent(character) is some(accent) {
+      line.add(Shape.parse(accent), vec2(line.width - letter.width / 2, 0))
     } else {
-      letter = line.add_character(character)
+      is_accented =
+        characters.get(index + 1) is some(next) and glyphs.accent_above(next) is not none
+      letter = line.add_character(if character == 'i' and is_accented { 'ı' } else { character })
     }
 
     if line.width > limit {
