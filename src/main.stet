@@ -82,10 +82,9 @@ fn clash(options: Options) -> LogLine? {
 }
 
 fn main() -> u8 {
-  // A run that succeeds has saved the picture and printed the peaks, unless it only gave help.
-  claim if result == 0 {
-    after cli.read<Options> returned _ { io.save returned _ and io.write_stdout returned _ }
-  }
+  // A run that succeeds has saved the picture and printed the peaks. One that only gives help ends
+  // inside `cli.read`.
+  claim if result == 0 { io.save returned _ and io.write_stdout returned _ }
 
   // The scenario is read once, so the picture and the peaks can't be of two versions of it.
   claim io.read.calls.size <= 1 and scenario.parse.calls.size <= 1

@@ -61,6 +61,19 @@ test "it warns of a grid that stops short of the peak" with scenarios {
   })
 }
 
+test "a mistake in the command is refused, and help isn't a mistake" with scenarios {
+  with_tool(() => {
+    for wrong in ["", "site.json", "site.json map.ppm more", "site.json map.ppm --fast"] {
+      run = run_command(wrong)
+      expect run.exit_code == 2 and run.stdout == "" and run.stderr.starts_with("plume: ")
+    }
+
+    help = run_command("site.json map.ppm --help")
+    expect help.exit_code == 0 and help.stdout.starts_with("usage: plume SCENARIO MAP")
+    expect read_file_bytes("map.ppm") is none
+  })
+}
+
 test "a scenario that's missing or wrong is refused" with scenarios {
   with_tool(() => {
     expect run_command("none.json map.ppm")
