@@ -92,6 +92,17 @@ pub proof fn reaches_round_up(grid: Grid) {
   claim grid.rows() - 1 - pin.row == pin.row
 }
 
+// The first cell is at the upwind end on the left, and the last at the downwind end on the right.
+// So it's the places where the air is sampled that go that far, and not only the count of cells.
+pub proof fn corners_are_at_the_reaches(grid: Grid) {
+  spec first = grid.center(grid.cell(0))
+  spec last = grid.center(grid.cell(grid.cell_count() - 1))
+  claim F64(-grid.upwind - grid.cell_size) < first.x <= F64(-grid.upwind)
+  claim F64(grid.crosswind) <= first.y < F64(grid.crosswind + grid.cell_size)
+  claim F64(grid.downwind) <= last.x < F64(grid.downwind + grid.cell_size)
+  claim F64(-grid.crosswind - grid.cell_size) < last.y <= F64(-grid.crosswind)
+}
+
 // test/largest.sh tries this size, and no scenario can ask for more.
 pub proof fn no_grid_is_larger_than_4001_square(grid: Grid) {
   claim 1 <= grid.columns() <= 4001 and 1 <= grid.rows() <= 4001
