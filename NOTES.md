@@ -3,6 +3,7 @@
 ## Open questions about the spec
 - **Do the stacks turn with the grid?** "Turning the wind and the grid by the same angle leaves every cell's value unchanged" can only be true if they do, since a new wind over chimneys that stay put gives a different map. So the stacks and the grid are both placed on a site plan, and it's the plan that turns.
 - **Which plume?** The spec names no formula. This is the steady Gaussian plume over flat ground that reflects it, with Briggs's open-country spreads for classes A to F. The spec gives no exhaust speed or temperature, so the smoke doesn't rise: a stack's height is taken as the height of its plume.
+- **Should a peak be sought beyond the cells?** The spec asks for the peak cell, so "within the limit" speaks only of the cells' centers, and there's a warning only if the peak itself is on the grid's edge. That can reassure wrongly. In class F at 3 m/s, 1 g/s from 10 m, halfway between two rows, peaks at 70 µg/m³ in cells of 100 m and at 278 in cells of 5 m. In the same air, 1000 g/s from 100 m reaches 468 at 16 km, but on the default grid a small stack's 167 is the peak, with no warning. The alternative is to search along each stack's plume as well, and warn if that finds more than the grid did.
 
 ## Rules that must always hold
 1. The map for all stacks is the sum of the maps for each stack alone, pollutant by pollutant.
@@ -26,6 +27,6 @@
 - Of equal peaks, the first in reading order is reported. A pollutant that's zero everywhere has no peak. A peak on the grid's edge comes with a warning that it may be higher outside.
 - Each cell is a square of one color, enlarged if the grid is coarse. Contours are interpolated between cells' centers, so they don't follow the squares' edges.
 - Nothing covers a limit's line, which is drawn over the stacks, their names and the peak's cross. Those do cover the bands and the other contours.
-- A title or a name that's too long is cut short in the picture. The lines about the weather and a peak are never cut, but lettered smaller. A stack's name is left off if it would cover another name or a mark.
+- A title or a name that's too long is cut short in the picture. The lines about the weather and a peak are never cut, but lettered smaller. A stack's name is left off if it would cover another name or a mark, or wouldn't fit on the map.
 - The font has ASCII, the letters of most European languages that use the Latin alphabet (Latin-1, Latin Extended-A and Romanian), and the small digits and signs of formulas such as NOₓ and Cr⁶⁺. It leaves off other accents, such as some of Vietnamese's, and draws a box for anything else.
 - The map can't be written over the scenario, or to standard output. A file is replaced whole or not at all.
