@@ -61,6 +61,57 @@ test "it warns of a grid that stops short of the peak" with scenarios {
   })
 }
 
+// Runs a scenario, and returns the lines that it prints.
+fn printed_for(given: Str) -> List<Text> {
+  write_file("site.json", given)
+  run = run_command("site.json map.ppm")
+  expect run.exit_code == 0 and run.stderr == ""
+  run.stdout.lines().map(line => "{line}")
+}
+
+test "it warns of air that's over the limit beyond the grid" with scenarios {
+  set_time_limit(120s)
+  with_tool(() => {
+    given = `
+      {
+        "wind": {"speed": 3, "from": 270, "stability": "F"},
+        "pollutants": [{"name": "SO₂", "limit": 196}, {"name": "NO₂", "limit": 188}, {"name": "PM₁₀"}],
+        "stacks": [
+          {"x": 0, "y": 0, "height": 100, "rates": [1000, 0, 0]},
+          {"x": 0, "y": 400, "height": 10, "rates": [0.6, 0.2, 0.1]}
+        ]
+      }
+      `
+    expect printed_for(given) == [
+      "SO₂: peak 166.9 µg/m³ in column 199, row 60 (x 495 m, y 400 m), within the limit of 196"
+        + "; but the grid misses 467.3 µg/m³ (x 16000 m, y 0 m), over the limit of 196",
+      "NO₂: peak 55.64 µg/m³ in column 199, row 60 (x 495 m, y 400 m), within the limit of 188",
+      "PM₁₀: peak 27.82 µg/m³ in column 199, row 60 (x 495 m, y 400 m)",
+    ]
+  })
+}
+
+test "it warns of a plume that passes between two rows" with scenarios {
+  with_tool(() => {
+    given = `
+      {
+        "wind": {"speed": 3, "from": 270, "stability": "F"},
+        "pollutants": [{"name": "SO₂", "limit": 196}, {"name": "NO₂", "limit": 188}, {"name": "PM₁₀"}],
+        "stacks": [{"x": 0, "y": 45, "height": 10, "rates": [1, 0.5, 0.2]}],
+        "grid": {"cell_size": 100}
+      }
+      `
+    expect printed_for(given) == [
+      "SO₂: peak 81.01 µg/m³ in column 15, row 7 (x 1000 m, y 0 m), within the limit of 196"
+        + "; but the grid misses 278.2 µg/m³ (x 490 m, y 45 m), over the limit of 196",
+      "NO₂: peak 40.5 µg/m³ in column 15, row 7 (x 1000 m, y 0 m), within the limit of 188"
+        + "; but the grid misses 139.1 µg/m³ (x 490 m, y 45 m), within the limit of 188",
+      "PM₁₀: peak 16.2 µg/m³ in column 15, row 7 (x 1000 m, y 0 m)"
+        + "; but the grid misses 55.64 µg/m³ (x 490 m, y 45 m)",
+    ]
+  })
+}
+
 test "a mistake in the command is refused, and help isn't a mistake" with scenarios {
   with_tool(() => {
     for wrong in ["", "site.json", "site.json map.ppm more", "site.json map.ppm --fast"] {
