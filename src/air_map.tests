@@ -1,49 +1,11 @@
-import math { pi }
 import ./grid { Degrees }
+import ./textbook { NearbyStack }
 
 const small_grid = Grid { cell_size: 100, upwind: 300, downwind: 900, crosswind: 300 }
-
-// A stack near the small grid, since one that's drawn from the whole plan would miss it.
-data NearbyStack { x: i8, y: i8, height: u8, rates: [u8; 3] }
-
-fn NearbyStack.stack(self) -> Stack {
-  Stack {
-    x: F64(@x) * 3.7,
-    y: F64(@y) * 3.7,
-    height: F64(@height) / 3,
-    rates: [F64(@rates[0]), F64(@rates[1]), F64(@rates[2])],
-  }
-}
 
 fn turned(bearing: Bearing, angle: Bearing) -> Bearing { (bearing + angle) % 360 }
 
 fn is_close(a: F64, b: F64) -> Bool { a.is_near(b, 1e-9 * (1 + b.abs())) }
-
-// The textbook formula, worked in east and north with plain trigonometry.
-fn model(stacks: [Stack], wind: Wind, grid: Grid, ahead: F64, left: F64, pollutant: Int) -> F64 {
-  toward = (F64(wind.from) + 180).to_radians()
-  plan_up = F64(grid.rotation).to_radians()
-  class = Int(wind.stability)
-  var total = 0.0
-  for stack in stacks {
-    east = (stack.x - grid.x) * plan_up.cos() + (stack.y - grid.y) * plan_up.sin()
-    north = (stack.y - grid.y) * plan_up.cos() - (stack.x - grid.x) * plan_up.sin()
-    x = ahead - (east * toward.sin() + north * toward.cos())
-    y = left - (north * toward.sin() - east * toward.cos())
-    if x < 1 { continue }
-
-    sigma_y = [0.22, 0.16, 0.11, 0.08, 0.06, 0.04][class] * x * (1 + 0.0001 * x).pow(-0.5)
-    sigma_z = [0.2, 0.12, 0.08, 0.06, 0.03, 0.016][class] * x
-      * (1 + [0.0, 0.0, 0.0002, 0.0015, 0.0003, 0.0003][class] * x).pow(
-        [0.0, 0.0, -0.5, -0.5, -1.0, -1.0][class]
-      )
-    total += stack.rates[pollutant] / (2 * pi * wind.speed * sigma_y * sigma_z)
-      * (-y * y / (2 * sigma_y * sigma_y)).exp() * 2
-      * (-stack.height * stack.height / (2 * sigma_z * sigma_z)).exp()
-  }
-
-  total * 1e6
-}
 
 test "every cell matches the textbook formula" (
   nearby: List<NearbyStack>,
@@ -58,7 +20,7 @@ test "every cell matches the textbook formula" (
     ahead = F64(index % 13 * 100 - 300)
     left = F64(300 - index / 13 * 100)
     for pollutant in Pollutant.all {
-      expected = model(stacks, wind, grid, ahead, left, Int(pollutant))
+      expected = textbook.amount(stacks, wind, grid, ahead, left, Int(pollutant))
       expect is_close(cell.amount(pollutant), expected)
     }
   }

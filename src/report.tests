@@ -1,6 +1,7 @@
 import ./air_map { Rate, Stack, Wind }
 import ./bands { Level }
-import ./grid { Grid }
+import ./grid { Bearing, Grid }
+import ./textbook { NearbyStack }
 
 test "a peak that only reaches the limit is within it" {
   key = Key { name: "a", limit: 196 }
@@ -62,6 +63,34 @@ test "each line gives its own pollutant's first highest cell, against its own li
     model_line("b", map.cells.map(cell => cell.second), 1000),
     model_line("c", map.cells.map(cell => cell.third), 30000),
   ]
+}
+
+// Each limit is just under or just over the worst air, wherever that is.
+test "a line says that the air is over the limit just when some cell or spot is" (
+  nearby: List<NearbyStack>,
+  wind: Wind,
+  rotation: Bearing,
+  cell_size: u8,
+) {
+  set_time_limit(120s)
+  is_over = each(true, false)
+  size = Int(cell_size) + 1
+  var site = Scenario {
+    wind,
+    stacks: nearby.first_items(5).map(stack => stack.stack()),
+    grid: Grid { rotation, cell_size: size, upwind: size, downwind: 9 * size, crosswind: 3 * size },
+  }
+
+  map = air_map.compute(site.stacks, wind, site.grid)
+  for index, pollutant in Pollutant.all {
+    amounts = map.cells.map(cell => cell.amount(pollutant))
+      + textbook.spot_amounts(site.stacks, wind, site.grid, index)
+    worst = amounts.max() else panic("there are cells")
+    if worst == 0 { continue }
+
+    site.pollutants[index].limit = Level(worst * if is_over { 0.999999 } else { 1.000001 })
+    expect peaks(site, map).lines()[index].contains("over the limit") == is_over
+  }
 }
 
 // Peaks run from about 1e-13 to 1e19, and the level shares from none to all of a peak's digits.

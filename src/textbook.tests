@@ -1,0 +1,69 @@
+// A slow, plain model of the air, which shares no code with the program.
+import math { pi }
+import ./air_map { Stack, Wind }
+import ./grid { Grid }
+
+// A stack near the origin, since one that's drawn from the whole plan would miss a small grid.
+pub data NearbyStack { x: i8, y: i8, height: u8, rates: [u8; 3] }
+
+pub fn NearbyStack.stack(self) -> Stack {
+  Stack {
+    x: F64(@x) * 3.7,
+    y: F64(@y) * 3.7,
+    height: F64(@height) / 3,
+    rates: [F64(@rates[0]), F64(@rates[1]), F64(@rates[2])],
+  }
+}
+
+// The textbook formula, worked in east and north with plain trigonometry.
+pub fn amount(
+  stacks: [Stack],
+  wind: Wind,
+  grid: Grid,
+  ahead: F64,
+  left: F64,
+  pollutant: Int,
+) -> F64 {
+  toward = (F64(wind.from) + 180).to_radians()
+  plan_up = F64(grid.rotation).to_radians()
+  class = Int(wind.stability)
+  var total = 0.0
+  for stack in stacks {
+    east = (stack.x - grid.x) * plan_up.cos() + (stack.y - grid.y) * plan_up.sin()
+    north = (stack.y - grid.y) * plan_up.cos() - (stack.x - grid.x) * plan_up.sin()
+    x = ahead - (east * toward.sin() + north * toward.cos())
+    y = left - (north * toward.sin() - east * toward.cos())
+    if x < 1 { continue }
+
+    sigma_y = [0.22, 0.16, 0.11, 0.08, 0.06, 0.04][class] * x * (1 + 0.0001 * x).pow(-0.5)
+    sigma_z = [0.2, 0.12, 0.08, 0.06, 0.03, 0.016][class] * x
+      * (1 + [0.0, 0.0, 0.0002, 0.0015, 0.0003, 0.0003][class] * x).pow(
+        [0.0, 0.0, -0.5, -0.5, -1.0, -1.0][class]
+      )
+    total += stack.rates[pollutant] / (2 * pi * wind.speed * sigma_y * sigma_z)
+      * (-y * y / (2 * sigma_y * sigma_y)).exp() * 2
+      * (-stack.height * stack.height / (2 * sigma_z * sigma_z)).exp()
+  }
+
+  total * 1e6
+}
+
+// How far downwind of a stack its spots are, nearest first.
+pub fn spot_distances() -> List<Int> {
+  var distances = List<Int>()
+  for meters in 10..=99 { distances.push(meters) }
+  for meters in 100..=990 by 10 { distances.push(meters) }
+  for meters in 1000..=9900 by 100 { distances.push(meters) }
+  for kilometers in 10..=50 { distances.push(kilometers * 1000) }
+  distances
+}
+
+expect spot_distances().size == 311
+
+// The amount at each spot, stack by stack.
+pub fn spot_amounts(stacks: [Stack], wind: Wind, grid: Grid, pollutant: Int) -> List<F64> {
+  stacks.flat_map(stack => {
+    on_stack = Grid { ..grid, x: stack.x, y: stack.y }
+    spot_distances().map(meters => amount(stacks, wind, on_stack, F64(meters), 0, pollutant))
+  })
+}
