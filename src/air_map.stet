@@ -1,7 +1,7 @@
-// The concentration in each cell of a grid, from all the stacks.
+// The concentration from all the stacks, in each cell of a grid and at spots along each plume.
 import json { Json }
 import vectors { vec2 }
-import ./grid { Bearing, Coordinate, Frame, Grid }
+import ./grid { Bearing, Coordinate, Frame, Grid, PlanPoint }
 import ./mix { Mix, Pollutant, clean }
 import ./plume { Height, Source, Speed, Stability, WindPoint, is_on_site }
 
@@ -18,7 +18,15 @@ pub data Stack is Json {
 
 pub data Wind is Json { speed: Speed, from: Bearing, stability: Stability }
 
-pub type AirMap { pub readonly grid: Grid, pub readonly cells: List<Mix> }
+// A place straight downwind of a stack, on the grid or off it, and the air there.
+pub data Spot { at: PlanPoint, air: Mix }
+
+// The spots are in the order of their stacks, and each stack's nearest is first.
+pub type AirMap {
+  pub readonly grid: Grid,
+  pub readonly cells: List<Mix>,
+  pub readonly spots: List<Spot>,
+}
   claim @cells.size == @grid.cell_count()
   // Every concentration is a finite number, and none is negative.
   claim every cell in @cells { cell.is_within(1e50) }
@@ -73,6 +81,23 @@ fn concentration(
   total
 }
 
+const spots_per_stack = 311
+
+// 10 to 99 meters, then 100 to 990, 1000 to 9900 and 10,000 to 50,000, with two significant digits.
+fn spot_distance(step: Int) -> Int {
+  require 0 <= step < spots_per_stack
+
+  (10 + step % 90) * [1, 10, 100, 1000][step / 90]
+}
+
+// This measures from the stack and not from the grid's pin, so that rounding can't break a tie
+// between two stacks that are alike.
+fn spot_behind(stack: Stack, meters: Int, stacks: [Stack], wind: Wind, grid: Grid) -> Spot {
+  frame = Grid { ..grid, x: stack.x, y: stack.y }.frame(wind.from)
+  at = vec2(F64(meters), 0)
+  Spot { at: frame.to_plan(at), air: concentration(stacks, frame, at, wind.speed, wind.stability) }
+}
+
 pub fn compute(stacks: [Stack], wind: Wind, grid: Grid) -> AirMap {
   claim identical(result.grid, grid)
   claim every index in 0..grid.cell_count() {
@@ -93,7 +118,12 @@ pub fn compute(stacks: [Stack], wind: Wind, grid: Grid) -> AirMap {
     concentration(stacks, frame, grid.center(grid.cell(index)), wind.speed, wind.stability)
   })
 
-  AirMap { grid, cells }
+  spots = List.filled_by(stacks.size * spots_per_stack, index => {
+    meters = spot_distance(index % spots_per_stack)
+    spot_behind(stacks[index / spots_per_stack], meters, stacks, wind, grid)
+  })
+
+  AirMap { grid, cells, spots }
 }
 
 // Returns the index of the first cell with the most of a pollutant, or none if no cell has any.
@@ -127,6 +157,11 @@ pub fn AirMap.peak(self, pollutant: Pollutant) -> Int? {
   }
 
   peak
+}
+
+// Returns the first spot with the most of a pollutant, or none if there are no stacks.
+pub fn AirMap.highest_spot(self, pollutant: Pollutant) -> Spot? {
+  @spots.max_by(spot => spot.air.amount(pollutant))
 }
 
 proof fn adding_clean_air_changes_nothing(total: Mix, added: Mix) {

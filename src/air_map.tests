@@ -115,3 +115,57 @@ test "the peak is where theory puts it" {
   peak = map.peak(:first) else panic("the plume crosses the grid")
   expect (grid.center(grid.cell(peak)) - vec2(354.0, 0.0)).length() <= 2
 }
+
+test "every spot is straight downwind of its stack, and matches the textbook formula" (
+  nearby: List<NearbyStack>,
+  wind: Wind,
+  rotation: Bearing,
+) {
+  set_time_limit(120s)
+  stacks = nearby.first_items(5).map(stack => stack.stack())
+  grid = Grid { ..small_grid, x: 31.4, y: -15.9, rotation }
+  spots = compute(stacks, wind, grid).spots
+  expect spots.size == 311 * stacks.size
+
+  toward = (F64(wind.from) + 180 - F64(rotation)).to_radians()
+  distances = textbook.spot_distances()
+  for index, spot in spots {
+    (stack, meters) = (stacks[index / 311], F64(distances[index % 311]))
+    expect is_close(spot.at.x, stack.x + meters * toward.sin())
+    expect is_close(spot.at.y, stack.y + meters * toward.cos())
+  }
+
+  for pollutant in Pollutant.all {
+    for index, expected in textbook.spot_amounts(stacks, wind, grid, Int(pollutant)) {
+      expect is_close(spots[index].air.amount(pollutant), expected)
+    }
+  }
+}
+
+test "each pollutant has its own highest spot, and there's none without a stack" {
+  stacks = [
+    Stack { x: 0, y: 0, height: 100, rates: [1000, 0, 0] },
+    Stack { x: 0, y: 400, height: 10, rates: [0.6, 0.2, 0] },
+  ]
+  wind = Wind { speed: 3, from: 270, stability: :f }
+  map = compute(stacks, wind, small_grid)
+  expect map.highest_spot(:first)?.at == vec2(16_000.0, 0.0)
+  expect map.highest_spot(:second)?.at == vec2(490.0, 400.0)
+  expect compute([], wind, small_grid).highest_spot(:first) is none
+
+  // Nobody emits the third, so all of its spots are equal.
+  expect map.highest_spot(:third)?.at == vec2(10.0, 0.0)
+}
+
+test "of two stacks that are alike and far apart, the first has the highest spot" (from: Bearing) {
+  near = Stack { x: 12.3, y: -45.6, height: 10, rates: [1, 1, 1] }
+  far = Stack { ..near, x: 7_654_321.9, y: 1_234_567.8 }
+  wind = Wind { speed: 3, from, stability: :d }
+
+  // In these winds, one is in the other's plume.
+  if 70 < from % 180 < 90 { return }
+
+  stacks = each([near, far], [far, near])
+  expect compute(stacks, wind, small_grid).highest_spot(:first)
+    == compute(stacks[..1], wind, small_grid).highest_spot(:first)
+}
