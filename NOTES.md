@@ -1,9 +1,7 @@
 # Notes
 
 ## Open questions about the spec
-- **Do the stacks turn with the grid?** "Turning the wind and the grid by the same angle leaves every cell's value unchanged" can only be true if they do, since a new wind over chimneys that stay put gives a different map. So the stacks and the grid are both placed on a site plan, and it's the plan that turns.
-- **Which plume?** The spec names no formula. This is the steady Gaussian plume over flat ground that reflects it, with Briggs's open-country spreads for classes A to F. The spec gives no exhaust speed or temperature, so the smoke doesn't rise: a stack's height is taken as the height of its plume.
-- **Should a peak be sought beyond the cells?** The spec asks for the peak cell, so "within the limit" speaks only of the cells' centers, and there's a warning only if the peak itself is on the grid's edge. That can reassure wrongly. In class F at 3 m/s, 1 g/s from 10 m, halfway between two rows, peaks at 70 µg/m³ in cells of 100 m and at 278 in cells of 5 m. In the same air, 1000 g/s from 100 m reaches 468 at 16 km, but on the default grid a small stack's 167 is the peak, with no warning. The alternative is to search along each stack's plume as well, and warn if that finds more than the grid did.
+None.
 
 ## Rules that must always hold
 1. The map for all stacks is the sum of the maps for each stack alone, pollutant by pollutant.
@@ -14,8 +12,16 @@
 6. No cell is higher than the peak cell that's printed for its pollutant.
 7. Every concentration is a finite number, and none is negative.
 8. The saved picture and the printed peaks are of the same map, which is the given scenario's.
+9. If any cell or any spot is over a pollutant's limit, its printed line and its heading in the picture both say "over the limit".
+10. A warning's amount is what a cell centered on that spot would read, and no spot is higher.
+11. Turning the wind and the grid by the same angle changes no printed line.
 
 ## Other rules
+- The stacks turn with the grid. Both are placed on a site plan, and it's the plan that turns.
+- The plume is the steady Gaussian one over flat ground that reflects it, with Briggs's open-country spreads for classes A to F. A stack's height includes any rise.
+- The peak is the peak cell. Spots along each plume, which README.md lists, can only add a warning: they change no cell, band, contour or cross.
+- Of equal spots, the highest is that of the stack listed first, and then the nearest. A stack has spots for every pollutant, even one that it doesn't emit.
+- A warning compares exact amounts. Its amount and its place are shown as a peak's are, and it doesn't change the exit code.
 - A stack adds nothing to a cell that's less than a meter downwind of it, where the formula breaks down.
 - The grid never depends on the stacks. A stack that's off the map still counts, and the picture says how many there are.
 - Each reach is rounded up to whole cells, and can be at most 2000 of them, to bound memory.
@@ -24,7 +30,7 @@
 - A field that the scenario doesn't define is refused, and not ignored.
 - A concentration that equals a threshold is in the band above it. A peak that equals its limit is within it.
 - A peak is compared with its limit exactly. It's shown to four significant digits, or as a whole number from 1000 up, with more digits if rounding would put it on the other side of its limit or in another band.
-- Of equal peaks, the first in reading order is reported. A pollutant that's zero everywhere has no peak. A peak on the grid's edge comes with a warning that it may be higher outside.
+- Of equal peaks, the first in reading order is reported. A pollutant that's zero everywhere has no peak. A peak on the grid's edge comes with a warning that it may be higher outside, unless a spot's warning takes its place.
 - Each cell is a square of one color, enlarged if the grid is coarse. Contours are interpolated between cells' centers, so they don't follow the squares' edges.
 - Nothing covers a limit's line, which is drawn over the stacks, their names and the peak's cross. Those do cover the bands and the other contours.
 - A title or a name that's too long is cut short in the picture. The lines about the weather and a peak are never cut, but lettered smaller. A stack's name is left off if it would cover another name or a mark, or wouldn't fit on the map.

@@ -40,14 +40,15 @@ test "it says whether each peak is over its limit" with scenarios {
   })
 }
 
-// These peaks are 968.319 and 484.160.
+// These peaks are 968.319 and 484.160, and the second's highest spot is over its limit.
 test "a peak that's close to its limit gets enough digits to bear out the verdict" with scenarios {
   with_tool(() => {
     keys = `[{"name": "a", "limit": 968.31}, {"name": "b", "limit": 484.18}, {"name": "c"}]`
     write_file("site.json", site.replace(`"stacks"`, "\"pollutants\": {keys}, \"stacks\""))
     expect run_command("site.json map.ppm").stdout.lines()[..2] == [
       "a: peak 968.32 µg/m³ in column 10, row 3 (x 30 m, y 870 m), over the limit of 968.31",
-      "b: peak 484.16 µg/m³ in column 10, row 3 (x 30 m, y 870 m), within the limit of 484.18",
+      "b: peak 484.16 µg/m³ in column 10, row 3 (x 30 m, y 870 m), within the limit of 484.18"
+        + "; but the grid misses 484.3 µg/m³ (x 30 m, y 880 m), over the limit of 484.18",
     ]
   })
 }
@@ -57,6 +58,11 @@ test "it warns of a grid that stops short of the peak" with scenarios {
     write_file("site.json", site.replace("2000", "500"))
     expect run_command("site.json map.ppm").stdout.lines()[0]
       == "SO₂: peak 632.8 µg/m³ in column 7, row 3 (x 30 m, y 570 m); "
+        + "but the grid misses 968.7 µg/m³ (x 30 m, y 880 m)"
+
+    write_file("site.json", site.replace("2000", "800"))
+    expect run_command("site.json map.ppm").stdout.lines()[0]
+      == "SO₂: peak 968.3 µg/m³ in column 10, row 3 (x 30 m, y 870 m); "
         + "that's on the grid's edge, so it may be higher outside"
   })
 }

@@ -1,7 +1,9 @@
-// What's said about each pollutant's peak, in print and in the picture.
+// What's said about each pollutant's peak, and any worse air that the grid misses, in print and in
+// the picture.
 import printf
-import ./air_map { AirMap }
+import ./air_map { AirMap, Spot }
 import ./bands
+import ./grid { PlanPoint }
 import ./mix { Pollutant }
 import ./numbers
 import ./scenario { Key, Scenario }
@@ -36,7 +38,31 @@ fn against_limit(key: Key, peak: F64) -> Text {
   if peak > limit { ", over the limit of {limit}" } else { ", within the limit of {limit}" }
 }
 
-// `location` says where the peak is. The picture leaves it out, since it marks the place.
+// A spot that's more than this many times the peak cell is worth a warning, whatever the limit.
+const tolerated_ratio = 1.1
+
+fn is_worth_a_warning(key: Key, spot: F64, peak: F64) -> Bool {
+  spot > tolerated_ratio * peak or (key.limit is some(limit) and peak <= limit < spot)
+}
+
+// Returns the highest spot, if the cells understate it.
+fn missed_spot(key: Key, map: AirMap, pollutant: Pollutant) -> Spot? {
+  spot = try map.highest_spot(pollutant)
+  peak = map.peak(pollutant).map(index => map.cells[index].amount(pollutant)) else 0
+  if is_worth_a_warning(key, spot.air.amount(pollutant), peak) { spot } else { none }
+}
+
+fn place(at: PlanPoint) -> Text { "(x {numbers.meters(at.x)}, y {numbers.meters(at.y)})" }
+
+// What has to follow the summary, if the grid has missed worse air.
+pub fn warning(key: Key, map: AirMap, pollutant: Pollutant) -> Text? {
+  spot = try missed_spot(key, map, pollutant)
+  amount = spot.air.amount(pollutant)
+  "but the grid misses {rounded(key, amount)} µg/m³ {place(spot.at)}{against_limit(key, amount)}"
+}
+
+// What the cells show. `location` says where the peak is. The picture leaves it out, since it marks
+// the place.
 pub fn summary(key: Key, map: AirMap, pollutant: Pollutant, location: Str = "") -> Text {
   // The amount that's shown, and the one that's compared with the limit, is the map's highest.
   claim before numbers.concentration(shown, _) { is_highest(shown, map, pollutant) }
@@ -50,7 +76,7 @@ pub fn summary(key: Key, map: AirMap, pollutant: Pollutant, location: Str = "") 
   peak = map.peak(pollutant) else return "zero in every cell"
   amount = map.cells[peak].amount(pollutant)
   var line = "peak {rounded(key, amount)} µg/m³{location}{against_limit(key, amount)}"
-  if map.grid.is_on_edge(map.grid.cell(peak)) {
+  if map.grid.is_on_edge(map.grid.cell(peak)) and missed_spot(key, map, pollutant) is none {
     line += "; that's on the grid's edge, so it may be higher outside"
   }
 
@@ -60,17 +86,21 @@ pub fn summary(key: Key, map: AirMap, pollutant: Pollutant, location: Str = "") 
 fn peak_location(scenario: Scenario, map: AirMap, pollutant: Pollutant) -> Text {
   cell = map.grid.cell(map.peak(pollutant) else return "")
   on_plan = map.grid.frame(scenario.wind.from).to_plan(map.grid.center(cell))
-  " in column {cell.column}, row {cell.row}"
-    + " (x {numbers.meters(on_plan.x)}, y {numbers.meters(on_plan.y)})"
+  " in column {cell.column}, row {cell.row} {place(on_plan)}"
+}
+
+fn printed_line(scenario: Scenario, map: AirMap, pollutant: Pollutant) -> Text {
+  key = scenario.key(pollutant)
+  location = peak_location(scenario, map, pollutant)
+  var line = "{printf.replace_control_chars(key.name)}: {summary(key, map, pollutant, location)}"
+  if warning(key, map, pollutant) is some(missed) { line += "; {missed}" }
+
+  line
 }
 
 pub fn peaks(scenario: Scenario, map: AirMap) -> Text {
   var lines = ""
-  for pollutant in Pollutant.all {
-    key = scenario.key(pollutant)
-    location = peak_location(scenario, map, pollutant)
-    lines += "{printf.replace_control_chars(key.name)}: {summary(key, map, pollutant, location)}\n"
-  }
+  for pollutant in Pollutant.all { lines += "{printed_line(scenario, map, pollutant)}\n" }
 
   lines
 }

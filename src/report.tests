@@ -1,6 +1,9 @@
+import vectors { vec2 }
 import ./air_map { Rate, Stack, Wind }
 import ./bands { Level }
 import ./grid { Bearing, Grid }
+import ./mix { Mix }
+import ./plume { Source }
 import ./textbook { NearbyStack }
 
 test "a peak that only reaches the limit is within it" {
@@ -16,6 +19,17 @@ test "a peak has four digits, unless that would put it past its limit or in anot
     == ["123.5", "196", "196.0004", "199.96", "200"]
 }
 
+test "a spot is worth a warning if it's over 1.1 times the peak, or only it is over the limit" {
+  plain = Key { name: "a" }
+  expect [9.0, 10.0, 11.0, 11.000001].map(spot => is_worth_a_warning(plain, spot, 10))
+    == [false, false, false, true]
+  expect [0.0, 5e-324].map(spot => is_worth_a_warning(plain, spot, 0)) == [false, true]
+
+  limited = Key { name: "a", limit: 196 }
+  expect [196.0, 196.000001].map(spot => is_worth_a_warning(limited, spot, 190)) == [false, true]
+  expect [196.0, 196.000001].map(peak => is_worth_a_warning(limited, 200, peak)) == [true, false]
+}
+
 // A stack on one of the grid's 6 by 5 cells, or halfway between two rows, where their cells tie.
 data GridStack { column: u8, half_row: u8, height: u8, rates: [u8; 3] }
 
@@ -28,22 +42,52 @@ fn GridStack.stack(self) -> Stack {
   }
 }
 
+data ModelSpot { x: F64, y: F64, amount: F64 }
+
+// The first of the highest spots in a west wind, or one of zero if they're all clean.
+fn model_spot(site: Scenario, pollutant: Int) -> ModelSpot {
+  var highest = ModelSpot { x: 0, y: 0, amount: 0 }
+  for behind in site.stacks {
+    for meters in textbook.spot_distances() {
+      var spot = ModelSpot { x: behind.x + F64(meters), y: behind.y, amount: 0 }
+      for stack in site.stacks {
+        rates = Mix { first: stack.rates[pollutant], second: 0, third: 0 }
+        source = Source { at: vec2(stack.x, stack.y), height: stack.height, rates }
+        air = source.concentration(vec2(spot.x, spot.y), site.wind.speed, site.wind.stability)
+        spot.amount += air.first
+      }
+
+      if spot.amount > highest.amount { highest = spot }
+    }
+  }
+
+  highest
+}
+
 // The line for one pollutant, in a west wind over that grid.
-fn model_line(name: Str, amounts: [F64], limit: Level) -> Text {
+fn model_line(name: Str, amounts: [F64], spot: ModelSpot, limit: Level) -> Text {
   highest = amounts.max() else panic("there are cells")
-  if highest == 0 { return "{name}: zero in every cell" }
+  is_over = amounts.any(amount => amount > limit)
+  is_missed = spot.amount > highest * 1.1 or (spot.amount > limit and not is_over)
+  missed = "; but the grid misses {rounded(Key { name, limit }, spot.amount)} µg/m³"
+    + " (x {spot.x} m, y {spot.y} m), {if spot.amount > limit { "over" } else { "within" }}"
+    + " the limit of {limit}"
+  if highest == 0 {
+    return "{name}: zero in every cell" + if is_missed { missed } else { "" }
+  }
 
   first = amounts.find(highest) else panic("it's one of them")
   (column, row) = (first % 6, first / 6)
   shown = rounded(Key { name, limit }, highest)
-  verdict = if amounts.any(amount => amount > limit) { "over" } else { "within" }
+  verdict = if is_over { "over" } else { "within" }
   is_inside = 1 <= column <= 4 and 1 <= row <= 3
+  edge = if is_inside { "" } else { "; that's on the grid's edge, so it may be higher outside" }
   "{name}: peak {shown} µg/m³ in column {column}, row {row}"
     + " (x {column * 100 - 100} m, y {200 - row * 100} m), {verdict} the limit of {limit}"
-    + if is_inside { "" } else { "; that's on the grid's edge, so it may be higher outside" }
+    + if is_missed { missed } else { edge }
 }
 
-test "each line gives its own pollutant's first highest cell, against its own limit" (
+test "each line gives its own pollutant's first highest cell and spot, against its own limit" (
   placed: List<GridStack>,
 ) {
   site = Scenario {
@@ -59,9 +103,9 @@ test "each line gives its own pollutant's first highest cell, against its own li
 
   map = air_map.compute(site.stacks, site.wind, site.grid)
   expect peaks(site, map).lines() == [
-    model_line("a", map.cells.map(cell => cell.first), 10),
-    model_line("b", map.cells.map(cell => cell.second), 1000),
-    model_line("c", map.cells.map(cell => cell.third), 30000),
+    model_line("a", map.cells.map(cell => cell.first), model_spot(site, 0), 10),
+    model_line("b", map.cells.map(cell => cell.second), model_spot(site, 1), 1000),
+    model_line("c", map.cells.map(cell => cell.third), model_spot(site, 2), 30000),
   ]
 }
 
@@ -134,6 +178,27 @@ test "a peak is placed on the plan, however that's turned" {
 
   map = air_map.compute(site.stacks, site.wind, site.grid)
   expect peak_location(site, map, :first) == " in column 6, row 6 (x 1100 m, y 2100 m)"
+}
+
+test "turning the wind and the grid together changes no line" (
+  nearby: List<NearbyStack>,
+  wind: Wind,
+  angle: Bearing,
+) {
+  site = Scenario {
+    wind,
+    stacks: nearby.first_items(5).map(stack => stack.stack()),
+    grid: Grid { x: 31.4, y: -15.9, cell_size: 100, downwind: 900 },
+  }
+
+  turned = Scenario {
+    ..site,
+    wind: Wind { ..wind, from: (wind.from + angle) % 360 },
+    grid: Grid { ..site.grid, rotation: angle },
+  }
+
+  expect peaks(turned, air_map.compute(turned.stacks, turned.wind, turned.grid))
+    == peaks(site, air_map.compute(site.stacks, site.wind, site.grid))
 }
 
 test "a name can't add a line of its own" {
