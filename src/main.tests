@@ -118,6 +118,132 @@ test "it warns of a plume that passes between two rows" with scenarios {
   })
 }
 
+test "it warns of a site that's nowhere near the grid" with scenarios {
+  set_time_limit(120s)
+  with_tool(() => {
+    given = `
+      {
+        "wind": {"speed": 5, "from": 180, "stability": "D"},
+        "pollutants": [{"name": "SO₂", "limit": 196}, {"name": "NO₂"}, {"name": "PM₁₀"}],
+        "stacks": [{"x": 512000, "y": 4182000, "height": 50, "rates": [100, 50, 0]}]
+      }
+      `
+    expect printed_for(given) == [
+      "SO₂: zero in every cell"
+        + "; but the grid misses 968.7 µg/m³ (x 512000 m, y 4182810 m), over the limit of 196",
+      "NO₂: zero in every cell" + "; but the grid misses 484.3 µg/m³ (x 512000 m, y 4182810 m)",
+      "PM₁₀: zero in every cell",
+    ]
+  })
+}
+
+test "the warning about the edge stays only where no spot is worth one" with scenarios {
+  with_tool(() => {
+    given = `
+      {
+        "wind": {"speed": 4, "from": 270, "stability": "D"},
+        "pollutants": [
+          {"name": "SO₂", "limit": 196},
+          {"name": "NO₂", "limit": 188},
+          {"name": "PM₁₀", "limit": 150}
+        ],
+        "stacks": [
+          {"x": 0, "y": 0, "height": 90, "rates": [80, 0, 0]},
+          {"x": 0, "y": 300, "height": 45, "rates": [0, 20, 0]},
+          {"x": 0, "y": -300, "height": 15, "rates": [0, 0, 2]}
+        ],
+        "grid": {"cell_size": 10, "downwind": 650}
+      }
+      `
+    expect printed_for(given) == [
+      "SO₂: peak 23.68 µg/m³ in column 115, row 70 (x 650 m, y 0 m), within the limit of 196"
+        + "; but the grid misses 236.9 µg/m³ (x 1900 m, y 0 m), over the limit of 196",
+      "NO₂: peak 305.7 µg/m³ in column 115, row 40 (x 650 m, y 300 m), over the limit of 188"
+        + "; that's on the grid's edge, so it may be higher outside",
+      "PM₁₀: peak 345.7 µg/m³ in column 70, row 100 (x 200 m, y -300 m), over the limit of 150",
+    ]
+  })
+}
+
+test "it warns of a spot that's barely higher only if that takes it over the limit" with scenarios {
+  with_tool(() => {
+    given = `
+      {
+        "wind": {"speed": 2, "from": 270, "stability": "D"},
+        "pollutants": [
+          {"name": "SO₂", "limit": 196},
+          {"name": "NO₂", "limit": 188},
+          {"name": "PM₁₀", "limit": 150}
+        ],
+        "stacks": [{"x": 0, "y": 0, "height": 20, "rates": [1.0468, 0.9, 1.2]}],
+        "grid": {"cell_size": 175}
+      }
+      `
+    expect printed_for(given) == [
+      "SO₂: peak 178.3 µg/m³ in column 5, row 4 (x 350 m, y 0 m), within the limit of 196"
+        + "; but the grid misses 196.03 µg/m³ (x 270 m, y 0 m), over the limit of 196",
+      "NO₂: peak 153.3 µg/m³ in column 5, row 4 (x 350 m, y 0 m), within the limit of 188",
+      "PM₁₀: peak 204.3 µg/m³ in column 5, row 4 (x 350 m, y 0 m), over the limit of 150",
+    ]
+  })
+}
+
+test "a warning gives the stacks' total, and its place on a turned plan" with scenarios {
+  with_tool(() => {
+    given = `
+      {
+        "wind": {"speed": 2.5, "from": 290, "stability": "E"},
+        "pollutants": [
+          {"name": "SO₂", "limit": 196},
+          {"name": "NO₂", "limit": 188},
+          {"name": "PM₁₀", "limit": 150}
+        ],
+        "stacks": [
+          {"x": 0, "y": 0, "height": 80, "rates": [120, 30, 0]},
+          {"x": 300, "y": 120, "height": 60, "rates": [40, 45, 0]},
+          {"x": -100, "y": -400, "height": 6, "rates": [0, 0, 0.2]}
+        ],
+        "grid": {"cell_size": 50, "downwind": 1500, "rotation": 40}
+      }
+      `
+    expect printed_for(given) == [
+      "SO₂: peak 417 µg/m³ in column 40, row 14 (x 1410 m, y 513 m), over the limit of 196"
+        + "; but the grid misses 817.9 µg/m³ (x 2631 m, y 958 m), over the limit of 196",
+      "NO₂: peak 284 µg/m³ in column 40, row 14 (x 1410 m, y 513 m), over the limit of 188"
+        + "; but the grid misses 502.7 µg/m³ (x 2367 m, y 872 m), over the limit of 188",
+      "PM₁₀: peak 172.8 µg/m³ in column 9, row 21 (x 73 m, y -346 m), over the limit of 150"
+        + "; but the grid misses 250.8 µg/m³ (x 41 m, y -349 m), over the limit of 150",
+    ]
+  })
+}
+
+test "a grid that finds the worst air gets no warning" with scenarios {
+  set_time_limit(120s)
+  with_tool(() => {
+    given = `
+      {
+        "title": "Riverside Works on a summer afternoon",
+        "wind": {"speed": 4, "from": 250, "stability": "C"},
+        "pollutants": [
+          {"name": "SO₂", "thresholds": [5, 10, 20, 50, 100, 150, 250], "limit": 196},
+          {"name": "NO₂", "thresholds": [5, 10, 20, 50, 100, 150, 250], "limit": 188},
+          {"name": "PM₁₀", "thresholds": [1, 2, 5, 10, 20, 50, 100], "limit": 150}
+        ],
+        "stacks": [
+          {"name": "Boilers", "x": 0, "y": 0, "height": 70, "rates": [32, 12, 1.5]},
+          {"name": "Lime kiln", "x": 160, "y": 380, "height": 45, "rates": [5, 8, 2.5]},
+          {"name": "Dryer", "x": 620, "y": -90, "height": 25, "rates": [0, 1.2, 3]}
+        ]
+      }
+      `
+    expect printed_for(given) == [
+      "SO₂: peak 269.9 µg/m³ in column 231, row 140 (x 615 m, y 224 m), over the limit of 196",
+      "NO₂: peak 164.8 µg/m³ in column 239, row 80 (x 550 m, y 520 m), within the limit of 188",
+      "PM₁₀: peak 201.7 µg/m³ in column 255, row 199 (x 829 m, y -12 m), over the limit of 150",
+    ]
+  })
+}
+
 test "a mistake in the command is refused, and help isn't a mistake" with scenarios {
   with_tool(() => {
     for wrong in ["", "site.json", "site.json map.ppm more", "site.json map.ppm --fast"] {
