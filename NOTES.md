@@ -31,8 +31,9 @@ None.
 - A concentration that equals a threshold is in the band above it. A peak that equals its limit is within it.
 - A peak is compared with its limit exactly. It's shown to four significant digits, or as a whole number from 1000 up, with more digits if rounding would put it on the other side of its limit or in another band.
 - Of equal peaks, the first in reading order is reported. A pollutant that's zero everywhere has no peak. A peak on the grid's edge comes with a warning that it may be higher outside, unless a spot's warning takes its place.
+- In the picture, a spot's warning is a second line of its pollutant's heading, in white on a red banner that's at least 1000 pixels wide. It moves that map down, and takes no room when there's none.
 - Each cell is a square of one color, enlarged if the grid is coarse. Contours are interpolated between cells' centers, so they don't follow the squares' edges.
 - Nothing covers a limit's line, which is drawn over the stacks, their names and the peak's cross. Those do cover the bands and the other contours.
-- A title or a name that's too long is cut short in the picture. The lines about the weather and a peak are never cut, but lettered smaller. A stack's name is left off if it would cover another name or a mark, or wouldn't fit on the map.
+- A title or a name that's too long is cut short in the picture. The lines about the weather, a peak and a warning are never cut, but lettered smaller. A stack's name is left off if it would cover another name or a mark, or wouldn't fit on the map.
 - The font has ASCII, the letters of most European languages that use the Latin alphabet (Latin-1, Latin Extended-A and Romanian), and the small digits and signs of formulas such as NOₓ and Cr⁶⁺. It leaves off other accents, such as some of Vietnamese's, and draws a box for anything else.
 - The map can't be written over the scenario, or to standard output. A file is replaced whole or not at all.

@@ -3,7 +3,7 @@ import shading { vec2 }
 import ./air_map { AirMap, Wind }
 import ./axes
 import ./compass
-import ./image { Image }
+import ./image { Area, Image, pixel }
 import ./legend { Legend }
 import ./marks { StackMark }
 import ./mix { Pollutant }
@@ -16,6 +16,8 @@ import ./view { View }
 const margin = 32
 const header_height = 100
 const heading_height = 36
+const banner_height = 28
+const banner_gap = 6
 const map_left = 84
 const axis_height = 12
 
@@ -23,19 +25,24 @@ const axis_height = 12
 const min_map_room = 1000
 const name_room: F32 = 260
 
-data Section { pollutant: Pollutant, view: View, legend: Legend }
+// A heading starts at `top`, and has a second line if there's a warning.
+data Section { pollutant: Pollutant, top: Int, warning: Text?, view: View, legend: Legend }
 
 data Layout { sections: List<Section>, legend_left: Int, width: Int, height: Int }
 
-fn lay_out(scenario: Scenario) -> Layout {
+fn lay_out(scenario: Scenario, map: AirMap) -> Layout {
   var layout = Layout { sections: [], legend_left: 0, width: 0, height: header_height }
   for pollutant in Pollutant.all {
-    view = View(scenario.grid, map_left, layout.height + heading_height)
-    legend = Legend(scenario.key(pollutant))
+    key = scenario.key(pollutant)
+    top = layout.height
+    warning = report.warning(key, map, pollutant)
+    warning_height = if warning is none { 0 } else { banner_height + banner_gap }
+    view = View(scenario.grid, map_left, top + heading_height + warning_height)
+    legend = Legend(key)
     layout.legend_left = view.left + max(view.width(), min_map_room) + margin
     layout.width = max(layout.width, layout.legend_left + legend.width() + margin)
     layout.height = view.top + max(view.height() + axis_height, legend.height()) + margin
-    layout.sections.push(Section { pollutant, view, legend })
+    layout.sections.push(Section { pollutant, top, warning, view, legend })
   }
 
   layout
@@ -71,24 +78,37 @@ fn draw_header(edit picture: Image, scenario: Scenario, view: View) {
   compass.draw(edit picture, vec2(F32(picture.width - margin - 36), 54), scenario.wind.from)
 }
 
-fn draw_heading(edit picture: Image, view: View, key: Key, summary: Str) {
-  start = vec2(F32(view.left), F32(view.top - 18))
+// The banner runs along the top of the map, and past its end if it's narrow.
+fn draw_warning(edit picture: Image, view: View, warning: Str) {
+  width = max(view.width(), min_map_room)
+  bottom = view.top - banner_gap
+  banner = Area { left: view.left, top: bottom - banner_height, right: view.left + width, bottom }
+  picture.fill(banner, pixel(theme.banner))
+
+  padding = 10
+  theme.warning.whole_label(warning, room: F32(width - 2 * padding))
+    .draw(edit picture, vec2(F32(banner.left + padding), F32(bottom - banner_height / 2)))
+}
+
+fn draw_heading(edit picture: Image, section: Section, key: Key, summary: Str) {
+  start = vec2(F32(section.view.left), F32(section.top + heading_height / 2))
   name = theme.heading.label(key.name, room: name_room)
   name.draw(edit picture, start)
 
   indent = name.width() + 16
   theme.body.whole_label(summary, room: F32(min_map_room) - indent)
     .draw(edit picture, start + vec2(indent, 2.5))
+  if section.warning is some(warning) { draw_warning(edit picture, section.view, warning) }
 }
 
 pub fn draw(scenario: Scenario, map: AirMap) -> Image {
-  layout = lay_out(scenario)
+  layout = lay_out(scenario, map)
   var picture = Image.blank(layout.width, layout.height)
   draw_header(edit picture, scenario, layout.sections[0].view)
   for section in layout.sections {
     view = section.view
     key = scenario.key(section.pollutant)
-    draw_heading(edit picture, view, key, report.summary(key, map, section.pollutant))
+    draw_heading(edit picture, section, key, report.summary(key, map, section.pollutant))
     axes.draw(edit picture, view)
     peak =
       map.peak(section.pollutant).map(index => view.locate(map.grid.center(map.grid.cell(index))))

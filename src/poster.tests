@@ -2,8 +2,9 @@ import shading { Vec2 }
 import ./air_map { Stack }
 import ./bands { Level }
 import ./grid { Bearing, Cell, CellSize, Grid }
-import ./image { Area, Pixel, pixel }
+import ./image { Pixel }
 import ./pixels { expect_only }
+import ./textbook { NearbyStack }
 
 const site = Scenario {
   wind: Wind { speed: 3, from: 250, stability: :b },
@@ -41,7 +42,7 @@ fn main_color(picture: Image, view: View, column: Int, row: Int) -> Pixel {
 test "each cell of each pollutant's map has the color of its band" {
   map = map_of(site)
   picture = draw(site, map)
-  for index, section in lay_out(site).sections {
+  for index, section in lay_out(site, map).sections {
     view = section.view
     thresholds = site.pollutants[index].thresholds
     for at, cell in map.cells {
@@ -55,7 +56,7 @@ test "each cell of each pollutant's map has the color of its band" {
 test "a line is drawn between two cells of different bands" {
   map = map_of(site)
   picture = draw(site, map)
-  view = lay_out(site).sections[2].view
+  view = lay_out(site, map).sections[2].view
   thresholds = site.pollutants[2].thresholds
   fills = [pixel(bands.color(thresholds, 0)), pixel(bands.color(thresholds, 1))]
   x = view.left + 20 * view.zoom + view.zoom / 2
@@ -89,9 +90,11 @@ test "a limit's line is drawn only on its own map, and only if it's reached" {
   (limit, is_reached) = each((30.0, true), (1e6, false))
   var scenario = copy site
   scenario.pollutants[1].limit = Level.of(limit)
-  picture = draw(scenario, map_of(scenario))
+  map = map_of(scenario)
+  picture = draw(scenario, map)
   blue = pixel(theme.limit.color)
-  expect lay_out(scenario).sections.map(section => count_pixels(picture, section.view, blue) > 0)
+  expect lay_out(scenario, map).sections
+      .map(section => count_pixels(picture, section.view, blue) > 0)
     == [false, is_reached, false]
 }
 
@@ -111,7 +114,7 @@ test "a stack is marked where it stands, and one that's off the map is mentioned
   }
 
   // In a south wind, the first is one cell downwind of the pin, and three to its right.
-  view = lay_out(scenario).sections[0].view
+  view = lay_out(scenario, map_of(scenario)).sections[0].view
   area = view.cell_area(Cell { column: 3 + 1, row: 5 + 3 })
   picture = draw(scenario, map_of(scenario))
   expect picture.get(area.left + view.zoom / 2, area.top + view.zoom / 2)
@@ -123,7 +126,7 @@ test "a stack is marked where it stands, and one that's off the map is mentioned
 test "the peak's cell has a cross" {
   map = map_of(site)
   picture = draw(site, map)
-  for section in lay_out(site).sections {
+  for section in lay_out(site, map).sections {
     view = section.view
     area = view.cell_area(site.grid.cell(map.peak(section.pollutant) else panic("each is emitted")))
     expect picture.get(area.left + view.zoom / 2 + 3, area.top + view.zoom / 2)
@@ -149,11 +152,12 @@ test "any scenario can be drawn, with no part overlapping the next" (
   }
 
   scenario = Scenario { title, wind, stacks, pollutants, grid }
-  picture = draw(scenario, map_of(scenario))
-  layout = lay_out(scenario)
+  map = map_of(scenario)
+  picture = draw(scenario, map)
+  layout = lay_out(scenario, map)
   var bottom = header_height
   for section in layout.sections {
-    expect section.view.top > bottom and section.view.right() < layout.legend_left
+    expect section.view.top > section.top >= bottom and section.view.right() < layout.legend_left
     expect layout.legend_left + section.legend.width() < picture.width
     bottom = max(section.view.bottom(), section.view.top + section.legend.height())
   }
@@ -163,7 +167,8 @@ test "any scenario can be drawn, with no part overlapping the next" (
 
 // The tests from here on look at how the parts are put together. In this scenario, no two
 // pollutants share a name, a legend or a peak, and neither the grid's pin nor its rotation is the
-// default. The wind blows along the plan's x axis, and the peaks were worked out separately.
+// default. The wind blows along the plan's x axis, and the peaks and spots were worked out
+// separately.
 const works = Scenario {
   title: "Mill Lane",
   wind: Wind { speed: 3, from: 300, stability: :b },
@@ -203,36 +208,113 @@ test "the header has the scenario's title and weather, and counts the stacks off
   )
 }
 
-test "each map's heading has its own pollutant's name, peak and limit" {
-  picture = draw(works, map_of(works))
-  layout = lay_out(works)
-  headings = [
-    ("CO", "peak 3194 µg/m³, within the limit of 9000"),
-    ("H₂S", "peak 7849 µg/m³, over the limit of 30"),
-    ("Pb", "zero in every cell"),
-  ]
+// Expects just these words above a map, at their full size. Only a warning may take a second line.
+fn expect_heading(
+  picture: Image,
+  layout: Layout,
+  index: Int,
+  name: Str,
+  summary: Str,
+  warning: Str?,
+) {
+  view = layout.sections[index].view
+  top = view.top - if warning is none { 36 } else { 70 }
+  expect top == layout.sections[index].top
 
-  for index, (name, summary) in headings {
-    top = layout.sections[index].view.top
-    area = Area {
-      left: 80,
-      top: top - heading_height,
-      right: layout.legend_left - 2,
-      bottom: top - 1,
+  area = Area { left: 80, top, right: layout.legend_left - 2, bottom: view.top - 1 }
+  expect_only(picture, area, (edit alone) => {
+    label = theme.heading.label(name)
+    start = vec2(84, F32(top + 18))
+    label.draw(edit alone, start)
+    theme.body.label(summary).draw(edit alone, start + vec2(label.width() + 16, 2.5))
+    if warning is some(words) {
+      banner = Area { left: 84, top: top + 36, right: layout.legend_left - 32, bottom: top + 64 }
+      alone.fill(banner, pixel(theme.banner))
+      theme.warning.label(words).draw(edit alone, vec2(94, F32(top + 50)))
     }
+  })
+}
 
-    expect_only(picture, area, (edit alone) => {
-      label = theme.heading.label(name)
-      start = vec2(84, F32(top - 18))
-      label.draw(edit alone, start)
-      theme.body.label(summary).draw(edit alone, start + vec2(label.width() + 16, 2.5))
-    })
+test "each map's heading has its own pollutant's name, peak, limit and warning" {
+  map = map_of(works)
+  (picture, layout) = (draw(works, map), lay_out(works, map))
+  expect_heading(picture, layout, 0, "CO", "peak 3194 µg/m³, within the limit of 9000", none)
+  expect_heading(
+    picture,
+    layout,
+    1,
+    "H₂S",
+    "peak 7849 µg/m³, over the limit of 30",
+    "but the grid misses 11744 µg/m³ (x 1559 m, y 2300 m), over the limit of 30",
+  )
+  expect_heading(
+    picture,
+    layout,
+    2,
+    "Pb",
+    "zero in every cell",
+    "but the grid misses 587.2 µg/m³ (x 9059 m, y 2000 m)",
+  )
+}
+
+// Each map is at most 4 cells long, so it's narrower than its heading.
+test "a heading says all that its printed line does, but for where the peak is" (
+  nearby: List<NearbyStack>,
+  wind: Wind,
+  limit: u16,
+  columns: u8,
+) {
+  set_time_limit(120s)
+  scenario = Scenario {
+    wind,
+    stacks: nearby.first_items(5).map(stack => stack.stack()),
+    pollutants: [
+      Key { name: "a", limit: Level(F64(limit) + 0.5) },
+      Key { name: "b" },
+      Key { name: "c" },
+    ],
+    grid: Grid { cell_size: 100, upwind: 0, downwind: Int(columns % 4) * 100, crosswind: 200 },
   }
+
+  map = map_of(scenario)
+  (picture, layout) = (draw(scenario, map), lay_out(scenario, map))
+  printed = report.peaks(scenario, map)
+  for index, line in printed.lines() {
+    (name, some(said)) = line.cut_text(": ") else panic("a line starts with a name")
+    (of_cells, missed) = said.cut_text("; but ")
+    (peak, location) = of_cells.cut_text(" in column ")
+    verdict = location?.cut(')').1 else ""
+    warning: Text? = missed.map(words => "but {words}")
+    expect_heading(picture, layout, index, name, "{peak}{verdict}", warning)
+  }
+}
+
+test "the longest warning is whole, and larger than the other words, over the narrowest map" {
+  key = Key { name: "Riverside ".repeat(30), limit: 0.0000012345678901234567 }
+  scenario = Scenario {
+    wind: Wind { speed: 0.01, from: 45, stability: :f },
+    stacks: [Stack { x: -1e8, y: -1e8, height: 0, rates: [1e9, 0, 0] }],
+    pollutants: [key, Key { name: "b" }, Key { name: "c" }],
+    grid: Grid { upwind: 0, downwind: 0 },
+  }
+
+  map = map_of(scenario)
+  words = report.warning(key, map, :first) else panic("the stack is off the map")
+  expect words.ends_with("y -100000007 m), over the limit of 0.0000012345678901234567")
+  label = theme.warning.whole_label(words, room: 980)
+  expect label.width() > theme.body.label(words).width()
+
+  top = lay_out(scenario, map).sections[0].view.top - 34
+  banner = Area { left: 84, top, right: 1084, bottom: top + 28 }
+  expect_only(draw(scenario, map), banner, (edit alone) => {
+    alone.fill(banner, pixel(theme.banner))
+    label.draw(edit alone, vec2(94, F32(top + 14)))
+  })
 }
 
 test "each map has its own pollutant's legend beside it" {
   picture = draw(works, map_of(works))
-  layout = lay_out(works)
+  layout = lay_out(works, map_of(works))
   left = layout.legend_left
   for index, key in works.pollutants {
     view = layout.sections[index].view
@@ -249,7 +331,7 @@ test "each map has its own pollutant's cells, lines and peak, with the axes and 
   map = map_of(works)
   picture = draw(works, map)
   for index, pollutant in Pollutant.all {
-    view = lay_out(works).sections[index].view
+    view = lay_out(works, map).sections[index].view
     stacks = [
       StackMark { name: "Kiln", at: middle_of(view, 3, 5) },
       StackMark { name: "Dryer", at: middle_of(view, 8, 2) },
@@ -331,10 +413,13 @@ test "a long title or name is cut short, but not a warning or the count of stack
     wind: Wind { ..works.wind, speed: 4.4704000000000004 },
   }
 
-  scenario.grid = Grid { ..works.grid, downwind: 100 }
+  scenario.grid = Grid { ..works.grid, downwind: 200 }
   scenario.pollutants[0] = Key { name: long, limit: 196.49999999999997 }
-  picture = draw(scenario, map_of(scenario))
-  heading_y = lay_out(scenario).sections[0].view.top - 18
+  map = map_of(scenario)
+  expect report.summary(scenario.pollutants[0], map, :first).ends_with("may be higher outside")
+
+  picture = draw(scenario, map)
+  heading_y = lay_out(scenario, map).sections[0].view.top - 18
   expect is_cut_short(picture, 46, 1010)
   expect is_cut_short(picture, heading_y + 3, map_left + 265)
   expect not is_cut_short(picture, 73, 1010)
@@ -355,7 +440,7 @@ test "a small patch that's over the limit isn't hidden by its stack or the peak'
   map = map_of(scenario)
   expect map.cells[40 * 1001 + 102].first > 150
 
-  view = lay_out(scenario).sections[0].view
+  view = lay_out(scenario, map).sections[0].view
   picture = draw(scenario, map)
   behind_vent = List.filled_by(8, x => picture.get(view.left + 100 + x, view.top + 40))
   expect behind_vent.has(pixel(theme.limit.color))
@@ -384,7 +469,7 @@ test "in the finished picture, the limit's line shows wherever the cells cross t
 
   map = map_of(scenario)
   picture = draw(scenario, map)
-  view = lay_out(scenario).sections[0].view
+  view = lay_out(scenario, map).sections[0].view
   (columns, rows) = (251, 31)
   for index, here in map.cells {
     (column, row) = (index % columns, index / columns)
