@@ -30,6 +30,7 @@ pub type AirMap {
   claim @cells.size == @grid.cell_count()
   // Every concentration is a finite number, and none is negative.
   claim every cell in @cells { cell.is_within(1e50) }
+  claim every spot in @spots { spot.air.is_within(1e50) }
 
 pub fn Stack.position(self, frame: Frame) -> WindPoint { frame.from_plan(vec2(@x, @y)) }
 
@@ -87,12 +88,16 @@ const spots_per_stack = 311
 fn spot_distance(step: Int) -> Int {
   require 0 <= step < spots_per_stack
 
+  claim 10 <= result <= 50_000
+
   (10 + step % 90) * [1, 10, 100, 1000][step / 90]
 }
 
 // This measures from the stack and not from the grid's pin, so that rounding can't break a tie
 // between two stacks that are alike.
 fn spot_behind(stack: Stack, meters: Int, stacks: [Stack], wind: Wind, grid: Grid) -> Spot {
+  claim if 0 <= meters <= 50_000 { result.air.is_within(1e50) }
+
   frame = Grid { ..grid, x: stack.x, y: stack.y }.frame(wind.from)
   at = vec2(F64(meters), 0)
   Spot { at: frame.to_plan(at), air: concentration(stacks, frame, at, wind.speed, wind.stability) }
@@ -109,6 +114,20 @@ pub fn compute(stacks: [Stack], wind: Wind, grid: Grid) -> AirMap {
         grid.center(grid.cell(index)),
         wind.speed,
         wind.stability,
+      ),
+    )
+  }
+
+  claim result.spots.size == stacks.size * spots_per_stack
+  claim every index in 0..result.spots.size {
+    identical(
+      result.spots[index],
+      spot_behind(
+        stacks[index / spots_per_stack],
+        spot_distance(index % spots_per_stack),
+        stacks,
+        wind,
+        grid,
       ),
     )
   }
@@ -161,6 +180,19 @@ pub fn AirMap.peak(self, pollutant: Pollutant) -> Int? {
 
 // Returns the first spot with the most of a pollutant, or none if there are no stacks.
 pub fn AirMap.highest_spot(self, pollutant: Pollutant) -> Spot? {
+  claim (result is none) == @spots.is_empty()
+  claim if result is some(highest) {
+    every spot in @spots { spot.air.amount(pollutant) <= highest.air.amount(pollutant) }
+  }
+
+  claim if result is some(highest) {
+    any index in 0..@spots.size {
+      identical(@spots[index], highest) and every spot in @spots[..index] {
+        spot.air.amount(pollutant) < highest.air.amount(pollutant)
+      }
+    }
+  }
+
   @spots.max_by(spot => spot.air.amount(pollutant))
 }
 
@@ -205,6 +237,50 @@ pub proof fn turning_changes_nothing(
   claim if compute(stacks, wind, grid) returns map
       and compute(stacks, Wind { ..wind, from }, Grid { ..grid, rotation }) returns turned {
     identical(turned.cells[index], map.cells[index])
+  }
+}
+
+pub proof fn turning_changes_no_spot(
+  stacks: [Stack],
+  wind: Wind,
+  grid: Grid,
+  from: Bearing,
+  rotation: Bearing,
+  index: Int,
+) {
+  require ((from - wind.from) - (rotation - grid.rotation)) % 360 == 0
+  require 0 <= index < stacks.size * spots_per_stack
+
+  claim if compute(stacks, wind, grid) returns map
+      and compute(stacks, Wind { ..wind, from }, Grid { ..grid, rotation }) returns turned {
+    identical(turned.spots[index], map.spots[index])
+  }
+}
+
+// `probe` is a grid that's pinned to the spot's stack, and has a cell centered on the spot.
+pub proof fn a_spot_reads_as_a_cell_would(
+  stacks: [Stack],
+  wind: Wind,
+  grid: Grid,
+  index: Int,
+  probe: Grid,
+  cell: Int,
+) {
+  require 0 <= index < stacks.size * spots_per_stack, 0 <= cell < probe.cell_count()
+  require identical(probe.x, stacks[index / spots_per_stack].x)
+  require identical(probe.y, stacks[index / spots_per_stack].y)
+  require probe.rotation == grid.rotation
+  require identical(
+    probe.center(probe.cell(cell)),
+    vec2(F64(spot_distance(index % spots_per_stack)), 0),
+  )
+
+  claim if compute(stacks, wind, grid) returns map and compute(stacks, wind, probe) returns probed {
+    identical(map.spots[index].air, probed.cells[cell])
+      and identical(
+        map.spots[index].at,
+        probe.frame(wind.from).to_plan(probe.center(probe.cell(cell))),
+      )
   }
 }
 

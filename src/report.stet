@@ -13,6 +13,19 @@ spec fn is_highest(amount: F64, map: AirMap, pollutant: Pollutant) -> Bool {
     and any cell in map.cells { cell.amount(pollutant) == amount }
 }
 
+spec fn is_highest_spot(amount: F64, map: AirMap, pollutant: Pollutant) -> Bool {
+  (every spot in map.spots { spot.air.amount(pollutant) <= amount })
+    and any spot in map.spots { spot.air.amount(pollutant) == amount }
+}
+
+spec fn has_cell_over_limit(key: Key, map: AirMap, pollutant: Pollutant) -> Bool {
+  key.limit is some(limit) and any cell in map.cells { cell.amount(pollutant) > limit }
+}
+
+spec fn has_spot_over_limit(key: Key, map: AirMap, pollutant: Pollutant) -> Bool {
+  key.limit is some(limit) and any spot in map.spots { spot.air.amount(pollutant) > limit }
+}
+
 // Four significant digits, or as many more as it takes to stay in the peak's band and on its side
 // of the limit.
 fn rounded(key: Key, peak: F64) -> Text {
@@ -34,6 +47,8 @@ fn against_limit(key: Key, peak: F64) -> Text {
       and result.starts_with(", within") == (not (peak > limit))
   }
 
+  claim if key.limit is some(limit) and peak > limit { result.contains("over the limit") }
+
   limit = key.limit else return ""
   if peak > limit { ", over the limit of {limit}" } else { ", within the limit of {limit}" }
 }
@@ -47,6 +62,14 @@ fn is_worth_a_warning(key: Key, spot: F64, peak: F64) -> Bool {
 
 // Returns the highest spot, if the cells understate it.
 fn missed_spot(key: Key, map: AirMap, pollutant: Pollutant) -> Spot? {
+  claim if result is some(missed) { identical(map.highest_spot(pollutant), some(missed)) }
+  claim (result is not none)
+    == ((any spot in map.spots {
+      every cell in map.cells { spot.air.amount(pollutant) > 1.1 * cell.amount(pollutant) }
+    })
+      or (has_spot_over_limit(key, map, pollutant)
+        and not has_cell_over_limit(key, map, pollutant)))
+
   spot = try map.highest_spot(pollutant)
   peak = map.peak(pollutant).map(index => map.cells[index].amount(pollutant)) else 0
   if is_worth_a_warning(key, spot.air.amount(pollutant), peak) { spot } else { none }
@@ -56,6 +79,18 @@ fn place(at: PlanPoint) -> Text { "(x {numbers.meters(at.x)}, y {numbers.meters(
 
 // What has to follow the summary, if the grid has missed worse air.
 pub fn warning(key: Key, map: AirMap, pollutant: Pollutant) -> Text? {
+  // The amount that's shown, and the one that's compared with the limit, is the highest spot's.
+  claim before numbers.concentration(shown, _) { is_highest_spot(shown, map, pollutant) }
+  claim before against_limit(used, compared) {
+    identical(used, key) and is_highest_spot(compared, map, pollutant)
+  }
+
+  // Air that's over the limit is never passed over because the cells missed it.
+  claim if has_spot_over_limit(key, map, pollutant)
+      and not has_cell_over_limit(key, map, pollutant) {
+    result is some(words) and words.contains("over the limit")
+  }
+
   spot = try missed_spot(key, map, pollutant)
   amount = spot.air.amount(pollutant)
   "but the grid misses {rounded(key, amount)} µg/m³ {place(spot.at)}{against_limit(key, amount)}"
@@ -72,6 +107,8 @@ pub fn summary(key: Key, map: AirMap, pollutant: Pollutant, location: Str = "") 
 
   // Nobody is told that polluted air is clean.
   claim (result == "zero in every cell") == every cell in map.cells { cell.amount(pollutant) == 0 }
+
+  claim if has_cell_over_limit(key, map, pollutant) { result.contains("over the limit") }
 
   peak = map.peak(pollutant) else return "zero in every cell"
   amount = map.cells[peak].amount(pollutant)
@@ -90,6 +127,11 @@ fn peak_location(scenario: Scenario, map: AirMap, pollutant: Pollutant) -> Text 
 }
 
 fn printed_line(scenario: Scenario, map: AirMap, pollutant: Pollutant) -> Text {
+  claim if has_cell_over_limit(scenario.key(pollutant), map, pollutant)
+      or has_spot_over_limit(scenario.key(pollutant), map, pollutant) {
+    result.contains("over the limit")
+  }
+
   key = scenario.key(pollutant)
   location = peak_location(scenario, map, pollutant)
   var line = "{printf.replace_control_chars(key.name)}: {summary(key, map, pollutant, location)}"
