@@ -1,9 +1,9 @@
 // What's said about each pollutant's peak, and any worse air that the grid misses, in print and in
 // the picture.
 import printf
-import ./air_map { AirMap, Spot }
+import ./air_map { AirMap, Spot, Wind }
 import ./bands
-import ./grid { PlanPoint }
+import ./grid { Bearing, Grid, PlanPoint }
 import ./mix { Pollutant }
 import ./numbers
 import ./scenario { Key, Scenario }
@@ -79,6 +79,11 @@ fn place(at: PlanPoint) -> Text { "(x {numbers.meters(at.x)}, y {numbers.meters(
 
 // What has to follow the summary, if the grid has missed worse air.
 pub fn warning(key: Key, map: AirMap, pollutant: Pollutant) -> Text? {
+  claim (result is none) == (missed_spot(key, map, pollutant) is none)
+  claim before place(at) {
+    map.highest_spot(pollutant) is some(highest) and identical(at, highest.at)
+  }
+
   // The amount that's shown, and the one that's compared with the limit, is the highest spot's.
   claim before numbers.concentration(shown, _) { is_highest_spot(shown, map, pollutant) }
   claim before against_limit(used, compared) {
@@ -145,4 +150,24 @@ pub fn peaks(scenario: Scenario, map: AirMap) -> Text {
   for pollutant in Pollutant.all { lines += "{printed_line(scenario, map, pollutant)}\n" }
 
   lines
+}
+
+pub proof fn turning_changes_no_line(
+  site: Scenario,
+  from: Bearing,
+  rotation: Bearing,
+  pollutant: Pollutant,
+) {
+  require ((from - site.wind.from) - (rotation - site.grid.rotation)) % 360 == 0
+
+  spec turned = Scenario {
+    ..site,
+    wind: Wind { ..site.wind, from },
+    grid: Grid { ..site.grid, rotation },
+  }
+
+  claim if air_map.compute(site.stacks, site.wind, site.grid) returns map
+      and air_map.compute(turned.stacks, turned.wind, turned.grid) returns turned_map {
+    printed_line(turned, turned_map, pollutant) == printed_line(site, map, pollutant)
+  }
 }
