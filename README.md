@@ -1,6 +1,6 @@
 # Gaussian Plume Air Map
 
-`plume` draws where the smoke from several chimneys goes. It works out the ground-level concentration of three pollutants over a grid that's turned to match the wind, saves one PPM picture with a banded map, contour lines and a legend for each, and prints each one's peak cell.
+`plume` draws where the smoke from several chimneys goes. It works out the ground-level concentration of three pollutants over a grid that's turned to match the wind, saves one PPM picture with a banded map, contour lines and a legend for each, and prints each one's peak cell. It warns if it finds worse air that the grid misses.
 
     stet build -o tmp/plume
     tmp/plume examples/riverside.json tmp/riverside.ppm
@@ -40,29 +40,42 @@ Only the wind and the stacks are needed:
 | `grid.cell_size` | whole meters | 5 |
 | `grid.rotation` | turns the plan, with its grid and stacks, by degrees clockwise: it's the bearing of the plan's y axis | 0 |
 
-The model is the steady Gaussian plume over flat, open country, with Briggs's spreads. It knows nothing of buildings, hills, inversions or background pollution. A peak is the highest of the cells' centers, so a coarse grid can miss a narrow plume, and a short one a distant peak. "Within the limit" speaks only of those centers, even where there's no warning about the grid's edge.
+The model is the steady Gaussian plume over flat, open country, with Briggs's spreads. It knows nothing of buildings, hills, inversions or background pollution.
+
+## When the grid misses the worst air
+A peak is the highest of the cells' centers, so a coarse grid can miss a narrow plume, and a short one a distant peak. So `plume` also works out the air, from all the stacks together, at 311 *spots* straight downwind of each stack, on the grid or off it. They're a meter apart from 10 m, 10 m apart from 100 m, 100 m apart from 1 km, and a kilometer apart from 10 km to 50 km.
+
+If a pollutant's highest spot is more than 1.1 times its peak, or is over its limit when the peak isn't, its line ends with a warning. The picture has the same warning, on a red banner above that map.
+
+    SO₂: peak 166.9 µg/m³ in column 199, row 60 (x 495 m, y 400 m), within the limit of 196; but the grid misses 467.3 µg/m³ (x 16000 m, y 0 m), over the limit of 196
+
+The spots are only a sample too. They can miss a higher place between two plumes, between two spots, less than 10 m from a stack or beyond 50 km. So a line that never says "over the limit" means that no cell's center and no spot is over it, and not that no place is.
 
 ## What's proved and what's tested
 Proved, for every scenario, of any run that doesn't stop at one of the run-time checks below:
 - The map for all stacks is the sum of each stack's own map, pollutant by pollutant. It's exact to the last bit when they're added in the order listed.
-- Adding the same angle to `wind.from` and `grid.rotation` changes no cell, to the last bit.
+- Adding the same angle to `wind.from` and `grid.rotation` changes no cell and no spot, to the last bit, and no pollutant's printed line.
 - A cell that's upwind of every stack reads zero. Placing the stacks, and the cells between the grid's corners, in the wind's frame is only tested.
-- Every concentration is a finite number, and none is negative. This rests on the run-time checks of `exp`, sine and cosine.
+- Every concentration, in a cell or at a spot, is a finite number, and none is negative. This rests on the run-time checks of `exp`, sine and cosine.
 - A cell's band never falls as its concentration rises, and the concentration lies between that band's thresholds. Painting the cell in its band's color is only tested.
 - Every cell is at most the peak, and every cell before it in reading order is lower. That highest amount is the one that's rounded for showing, and the one that's compared with the limit. A pollutant is called "zero in every cell" just when it is. The rounding, the peak's printed place and putting each line together are only tested.
+- If any cell or any spot is over a pollutant's limit, its line says "over the limit". Joining the three lines, and lettering the same words in the picture, are only tested.
+- There's a warning of missed air just when some spot is more than 1.1 times every cell, or is over the limit when no cell is. The amount that it rounds and compares with the limit, and the place that it gives, are those of the first of the highest spots. The rounding and the wording are only tested.
+- Each stack has 311 spots, straight downwind of it. Each reads, to the last bit, what a cell centered on it would in a grid that's pinned to that stack. Their distances are only tested, as is turning them into places on the plan.
 - A grid's first and last cells, at opposite corners, are as far out as each reach asks, and less than a cell farther. It's never larger than 4001 by 4001 cells.
 - The saved picture and the printed peaks are both made from the map of all the stacks, the wind and the grid that were read from SCENARIO. A run that exits with 0 has saved the one and printed the other, unless it only gave help. Reading the JSON, and what's drawn from that map, are only tested.
 - A saved file is a PPM header followed by exactly three bytes for each pixel that it declares. It's only saved to MAP, after a check has found that MAP isn't the scenario's file.
 
 Only tested:
-- The concentrations themselves, against worked examples, a separate version of the textbook formula and the conservation of mass.
+- The concentrations themselves, in cells and at spots, against worked examples, a separate version of the textbook formula and the conservation of mass.
 - Each map's pixels, against its cells: the bands' colors, and a line for each threshold and the limit, where the cells cross it and nowhere else. No mark or name covers the limit's line in the finished picture.
-- The legend, compass, axes, marks and lettering, both alone and in the whole picture, where each map has to have its own pollutant's heading, legend and peak. Each letter in the font has a shape of its own, but no test can tell that it looks right.
+- The legend, compass, axes, marks and lettering, both alone and in the whole picture, where each map has to have its own pollutant's heading, warning, legend and peak. Each letter in the font has a shape of its own, but no test can tell that it looks right.
 - That an older map is replaced whole or not at all, through a kill, a power loss or a failing disk, and that the map can't go to standard output.
-- The largest grid. With three stacks it takes about 7 seconds and 700 MB.
+- The largest grid. With three stacks it takes about 8 seconds and 700 MB.
+- Many stacks. The spots' time grows with the square of their number: about 0.1 seconds for 100 stacks, 12 for 1000 and 100 for 3000.
 
 Checked at run time:
 - Each number's range, as the scenario is read.
 - That `exp` gives a number from 0 to 1, and sine and cosine one from -1 to 1, since the prover can't follow them. The argument of `exp` is proved to be a number that isn't positive, and a test tries every angle that can be given.
-- That a peak, as it's shown, is in the same band and on the same side of its limit as the exact one.
+- That a peak or a spot, as it's shown, is in the same band and on the same side of its limit as the exact one.
 - Indexes and whole-number arithmetic that aren't proved safe.
