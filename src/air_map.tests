@@ -137,9 +137,22 @@ test "every spot is straight downwind of its stack, and matches the textbook for
 
   for pollutant in Pollutant.all {
     for index, expected in textbook.spot_amounts(stacks, wind, grid, Int(pollutant)) {
-      expect is_close(spots[index].air.amount(pollutant), expected)
+      found = spots[index].air.amount(pollutant)
+      expect is_close(found, found.clamp(expected.least, expected.most))
     }
   }
+}
+
+test "a spot that's a meter behind another stack reads what a cell there does" {
+  (ahead, behind) = each((3.0, 40.0), (3.7, 40.7), (3.7, 11 * 3.7))
+  stacks = [
+    Stack { x: 0, y: behind, height: 0, rates: [0, 0, 0] },
+    Stack { x: 0, y: ahead, height: 0, rates: [0, 0, 1] },
+  ]
+  grid = Grid { y: behind, rotation: 0.11, cell_size: 38, upwind: 0, downwind: 38, crosswind: 0 }
+  map = compute(stacks, Wind { speed: 1, from: 0.11, stability: :a }, grid)
+  expect map.spots[38 - 10].air == map.cells[1]
+  expect (map.cells[1].third > 0) == (behind - ahead <= 37)
 }
 
 test "each pollutant has its own highest spot, and there's none without a stack" {

@@ -127,8 +127,9 @@ test "a line says that the air is over the limit just when some cell or spot is"
 
   map = air_map.compute(site.stacks, wind, site.grid)
   for index, pollutant in Pollutant.all {
+    spots = textbook.spot_amounts(site.stacks, wind, site.grid, index)
     amounts = map.cells.map(cell => cell.amount(pollutant))
-      + textbook.spot_amounts(site.stacks, wind, site.grid, index)
+      + spots.map(spot => if is_over { spot.least } else { spot.most })
     worst = amounts.max() else panic("there are cells")
     if worst == 0 { continue }
 

@@ -23,6 +23,7 @@ pub fn amount(
   ahead: F64,
   left: F64,
   pollutant: Int,
+  plume_start: F64 = 1,
 ) -> F64 {
   toward = (F64(wind.from) + 180).to_radians()
   plan_up = F64(grid.rotation).to_radians()
@@ -33,7 +34,7 @@ pub fn amount(
     north = (stack.y - grid.y) * plan_up.cos() - (stack.x - grid.x) * plan_up.sin()
     x = ahead - (east * toward.sin() + north * toward.cos())
     y = left - (north * toward.sin() - east * toward.cos())
-    if x < 1 { continue }
+    if x < plume_start { continue }
 
     sigma_y = [0.22, 0.16, 0.11, 0.08, 0.06, 0.04][class] * x * (1 + 0.0001 * x).pow(-0.5)
     sigma_z = [0.2, 0.12, 0.08, 0.06, 0.03, 0.016][class] * x
@@ -60,10 +61,17 @@ pub fn spot_distances() -> List<Int> {
 
 expect spot_distances().size == 311
 
+// The two are the same unless the spot is a meter behind some stack, to within a nanometer. That's
+// where a plume starts, so rounding decides whether that stack counts.
+pub data SpotAmount { least: F64, most: F64 }
+
 // The amount at each spot, stack by stack.
-pub fn spot_amounts(stacks: [Stack], wind: Wind, grid: Grid, pollutant: Int) -> List<F64> {
+pub fn spot_amounts(stacks: [Stack], wind: Wind, grid: Grid, pollutant: Int) -> List<SpotAmount> {
   stacks.flat_map(stack => {
     on_stack = Grid { ..grid, x: stack.x, y: stack.y }
-    spot_distances().map(meters => amount(stacks, wind, on_stack, F64(meters), 0, pollutant))
+    spot_distances().map(meters => SpotAmount {
+      least: amount(stacks, wind, on_stack, F64(meters), 0, pollutant, plume_start: 1 + 1e-9),
+      most: amount(stacks, wind, on_stack, F64(meters), 0, pollutant, plume_start: 1 - 1e-9),
+    })
   })
 }
