@@ -12,16 +12,24 @@ None.
 6. No cell is higher than the peak cell that's printed for its pollutant.
 7. Every concentration is a finite number, and none is negative.
 8. The saved picture and the printed peaks are of the same map, which is the given scenario's.
-9. If any cell or any spot is over a pollutant's limit, its printed line and its heading in the picture both say "over the limit".
-10. A warning's amount is what a cell centered on that spot would read, and no spot is higher.
-11. Turning the wind and the grid by the same angle changes no printed line.
+9. If any cell or any spot is over a pollutant's limit, its printed line and its heading in the picture both say "over the limit". In the given wind, each place is a spot.
+10. A place's amount, and a warning's, is what a cell centered there would read. No spot is higher than a warning's.
+11. Turning the wind and the grid by the same angle changes no printed line, except that each worst wind turns by that angle.
+12. None of the 360 winds gives a place more than its "at worst", and running again with that `wind.from` gives it exactly that amount and those shares.
+13. An amount's shares add up to 100, and each is less than a point from that stack's true share.
+14. Places change no cell, band, contour or peak.
 
 ## Other rules
-- The stacks turn with the grid. Both are placed on a site plan, and it's the plan that turns.
+- The stacks and the places turn with the grid. All are placed on a site plan, and it's the plan that turns.
 - The plume is the steady Gaussian one over flat ground that reflects it, with Briggs's open-country spreads for classes A to F. A stack's height includes any rise.
 - The peak is the peak cell. Spots along each plume, which README.md lists, can only add a warning: they change no cell, band, contour or cross.
-- Of equal spots, the highest is that of the stack listed first, and then the nearest. A stack has spots for every pollutant, even one that it doesn't emit.
-- A warning compares exact amounts. Its amount and its place are shown as a peak's are, and it doesn't change the exit code.
+- Of equal spots, the highest is that of the stack listed first, and then the nearest. The places come after the stacks' spots, in the order listed. A stack has spots for every pollutant, even one that it doesn't emit.
+- A warning compares exact amounts. Its amount and its place are shown as a peak's are, and it doesn't change the exit code. Only the given wind can cause one.
+- Of winds that give a place exactly the same amount, the worst is the least turn clockwise from the given one. Its bearing is shown below 360, with no trailing zeros.
+- Shares are whole percents. Each is rounded down, and the points left over go to the largest remainders, one each. The largest percent is listed first, and 0% is left out. Every tie goes to the stack listed first.
+- Remainders are compared to nine decimal places of a point, so that rounding in the formula doesn't break a tie such as 12.5% and 87.5%.
+- In a list of shares, a stack with a blank name or none is "stack 2", counting from 1.
+- A place's name, position, amounts and verdicts are shown as a peak's are. An amount of zero is just "zero", with no wind, verdict or shares.
 - A stack adds nothing to a cell that's less than a meter downwind of it, where the formula breaks down.
 - The grid never depends on the stacks. A stack that's off the map still counts, and the picture says how many there are.
 - Each reach is rounded up to whole cells, and can be at most 2000 of them, to bound memory.
@@ -33,7 +41,9 @@ None.
 - Of equal peaks, the first in reading order is reported. A pollutant that's zero everywhere has no peak. A peak on the grid's edge comes with a warning that it may be higher outside, unless a spot's warning takes its place.
 - In the picture, a spot's warning is a second line of its pollutant's heading, in white on a red banner that's at least 1000 pixels wide. It moves that map down, and takes no room when there's none.
 - Each cell is a square of one color, enlarged if the grid is coarse. Contours are interpolated between cells' centers, so they don't follow the squares' edges.
-- Nothing covers a limit's line, which is drawn over the stacks, their names and the peak's cross. Those do cover the bands and the other contours.
-- A title or a name that's too long is cut short in the picture. The lines about the weather, a peak and a warning are never cut, but lettered smaller. A stack's name is left off if it would cover another name or a mark, or wouldn't fit on the map.
+- Nothing covers a limit's line, which is drawn over the stacks, the places, their names and the peak's cross. Those do cover the bands and the other contours.
+- A place on the map is marked by its number in a box. Where that would cover another mark, lie under the limit's line or stick out over the axes or the heading, the box moves to the nearest room, and a line joins it to a dot on the place. It stays put if there's no room nearby.
+- The table of places is always lettered at full size, and the picture widens if it has to. An amount that's over its limit is white on red, with the word "over". With no places, there's no table, and the legend doesn't mention them.
+- A title or a name that's too long is cut short in the picture. The lines about the weather, a peak and a warning are never cut, but lettered smaller. A stack's or a place's name is left off the map if it would cover another name or a mark, or wouldn't fit. The stacks' names get their room first.
 - The font has ASCII, the letters of most European languages that use the Latin alphabet (Latin-1, Latin Extended-A and Romanian), and the small digits and signs of formulas such as NOₓ and Cr⁶⁺. It leaves off other accents, such as some of Vietnamese's, and draws a box for anything else.
 - The map can't be written over the scenario, or to standard output. A file is replaced whole or not at all.
