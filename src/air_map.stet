@@ -16,6 +16,11 @@ pub data Stack is Json {
   rates: [Rate; 3],
 }
 
+pub type PlaceName = Text where not it.is_blank(), "can't be blank"
+
+// Somewhere on the site plan that people ask about, such as a school.
+pub data Place is Json { name: PlaceName, x: Coordinate, y: Coordinate }
+
 pub data Wind is Json { speed: Speed, from: Bearing, stability: Stability }
 
 // A place straight downwind of a stack, on the grid or off it, and the air there.

@@ -63,6 +63,7 @@ test "thresholds have to be positive and rising" {
 test "the defaults are those that README.md gives" {
   scenario = parse(`{"wind": {"speed": 5, "from": 270, "stability": "D"}, "stacks": []}`)
   expect scenario.title == "Air quality at ground level"
+  expect scenario.places.is_empty()
   expect scenario.grid
     == Grid { x: 0, y: 0, rotation: 0, cell_size: 5, upwind: 500, downwind: 4500, crosswind: 700 }
   for index, name in ["SO₂", "NO₂", "PM₁₀"] {
@@ -83,4 +84,38 @@ test "each letter names its own stability class" {
     letter => parse(sample.replace(`"C"`, "\"{letter}\"")).wind.stability
   )
   expect classes == [:a, :b, :c, :d, :e, :f]
+}
+
+const school = `{"name": "School", "x": 420, "y": -8.5}`
+
+fn places_member(places: [Text]) -> Text { "\"places\": [{places.join(", ")}], \"grid\"" }
+
+test "places are read in the order listed" {
+  given = sample.replace(`"grid"`, places_member([school, school.replace("School", "Farm")]))
+  expect parse(given).places
+    == [Place { name: "School", x: 420, y: -8.5 }, Place { name: "Farm", x: 420, y: -8.5 }]
+}
+
+// Returns what's wrong with the sample once it has two places, and the second has had one edit.
+fn place_complaint(before: Str, after: Str) -> Text {
+  complaint(`"grid"`, places_member([school, school.replace(before, after)]))
+}
+
+test "a place needs a name that isn't blank, and a position in a stack's range" {
+  expect place_complaint("School", each("", "  ", `\t\n`, "\u{a0}\u{200b}"))
+    == `"places[1].name": can't be blank`
+  expect place_complaint(`"name": "School", `, "") == `"places[1].name": is needed`
+  expect place_complaint(`"x": 420, `, "") == `"places[1].x": is needed`
+  expect place_complaint(`, "y": -8.5`, "") == `"places[1].y": is needed`
+  expect place_complaint("420", "1e8") == "nothing"
+  expect place_complaint("-8.5", "-100000001")
+    == `"places[1].y": must be from -100000000 to 100000000 meters`
+  expect place_complaint(`"x"`, `"height": 2, "x"`)
+    == `"places[1]": line 3: the name at column 74 isn't allowed here`
+}
+
+test "there can be 50 places, and no more" {
+  expect complaint(`"grid"`, places_member(List.filled_by(50, _ => "{school}"))) == "nothing"
+  expect complaint(`"grid"`, places_member(List.filled_by(51, _ => "{school}")))
+    == `"places": can list at most 50`
 }
