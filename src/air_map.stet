@@ -1,4 +1,5 @@
-// The concentration from all the stacks, in each cell of a grid and at spots along each plume.
+// The concentration from all the stacks, in each cell of a grid, at spots along each plume and at
+// the places that people ask about.
 import json { Json }
 import vectors { vec2 }
 import ./grid { Bearing, Coordinate, Frame, Grid, PlanPoint }
@@ -23,10 +24,12 @@ pub data Place is Json { name: PlaceName, x: Coordinate, y: Coordinate }
 
 pub data Wind is Json { speed: Speed, from: Bearing, stability: Stability }
 
-// A place straight downwind of a stack, on the grid or off it, and the air there.
+// A point straight downwind of a stack or at a listed place, on the grid or off it, and the air
+// there.
 pub data Spot { at: PlanPoint, air: Mix }
 
-// The spots are in the order of their stacks, and each stack's nearest is first.
+// The spots are in the order of their stacks, and each stack's nearest is first. The places' spots
+// come last.
 pub type AirMap {
   pub readonly grid: Grid,
   pub readonly cells: List<Mix>,
@@ -108,7 +111,22 @@ fn spot_behind(stack: Stack, meters: Int, stacks: [Stack], wind: Wind, grid: Gri
   Spot { at: frame.to_plan(at), air: concentration(stacks, frame, at, wind.speed, wind.stability) }
 }
 
-pub fn compute(stacks: [Stack], wind: Wind, grid: Grid) -> AirMap {
+// This measures from the place, so that where the grid is pinned can't change what the place gets.
+fn Place.frame(self, wind: Wind, grid: Grid) -> Frame {
+  Grid { ..grid, x: @x, y: @y }.frame(wind.from)
+}
+
+pub fn Place.air(self, stacks: [Stack], wind: Wind, grid: Grid) -> Mix {
+  claim result.is_within(1e50)
+
+  concentration(stacks, @frame(wind, grid), vec2(0, 0), wind.speed, wind.stability)
+}
+
+fn Place.spot(self, stacks: [Stack], wind: Wind, grid: Grid) -> Spot {
+  Spot { at: vec2(@x, @y), air: @air(stacks, wind, grid) }
+}
+
+pub fn compute(stacks: [Stack], wind: Wind, grid: Grid, places: [Place] = []) -> AirMap {
   claim identical(result.grid, grid)
   claim every index in 0..grid.cell_count() {
     identical(
@@ -123,8 +141,15 @@ pub fn compute(stacks: [Stack], wind: Wind, grid: Grid) -> AirMap {
     )
   }
 
-  claim result.spots.size == stacks.size * spots_per_stack
-  claim every index in 0..result.spots.size {
+  claim result.spots.size == stacks.size * spots_per_stack + places.size
+  claim every index in 0..places.size {
+    identical(
+      result.spots[stacks.size * spots_per_stack + index],
+      places[index].spot(stacks, wind, grid),
+    )
+  }
+
+  claim every index in 0..stacks.size * spots_per_stack {
     identical(
       result.spots[index],
       spot_behind(
@@ -147,7 +172,7 @@ pub fn compute(stacks: [Stack], wind: Wind, grid: Grid) -> AirMap {
     spot_behind(stacks[index / spots_per_stack], meters, stacks, wind, grid)
   })
 
-  AirMap { grid, cells, spots }
+  AirMap { grid, cells, spots: spots + places.map(place => place.spot(stacks, wind, grid)) }
 }
 
 // Returns the index of the first cell with the most of a pollutant, or none if no cell has any.
@@ -183,7 +208,7 @@ pub fn AirMap.peak(self, pollutant: Pollutant) -> Int? {
   peak
 }
 
-// Returns the first spot with the most of a pollutant, or none if there are no stacks.
+// Returns the first spot with the most of a pollutant, or none if there are no spots.
 pub fn AirMap.highest_spot(self, pollutant: Pollutant) -> Spot? {
   claim (result is none) == @spots.is_empty()
   claim if result is some(highest) {

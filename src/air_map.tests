@@ -1,5 +1,5 @@
 import ./grid { Degrees }
-import ./textbook { NearbyStack }
+import ./textbook { NearbyPlace, NearbyStack }
 
 const small_grid = Grid { cell_size: 100, upwind: 300, downwind: 900, crosswind: 300 }
 
@@ -181,4 +181,49 @@ test "of two stacks that are alike and far apart, the first has the highest spot
   stacks = each([near, far], [far, near])
   expect compute(stacks, wind, small_grid).highest_spot(:first)
     == compute(stacks[..1], wind, small_grid).highest_spot(:first)
+}
+
+test "places add a spot each, last and in order, which matches the textbook formula" (
+  nearby: List<NearbyStack>,
+  listed: List<NearbyPlace>,
+  wind: Wind,
+  rotation: Bearing,
+) {
+  stacks = nearby.first_items(5).map(stack => stack.stack())
+  places = listed.map(place => place.place())
+  grid = Grid { ..small_grid, x: 31.4, y: -15.9, rotation }
+  (map, without) = (compute(stacks, wind, grid, places), compute(stacks, wind, grid))
+  expect map.cells == without.cells and map.spots[..without.spots.size] == without.spots
+
+  added = map.spots[without.spots.size..]
+  expect added.map(spot => spot.at) == places.map(place => vec2(place.x, place.y))
+  for index, place in places {
+    for pollutant in Pollutant.all {
+      expected = textbook.place_amount(place, stacks, wind, grid, Int(pollutant))
+      expect is_close(added[index].air.amount(pollutant), expected)
+    }
+  }
+}
+
+test "a place reads what its cell does, even where a plume starts" {
+  stacks = [Stack { x: 99, y: 0, height: 0, rates: [1, 2, 3] }]
+  wind = Wind { speed: 3, from: 270, stability: :b }
+  for index, cell in compute(stacks, wind, small_grid).cells {
+    place = Place { name: "Farm", x: F64(index % 13 * 100 - 300), y: F64(300 - index / 13 * 100) }
+    expect place.air(stacks, wind, small_grid) == cell
+  }
+}
+
+test "a place is the highest spot only if it's higher than the stacks' spots and earlier places" {
+  stacks = [
+    Stack { x: 0, y: 0, height: 50, rates: [1, 1, 0] },
+    Stack { x: 0, y: 90_000, height: 50, rates: [1, 1, 0] },
+  ]
+  wind = Wind { speed: 5, from: 270, stability: :d }
+  on_a_spot = Place { name: "a", x: 810, y: 90_000 }
+  expect compute(stacks, wind, small_grid, [on_a_spot]).highest_spot(:first)?.at == vec2(810.0, 0.0)
+
+  between_spots = [Place { name: "b", x: 814, y: 90_000 }, Place { name: "c", x: 814, y: 0 }]
+  expect compute(stacks, wind, small_grid, between_spots).highest_spot(:first)?.at
+    == vec2(814.0, 90_000.0)
 }

@@ -34,13 +34,14 @@ spec fn is_given_scenario(site: Scenario) -> Bool {
   }
 }
 
-// It was computed from all of the scenario's stacks, in its wind and on its grid.
+// It was computed from all of the scenario's stacks and places, in its wind and on its grid.
 spec fn is_map_of(map: AirMap, site: Scenario) -> Bool {
-  any air_map.compute(stacks, wind, grid) returned computed {
+  any air_map.compute(stacks, wind, grid, places) returned computed {
     identical(computed, map)
       and identical(stacks, site.stacks)
       and identical(wind, site.wind)
       and identical(grid, site.grid)
+      and identical(places, site.places)
   }
 }
 
@@ -101,7 +102,7 @@ fn main() -> u8 {
 
   if problem is some(reason) { return io.report(bad_input, "plume: {reason}") }
 
-  map = air_map.compute(site.stacks, site.wind, site.grid)
+  map = air_map.compute(site.stacks, site.wind, site.grid, site.places)
   io.save(options.map.path(), poster.draw(site, map).to_ppm()) catch e {
     return io.report(lost_output, "plume: the map wasn't saved: {e}")
   }

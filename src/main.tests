@@ -244,6 +244,30 @@ test "a grid that finds the worst air gets no warning" with scenarios {
   })
 }
 
+test "it warns of a place between two plumes that's over the limit" with scenarios {
+  with_tool(() => {
+    given = `
+      {
+        "wind": {"speed": 3, "from": 270, "stability": "D"},
+        "pollutants": [{"name": "SO₂", "limit": 196}, {"name": "NO₂", "limit": 188}, {"name": "PM₁₀"}],
+        "stacks": [
+          {"name": "North", "x": 0, "y": 70, "height": 60, "rates": [13.8, 5, 1]},
+          {"name": "South", "x": 0, "y": -70, "height": 60, "rates": [12.65, 5.5, 0]}
+        ],
+        "grid": {"y": 100, "cell_size": 200},
+        "places": [{"name": "Clinic", "x": 1250, "y": 2}]
+      }
+      `
+    expect printed_for(given) == [
+      "SO₂: peak 160.1 µg/m³ in column 10, row 4 (x 1400 m, y 100 m), within the limit of 196"
+        + "; but the grid misses 203.7 µg/m³ (x 1250 m, y 2 m), over the limit of 196",
+      "NO₂: peak 63.69 µg/m³ in column 10, row 5 (x 1400 m, y -100 m), within the limit of 188"
+        + "; but the grid misses 80.75 µg/m³ (x 1250 m, y 2 m), within the limit of 188",
+      "PM₁₀: peak 9.735 µg/m³ in column 9, row 4 (x 1200 m, y 100 m)",
+    ]
+  })
+}
+
 test "a mistake in the command is refused, and help isn't a mistake" with scenarios {
   with_tool(() => {
     for wrong in ["", "site.json", "site.json map.ppm more", "site.json map.ppm --fast"] {

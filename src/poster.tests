@@ -21,7 +21,7 @@ const site = Scenario {
 }
 
 fn map_of(scenario: Scenario) -> AirMap {
-  air_map.compute(scenario.stacks, scenario.wind, scenario.grid)
+  air_map.compute(scenario.stacks, scenario.wind, scenario.grid, scenario.places)
 }
 
 // Returns the color that most of a cell has, which ignores the lines and marks that cross it.

@@ -1,6 +1,6 @@
 // A slow, plain model of the air, which shares no code with the program.
 import math { pi }
-import ./air_map { Stack, Wind }
+import ./air_map { Place, Stack, Wind }
 import ./grid { Grid }
 
 // A stack near the origin, since one that's drawn from the whole plan would miss a small grid.
@@ -74,4 +74,16 @@ pub fn spot_amounts(stacks: [Stack], wind: Wind, grid: Grid, pollutant: Int) -> 
       most: amount(stacks, wind, on_stack, F64(meters), 0, pollutant, plume_start: 1 - 1e-9),
     })
   })
+}
+
+// A place among the nearby stacks. It's never within rounding of where one of their plumes starts,
+// a meter behind the stack, which air_map.tests tries separately.
+pub data NearbyPlace { x: i8, y: i8 }
+
+pub fn NearbyPlace.place(self) -> Place {
+  Place { name: "Farm", x: F64(@x) * 7.4 + 0.123, y: F64(@y) * 7.4 + 0.456 }
+}
+
+pub fn place_amount(place: Place, stacks: [Stack], wind: Wind, grid: Grid, pollutant: Int) -> F64 {
+  amount(stacks, wind, Grid { ..grid, x: place.x, y: place.y }, 0, 0, pollutant)
 }
