@@ -3,11 +3,13 @@ import cli
 import io
 import ./air_map { AirMap }
 import ./image { Image, is_whole_ppm }
+import ./place_report
 import ./poster
 import ./report
 import ./scenario { Scenario }
 
-// Maps the smoke from several stacks at ground level, and prints each pollutant's peak.
+// Maps the smoke from several stacks at ground level, and prints each pollutant's peak and what
+// reaches each place.
 data Options {
   scenario: cli.File,  // a JSON file with the wind and the stacks
   map: cli.File,       // the PPM picture to write
@@ -45,7 +47,8 @@ spec fn is_map_of(map: AirMap, site: Scenario) -> Bool {
   }
 }
 
-// What's saved is the picture of that scenario's map, and what's printed is that map's peaks.
+// What's saved is the picture of that scenario's map, and what's printed is that map's peaks and
+// then the lines about that scenario's places.
 claim before io.save(_, file, _) {
   any poster.draw(site, map) returned picture {
     is_given_scenario(site) and is_map_of(map, site) and file == picture.to_ppm()
@@ -53,8 +56,13 @@ claim before io.save(_, file, _) {
 }
 
 claim before io.write_stdout(printed) {
-  any report.peaks(site, map) returned lines {
-    is_given_scenario(site) and is_map_of(map, site) and printed == lines.bytes
+  any report.peaks(site, map) returned peaks {
+    any place_report.lines(listed) returned places {
+      is_given_scenario(site)
+        and is_map_of(map, site)
+        and identical(listed, site)
+        and printed == peaks.bytes + places.bytes
+    }
   }
 }
 
@@ -107,7 +115,7 @@ fn main() -> u8 {
     return io.report(lost_output, "plume: the map wasn't saved: {e}")
   }
 
-  io.write_stdout(report.peaks(site, map)) catch e {
+  io.write_stdout(report.peaks(site, map) + place_report.lines(site)) catch e {
     return io.report(lost_output, "plume: the peaks weren't printed: {e}")
   }
 

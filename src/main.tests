@@ -249,7 +249,11 @@ test "it warns of a place between two plumes that's over the limit" with scenari
     given = `
       {
         "wind": {"speed": 3, "from": 270, "stability": "D"},
-        "pollutants": [{"name": "SO₂", "limit": 196}, {"name": "NO₂", "limit": 188}, {"name": "PM₁₀"}],
+        "pollutants": [
+          {"name": "SO₂", "limit": 196},
+          {"name": "NO₂", "limit": 188},
+          {"name": "PM₁₀"}
+        ],
         "stacks": [
           {"name": "North", "x": 0, "y": 70, "height": 60, "rates": [13.8, 5, 1]},
           {"name": "South", "x": 0, "y": -70, "height": 60, "rates": [12.65, 5.5, 0]}
@@ -264,6 +268,74 @@ test "it warns of a place between two plumes that's over the limit" with scenari
       "NO₂: peak 63.69 µg/m³ in column 10, row 5 (x 1400 m, y -100 m), within the limit of 188"
         + "; but the grid misses 80.75 µg/m³ (x 1250 m, y 2 m), within the limit of 188",
       "PM₁₀: peak 9.735 µg/m³ in column 9, row 4 (x 1200 m, y 100 m)",
+      "1. Clinic (x 1250 m, y 2 m)",
+      "  SO₂: 203.7 µg/m³, over the limit of 196 (North 53%, South 47%)",
+      "  SO₂ at worst: 203.7 µg/m³ in a wind from 270°, over the limit of 196"
+        + " (North 53%, South 47%)",
+      "  NO₂: 80.75 µg/m³, within the limit of 188 (South 52%, North 48%)",
+      "  NO₂ at worst: 80.75 µg/m³ in a wind from 270°, within the limit of 188"
+        + " (South 52%, North 48%)",
+      "  PM₁₀: 7.817 µg/m³ (North 100%)",
+      "  PM₁₀ at worst: 10.13 µg/m³ in a wind from 273° (North 100%)",
+    ]
+  })
+}
+
+test "it says what reaches each place, from which stack, and in the worst wind" with scenarios {
+  set_time_limit(120s)
+  with_tool(() => {
+    given = `
+      {
+        "title": "Riverside Works on a summer afternoon",
+        "wind": {"speed": 4, "from": 250, "stability": "C"},
+        "pollutants": [
+          {"name": "SO₂", "thresholds": [5, 10, 20, 50, 100, 150, 250], "limit": 196},
+          {"name": "NO₂", "thresholds": [5, 10, 20, 50, 100, 150, 250], "limit": 188},
+          {"name": "PM₁₀", "thresholds": [1, 2, 5, 10, 20, 50, 100], "limit": 150}
+        ],
+        "stacks": [
+          {"name": "Boilers", "x": 0, "y": 0, "height": 70, "rates": [32, 12, 1.5]},
+          {"name": "Lime kiln", "x": 160, "y": 380, "height": 45, "rates": [5, 8, 2.5]},
+          {"name": "Dryer", "x": 620, "y": -90, "height": 25, "rates": [0, 1.2, 3]}
+        ],
+        "places": [
+          {"name": "School", "x": 420, "y": 820},
+          {"name": "Mill Lane", "x": 1500, "y": 600},
+          {"name": "Care home", "x": -650, "y": -200}
+        ]
+      }
+      `
+    expect printed_for(given) == [
+      "SO₂: peak 269.9 µg/m³ in column 231, row 140 (x 615 m, y 224 m), over the limit of 196",
+      "NO₂: peak 164.8 µg/m³ in column 239, row 80 (x 550 m, y 520 m), within the limit of 188",
+      "PM₁₀: peak 201.7 µg/m³ in column 255, row 199 (x 829 m, y -12 m), over the limit of 150",
+      "1. School (x 420 m, y 820 m)",
+      "  SO₂: 2.552e-11 µg/m³, within the limit of 196 (Lime kiln 100%)",
+      "  SO₂ at worst: 312.5 µg/m³ in a wind from 208°, over the limit of 196"
+        + " (Boilers 72%, Lime kiln 28%)",
+      "  NO₂: 4.082e-11 µg/m³, within the limit of 188 (Lime kiln 100%)",
+      "  NO₂ at worst: 229.2 µg/m³ in a wind from 209°, over the limit of 188"
+        + " (Lime kiln 65%, Boilers 35%)",
+      "  PM₁₀: 1.276e-11 µg/m³, within the limit of 150 (Lime kiln 100%)",
+      "  PM₁₀ at worst: 57.09 µg/m³ in a wind from 210°, within the limit of 150"
+        + " (Lime kiln 83%, Boilers 17%)",
+      "2. Mill Lane (x 1500 m, y 600 m)",
+      "  SO₂: 113.2 µg/m³, within the limit of 196 (Boilers 95%, Lime kiln 5%)",
+      "  SO₂ at worst: 115.9 µg/m³ in a wind from 249°, within the limit of 196"
+        + " (Boilers 97%, Lime kiln 3%)",
+      "  NO₂: 48.82 µg/m³, within the limit of 188 (Boilers 83%, Lime kiln 17%)",
+      "  NO₂ at worst: 49.04 µg/m³ in a wind from 251°, within the limit of 188"
+        + " (Boilers 77%, Lime kiln 23%)",
+      "  PM₁₀: 7.836 µg/m³, within the limit of 150 (Boilers 65%, Lime kiln 33%, Dryer 2%)",
+      "  PM₁₀ at worst: 24.22 µg/m³ in a wind from 232°, within the limit of 150 (Dryer 100%)",
+      "3. Care home (x -650 m, y -200 m)",
+      "  SO₂: zero",
+      "  SO₂ at worst: 269.4 µg/m³ in a wind from 73°, over the limit of 196 (Boilers 100%)",
+      "  NO₂: zero",
+      "  NO₂ at worst: 102.3 µg/m³ in a wind from 73°, within the limit of 188"
+        + " (Boilers 99%, Dryer 1%)",
+      "  PM₁₀: zero",
+      "  PM₁₀ at worst: 21.63 µg/m³ in a wind from 54°, within the limit of 150 (Lime kiln 100%)",
     ]
   })
 }

@@ -7,6 +7,7 @@ import ./image { Area, Image, pixel }
 import ./legend { Legend }
 import ./marks { StackMark }
 import ./mix { Pollutant }
+import ./numbers
 import ./panel
 import ./report
 import ./scenario { Key, Scenario }
@@ -49,8 +50,8 @@ fn lay_out(scenario: Scenario, map: AirMap) -> Layout {
 }
 
 fn weather(wind: Wind) -> Text {
-  from = wind.from.text().without_trailing_zeros()
-  "Wind from {from}° at {wind.speed} m/s, stability class {wind.stability.name.upper_ascii()}"
+  from = numbers.bearing(wind.from)
+  "Wind from {from} at {wind.speed} m/s, stability class {wind.stability.name.upper_ascii()}"
 }
 
 fn stacks_in_view(scenario: Scenario, view: View) -> List<StackMark> {

@@ -28,7 +28,7 @@ spec fn has_spot_over_limit(key: Key, map: AirMap, pollutant: Pollutant) -> Bool
 
 // Four significant digits, or as many more as it takes to stay in the peak's band and on its side
 // of the limit.
-fn rounded(key: Key, peak: F64) -> Text {
+pub fn rounded(key: Key, peak: F64) -> Text {
   for digits in 4..=17 {
     text = numbers.concentration(peak, digits)
     shown = text.to_float() else panic("a concentration is finite")
@@ -41,7 +41,7 @@ fn rounded(key: Key, peak: F64) -> Text {
 }
 
 // Compares the exact peak, and not the rounded one that's shown.
-fn against_limit(key: Key, peak: F64) -> Text {
+pub fn against_limit(key: Key, peak: F64) -> Text {
   claim if key.limit is some(limit) {
     result.starts_with(", over") == (peak > limit)
       and result.starts_with(", within") == (not (peak > limit))
@@ -75,12 +75,12 @@ fn missed_spot(key: Key, map: AirMap, pollutant: Pollutant) -> Spot? {
   if is_worth_a_warning(key, spot.air.amount(pollutant), peak) { spot } else { none }
 }
 
-fn place(at: PlanPoint) -> Text { "(x {numbers.meters(at.x)}, y {numbers.meters(at.y)})" }
+pub fn position(at: PlanPoint) -> Text { "(x {numbers.meters(at.x)}, y {numbers.meters(at.y)})" }
 
 // What has to follow the summary, if the grid has missed worse air.
 pub fn warning(key: Key, map: AirMap, pollutant: Pollutant) -> Text? {
   claim (result is none) == (missed_spot(key, map, pollutant) is none)
-  claim before place(at) {
+  claim before position(at) {
     map.highest_spot(pollutant) is some(highest) and identical(at, highest.at)
   }
 
@@ -98,7 +98,7 @@ pub fn warning(key: Key, map: AirMap, pollutant: Pollutant) -> Text? {
 
   spot = try missed_spot(key, map, pollutant)
   amount = spot.air.amount(pollutant)
-  "but the grid misses {rounded(key, amount)} µg/m³ {place(spot.at)}{against_limit(key, amount)}"
+  "but the grid misses {rounded(key, amount)} µg/m³ {position(spot.at)}{against_limit(key, amount)}"
 }
 
 // What the cells show. `location` says where the peak is. The picture leaves it out, since it marks
@@ -128,7 +128,7 @@ pub fn summary(key: Key, map: AirMap, pollutant: Pollutant, location: Str = "") 
 fn peak_location(scenario: Scenario, map: AirMap, pollutant: Pollutant) -> Text {
   cell = map.grid.cell(map.peak(pollutant) else return "")
   on_plan = map.grid.frame(scenario.wind.from).to_plan(map.grid.center(cell))
-  " in column {cell.column}, row {cell.row} {place(on_plan)}"
+  " in column {cell.column}, row {cell.row} {position(on_plan)}"
 }
 
 fn printed_line(scenario: Scenario, map: AirMap, pollutant: Pollutant) -> Text {

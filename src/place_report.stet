@@ -1,0 +1,51 @@
+// The lines that are printed about each place.
+import printf
+import vectors { vec2 }
+import ./air_map { Place, Stack }
+import ./exposure { Exposure }
+import ./mix { Pollutant }
+import ./numbers
+import ./report
+import ./scenario { Key, Scenario }
+import ./shares { Share }
+
+fn share_text(stacks: [Stack], share: Share) -> Text {
+  name = stacks[share.stack].name
+  if name.is_blank() { return "stack {share.stack + 1} {share.percent}%" }
+  "{printf.replace_control_chars(name)} {share.percent}%"
+}
+
+// What follows the colon. `wind` names the wind, unless it's the given one.
+fn describe(key: Key, stacks: [Stack], found: Exposure, wind: Str = "") -> Text {
+  if found.amount == 0 { return "zero" }
+
+  listed = found.shares.map(share => share_text(stacks, share)).join(", ")
+  verdict = report.against_limit(key, found.amount)
+  "{report.rounded(key, found.amount)} µg/m³{wind}{verdict} ({listed})"
+}
+
+fn given_line(site: Scenario, place: Place, pollutant: Pollutant) -> Text {
+  key = site.key(pollutant)
+  given = exposure.given(site, place, pollutant)
+  "  {printf.replace_control_chars(key.name)}: {describe(key, site.stacks, given)}"
+}
+
+fn worst_line(site: Scenario, place: Place, pollutant: Pollutant) -> Text {
+  key = site.key(pollutant)
+  worst = exposure.worst(site, place, pollutant)
+  wind = " in a wind from {numbers.bearing(worst.wind_from)}"
+  "  {printf.replace_control_chars(key.name)} at worst: {describe(key, site.stacks, worst, wind)}"
+}
+
+pub fn lines(site: Scenario) -> Text {
+  var printed = ""
+  for index, place in site.places {
+    name = printf.replace_control_chars(place.name)
+    printed += "{index + 1}. {name} {report.position(vec2(place.x, place.y))}\n"
+    for pollutant in Pollutant.all {
+      printed += "{given_line(site, place, pollutant)}\n{worst_line(site, place, pollutant)}\n"
+    }
+  }
+
+  printed
+}

@@ -1,0 +1,60 @@
+import ./air_map { Wind }
+import ./grid { Bearing, Grid }
+import ./textbook { NearbyPlace, NearbyStack }
+
+const stacks: List<Stack> = [Stack { x: 0, y: 0, height: 20, rates: [1, 1, 1] }]
+
+test "an amount is rounded and judged as a peak is, and only zero is called zero" {
+  key = Key { name: "a", thresholds: [200], limit: 196 }
+  (amount, shown) = each(
+    (0.0, "zero"),
+    (5e-324, "4.941e-324 µg/m³, within the limit of 196 (stack 1 100%)"),
+    (196.0, "196 µg/m³, within the limit of 196 (stack 1 100%)"),
+    (196.0004, "196.0004 µg/m³, over the limit of 196 (stack 1 100%)"),
+    (199.96, "199.96 µg/m³, over the limit of 196 (stack 1 100%)"),
+  )
+  expect describe(key, stacks, Exposure { wind_from: 0, amount, shares: shares.split([amount]) })
+    == shown
+}
+
+test "no name can add a line of its own" {
+  site = Scenario {
+    wind: Wind { speed: 3, from: 270, stability: :d },
+    stacks: [Stack { ..stacks[0], name: "Kiln\n2. Farm" }],
+    pollutants: [Key { name: "a\nb" }, Key { name: "c\r\nd" }, Key { name: "e" }],
+    places: [Place { name: "School\n  a: zero", x: 500, y: 0 }],
+  }
+
+  expect lines(site).lines().size == 7
+}
+
+// Turns the wind that a line names, if it names one.
+fn with_wind_turned(line: Str, angle: Bearing) -> Text {
+  (before, some(rest)) = line.cut_text(" from ") else return line
+  (bearing, some(after)) = rest.cut_text("°") else panic("a bearing is in degrees")
+  degrees = bearing.to_float() else panic("a bearing is a number")
+  hundredths = ((degrees + F64(angle)) * 100).round().floor_mod(36_000)
+  "{before} from {hundredths / 100}°{after}"
+}
+
+test "turning the wind and the grid together turns each worst wind, and changes nothing else" (
+  nearby: List<NearbyStack>,
+  listed: List<NearbyPlace>,
+  wind: Wind,
+  angle: Bearing,
+) {
+  site = Scenario {
+    wind,
+    stacks: nearby.first_items(5).map(stack => stack.stack()),
+    places: listed.first_items(3).map(place => place.place()),
+  }
+
+  turned = Scenario {
+    ..site,
+    wind: Wind { ..wind, from: (wind.from + angle) % 360 },
+    grid: Grid { rotation: angle },
+  }
+
+  expect lines(turned).lines().map(line => "{line}")
+    == lines(site).lines().map(line => with_wind_turned(line, angle))
+}
