@@ -340,6 +340,180 @@ test "it says what reaches each place, from which stack, and in the worst wind" 
   })
 }
 
+test "places turn with the plan, and so do their worst winds" with scenarios {
+  set_time_limit(120s)
+  with_tool(() => {
+    given = `
+      {
+        "title": "Riverside Works on a summer afternoon",
+        "wind": {"speed": 4, "from": 10.25, "stability": "C"},
+        "pollutants": [
+          {"name": "SO₂", "thresholds": [5, 10, 20, 50, 100, 150, 250], "limit": 196},
+          {"name": "NO₂", "thresholds": [5, 10, 20, 50, 100, 150, 250], "limit": 188},
+          {"name": "PM₁₀", "thresholds": [1, 2, 5, 10, 20, 50, 100], "limit": 150}
+        ],
+        "stacks": [
+          {"name": "Boilers", "x": 0, "y": 0, "height": 70, "rates": [32, 12, 1.5]},
+          {"name": "Lime kiln", "x": 160, "y": 380, "height": 45, "rates": [5, 8, 2.5]},
+          {"name": "Dryer", "x": 620, "y": -90, "height": 25, "rates": [0, 1.2, 3]}
+        ],
+        "grid": {"rotation": 120.25},
+        "places": [
+          {"name": "School", "x": 420, "y": 820},
+          {"name": "Mill Lane", "x": 1500, "y": 600}
+        ]
+      }
+      `
+    expect printed_for(given) == [
+      "SO₂: peak 269.9 µg/m³ in column 231, row 140 (x 615 m, y 224 m), over the limit of 196",
+      "NO₂: peak 164.8 µg/m³ in column 239, row 80 (x 550 m, y 520 m), within the limit of 188",
+      "PM₁₀: peak 201.7 µg/m³ in column 255, row 199 (x 829 m, y -12 m), over the limit of 150",
+      "1. School (x 420 m, y 820 m)",
+      "  SO₂: 2.552e-11 µg/m³, within the limit of 196 (Lime kiln 100%)",
+      "  SO₂ at worst: 312.5 µg/m³ in a wind from 328.25°, over the limit of 196"
+        + " (Boilers 72%, Lime kiln 28%)",
+      "  NO₂: 4.082e-11 µg/m³, within the limit of 188 (Lime kiln 100%)",
+      "  NO₂ at worst: 229.2 µg/m³ in a wind from 329.25°, over the limit of 188"
+        + " (Lime kiln 65%, Boilers 35%)",
+      "  PM₁₀: 1.276e-11 µg/m³, within the limit of 150 (Lime kiln 100%)",
+      "  PM₁₀ at worst: 57.09 µg/m³ in a wind from 330.25°, within the limit of 150"
+        + " (Lime kiln 83%, Boilers 17%)",
+      "2. Mill Lane (x 1500 m, y 600 m)",
+      "  SO₂: 113.2 µg/m³, within the limit of 196 (Boilers 95%, Lime kiln 5%)",
+      "  SO₂ at worst: 115.9 µg/m³ in a wind from 9.25°, within the limit of 196"
+        + " (Boilers 97%, Lime kiln 3%)",
+      "  NO₂: 48.82 µg/m³, within the limit of 188 (Boilers 83%, Lime kiln 17%)",
+      "  NO₂ at worst: 49.04 µg/m³ in a wind from 11.25°, within the limit of 188"
+        + " (Boilers 77%, Lime kiln 23%)",
+      "  PM₁₀: 7.836 µg/m³, within the limit of 150 (Boilers 65%, Lime kiln 33%, Dryer 2%)",
+      "  PM₁₀ at worst: 24.22 µg/m³ in a wind from 352.25°, within the limit of 150 (Dryer 100%)",
+    ]
+  })
+}
+
+test "it numbers a stack that has no name, and says just zero where nothing arrives"
+    with scenarios {
+  with_tool(() => {
+    given = `
+      {
+        "wind": {"speed": 5, "from": 270, "stability": "D"},
+        "stacks": [
+          {"x": 0, "y": 0, "height": 30, "rates": [10, 1, 0]},
+          {"name": " ", "x": 0, "y": 0, "height": 30, "rates": [10, 0.004, 0]},
+          {"name": "Kiln", "x": 0, "y": 0, "height": 30, "rates": [10, 2, 0]}
+        ],
+        "grid": {"cell_size": 10, "downwind": 1000, "crosswind": 200},
+        "places": [{"name": "Gatehouse", "x": 0, "y": 0}, {"name": "Farm", "x": 6000, "y": 130}]
+      }
+      `
+    expect printed_for(given) == [
+      "SO₂: peak 927 µg/m³ in column 93, row 20 (x 430 m, y 0 m)",
+      "NO₂: peak 92.82 µg/m³ in column 93, row 20 (x 430 m, y 0 m)",
+      "PM₁₀: zero in every cell",
+      "1. Gatehouse (x 0 m, y 0 m)",
+      "  SO₂: zero",
+      "  SO₂ at worst: zero",
+      "  NO₂: zero",
+      "  NO₂ at worst: zero",
+      "  PM₁₀: zero",
+      "  PM₁₀ at worst: zero",
+      "2. Farm (x 6000 m, y 130 m)",
+      "  SO₂: 40.27 µg/m³ (stack 1 34%, stack 2 33%, Kiln 33%)",
+      "  SO₂ at worst: 42.59 µg/m³ in a wind from 269° (stack 1 34%, stack 2 33%, Kiln 33%)",
+      "  NO₂: 4.032 µg/m³ (Kiln 67%, stack 1 33%)",
+      "  NO₂ at worst: 4.265 µg/m³ in a wind from 269° (Kiln 67%, stack 1 33%)",
+      "  PM₁₀: zero",
+      "  PM₁₀ at worst: zero",
+    ]
+  })
+}
+
+test "a worst wind from the north is 0°, and a place's amount bears out its verdict"
+    with scenarios {
+  set_time_limit(120s)
+  with_tool(() => {
+    given = `
+      {
+        "wind": {"speed": 2, "from": 360, "stability": "E"},
+        "pollutants": [
+          {"name": "SO₂", "limit": 196},
+          {"name": "NO₂", "limit": 188},
+          {"name": "PM₁₀"}
+        ],
+        "stacks": [
+          {"name": "Mill", "x": 512000, "y": 4182000, "height": 25, "rates": [2.7049, 0.6, 0.1]}
+        ],
+        "grid": {"x": 512000, "y": 4182000, "cell_size": 10},
+        "places": [{"name": "École Sainte-Thérèse", "x": 512000.4, "y": 4181099.6}]
+      }
+      `
+    expect printed_for(given) == [
+      "SO₂: peak 216.7 µg/m³ in column 118, row 70"
+        + " (x 512000 m, y 4181320 m), over the limit of 196",
+      "NO₂: peak 48.07 µg/m³ in column 118, row 70"
+        + " (x 512000 m, y 4181320 m), within the limit of 188",
+      "PM₁₀: peak 8.011 µg/m³ in column 118, row 70 (x 512000 m, y 4181320 m)",
+      "1. École Sainte-Thérèse (x 512000 m, y 4181100 m)",
+      "  SO₂: 196.03 µg/m³, over the limit of 196 (Mill 100%)",
+      "  SO₂ at worst: 196.03 µg/m³ in a wind from 0°, over the limit of 196 (Mill 100%)",
+      "  NO₂: 43.48 µg/m³, within the limit of 188 (Mill 100%)",
+      "  NO₂ at worst: 43.48 µg/m³ in a wind from 0°, within the limit of 188 (Mill 100%)",
+      "  PM₁₀: 7.247 µg/m³ (Mill 100%)",
+      "  PM₁₀ at worst: 7.247 µg/m³ in a wind from 0° (Mill 100%)",
+    ]
+  })
+}
+
+test "a place that's over the limit only in another wind causes no warning" with scenarios {
+  with_tool(() => {
+    given = `
+      {
+        "wind": {"speed": 4, "from": 90.5, "stability": "C"},
+        "pollutants": [
+          {"name": "SO₂", "limit": 196},
+          {"name": "NO₂", "limit": 188},
+          {"name": "PM₁₀"}
+        ],
+        "stacks": [
+          {"name": "A", "x": 0, "y": 0, "height": 40, "rates": [6, 3, 0]},
+          {"name": "B", "x": 10, "y": 250, "height": 40, "rates": [6, 0, 1]}
+        ],
+        "grid": {"cell_size": 10, "downwind": 2000},
+        "places": [{"name": "Park", "x": 35, "y": 600}]
+      }
+      `
+    expect printed_for(given) == [
+      "SO₂: peak 156.9 µg/m³ in column 86, row 95 (x -358 m, y 253 m), within the limit of 196",
+      "NO₂: peak 78.44 µg/m³ in column 86, row 70 (x -360 m, y 3 m), within the limit of 188",
+      "PM₁₀: peak 26.15 µg/m³ in column 86, row 95 (x -358 m, y 253 m)",
+      "1. Park (x 35 m, y 600 m)",
+      "  SO₂: zero",
+      "  SO₂ at worst: 266.8 µg/m³ in a wind from 183.5°, over the limit of 196 (B 58%, A 42%)",
+      "  NO₂: zero",
+      "  NO₂ at worst: 55.52 µg/m³ in a wind from 183.5°, within the limit of 188 (A 100%)",
+      "  PM₁₀: zero",
+      "  PM₁₀ at worst: 26.02 µg/m³ in a wind from 184.5° (B 100%)",
+    ]
+  })
+}
+
+test "a place with a blank name is refused, and so is a 51st" with scenarios {
+  with_tool(() => {
+    blank = `{"name": "School", "x": 800, "y": 0}, {"name": "  ", "x": 900, "y": 0}`
+    houses = List.filled_by(51, i => "\{\"name\": \"House {i + 1}\", \"x\": {i + 1}00, \"y\": 0}")
+    for (places, complaint) in [
+      ("{blank}", `"places[1].name": can't be blank`),
+      (houses.join(", "), `"places": can list at most 50`),
+    ] {
+      write_file("site.json", site.replace(`"stacks"`, "\"places\": [{places}], \"stacks\""))
+      expect run_command("site.json map.ppm")
+        == CommandResult { exit_code: 2, stderr: "plume: site.json: {complaint}\n" }
+    }
+
+    expect read_file_bytes("map.ppm") is none
+  })
+}
+
 test "a mistake in the command is refused, and help isn't a mistake" with scenarios {
   with_tool(() => {
     for wrong in ["", "site.json", "site.json map.ppm more", "site.json map.ppm --fast"] {
