@@ -41,6 +41,7 @@ pub type AirMap {
   claim every spot in @spots { spot.air.is_within(1e50) }
 
 pub fn Stack.position(self, frame: Frame) -> WindPoint { frame.from_plan(vec2(@x, @y)) }
+pub fn Place.position(self, frame: Frame) -> WindPoint { frame.from_plan(vec2(@x, @y)) }
 
 fn Stack.source(self, frame: Frame) -> Source {
   rates = Mix { first: @rates[0], second: @rates[1], third: @rates[2] }

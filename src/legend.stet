@@ -12,7 +12,7 @@ const row_height = 22
 const swatch_width = 28
 const label_indent = swatch_width + 10
 
-type Symbol = band(Int) | limit | peak | stack
+type Symbol = band(Int) | limit | peak | stack | place
 
 data Row { symbol: Symbol, label: Label }
 
@@ -26,7 +26,7 @@ fn band_name(thresholds: Thresholds, band: Int) -> Text {
 }
 
 // The highest band is at the top.
-pub fn Legend.new(key: Key) -> Legend {
+pub fn Legend.new(key: Key, has_places: Bool = false) -> Legend {
   var rows = List<Row>()
   for band in reverse 0..key.thresholds.size + 1 {
     rows.push(Row { symbol: :band(band), label: theme.body.label(band_name(key.thresholds, band)) })
@@ -38,6 +38,10 @@ pub fn Legend.new(key: Key) -> Legend {
 
   rows.push(Row { symbol: :peak, label: theme.body.label("peak") })
   rows.push(Row { symbol: :stack, label: theme.body.label("stack") })
+  if has_places {
+    rows.push(Row { symbol: :place, label: theme.body.label("place (see table)") })
+  }
+
   Legend { thresholds: key.thresholds, rows }
 }
 
@@ -72,6 +76,7 @@ pub fn Legend.draw(self, edit picture: Image, left: Int, top: Int) {
       }
       :peak => marks.draw_peak(edit picture, vec2(F32(left + swatch_width / 2), middle))
       :stack => marks.draw_stack(edit picture, vec2(F32(left + swatch_width / 2), middle))
+      :place => marks.draw_box(edit picture, vec2(F32(left + swatch_width / 2), middle), 1)
     }
 
     row.label.draw(edit picture, vec2(F32(left + label_indent), middle))

@@ -33,3 +33,15 @@ test "the units are above the bands, and the limit and the marks are explained b
     theme.body.label("stack").draw(edit alone, vec2(48, 129))
   })
 }
+
+test "a place's box is explained last, if there are places" {
+  expect Legend(key, has_places: true).height() == Legend(key).height() + row_height
+
+  var picture = Image.blank(200, 200)
+  Legend(key, has_places: true).draw(edit picture, 10, 30)
+  expect_only(picture, picture.area(), (edit alone) => {
+    Legend(key).draw(edit alone, 10, 30)
+    marks.draw_box(edit alone, vec2(24, 173), 1)
+    theme.body.label("place (see table)").draw(edit alone, vec2(48, 173))
+  })
+}

@@ -50,3 +50,25 @@ test "every stack is drawn, with its own name" {
     draw_peak(edit alone, vec2(180, 20))
   })
 }
+
+fn school(x: F32, y: F32) -> PlaceMark { PlaceMark { number: 7, name: "School", at: vec2(x, y) } }
+
+test "each place's number fits in its box, and looks like no other" {
+  var seen = Set<List<u8>>()
+  for number in 1..=50 {
+    expect theme.number.label("{number}").width() + theme.number.pen.width < 2 * box_reach.x - 2
+
+    var picture = Image.blank(24, 20)
+    draw_box(edit picture, vec2(12, 10), number)
+    expect seen.add(picture.to_ppm())
+  }
+}
+
+test "a place's name goes beside its box, in the room that the stacks' names leave" {
+  // Both names would go between the two symbols, since there's no room for the stack's upwind.
+  names = place_names(whole_map, [kiln(2, 100)], none, [school(85, 100)])
+  expect names.map(((name, _)) => name.width())
+    == ["Kiln", "School"].map(name => theme.body.label(name).width())
+  expect names[0].1.center.x > 2 and names[0].1.center.y == 100
+  expect names[1].1.center == vec2(85, 100 - 17)
+}

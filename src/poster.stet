@@ -5,7 +5,7 @@ import ./axes
 import ./compass
 import ./image { Area, Image, pixel }
 import ./legend { Legend }
-import ./marks { StackMark }
+import ./marks { PlaceMark, StackMark }
 import ./mix { Pollutant }
 import ./numbers
 import ./panel
@@ -39,7 +39,7 @@ fn lay_out(scenario: Scenario, map: AirMap) -> Layout {
     warning = report.warning(key, map, pollutant)
     warning_height = if warning is none { 0 } else { banner_height + banner_gap }
     view = View(scenario.grid, map_left, top + heading_height + warning_height)
-    legend = Legend(key)
+    legend = Legend(key, has_places: not scenario.places.is_empty())
     layout.legend_left = view.left + max(view.width(), min_map_room) + margin
     layout.width = max(layout.width, layout.legend_left + legend.width() + margin)
     layout.height = view.top + max(view.height() + axis_height, legend.height()) + margin
@@ -59,6 +59,19 @@ fn stacks_in_view(scenario: Scenario, view: View) -> List<StackMark> {
   scenario.stacks
     .map(stack => StackMark { name: stack.name, at: view.locate(stack.position(frame)) })
     .filter(mark => view.shows(mark.at))
+}
+
+fn places_in_view(scenario: Scenario, view: View) -> List<PlaceMark> {
+  frame = scenario.grid.frame(scenario.wind.from)
+  var shown = List<PlaceMark>()
+  for index, place in scenario.places {
+    at = view.locate(place.position(frame))
+    if view.shows(at) {
+      shown.push(PlaceMark { number: index + 1, name: place.name, at })
+    }
+  }
+
+  shown
 }
 
 fn subtitle(scenario: Scenario, view: View) -> Text {
@@ -114,7 +127,13 @@ pub fn draw(scenario: Scenario, map: AirMap) -> Image {
     peak =
       map.peak(section.pollutant).map(index => view.locate(map.grid.center(map.grid.cell(index))))
     panel.draw_map(edit picture, view, map, section.pollutant, key, (edit under) => {
-      marks.draw(edit under, view, stacks_in_view(scenario, view), peak)
+      marks.draw(
+        edit under,
+        view,
+        stacks_in_view(scenario, view),
+        peak,
+        places_in_view(scenario, view),
+      )
     })
 
     section.legend.draw(edit picture, layout.legend_left, view.top)

@@ -1,5 +1,5 @@
 import shading { Vec2 }
-import ./air_map { Stack }
+import ./air_map { Place, Stack }
 import ./bands { Level }
 import ./grid { Bearing, Cell, CellSize, Grid }
 import ./image { Pixel }
@@ -482,5 +482,51 @@ test "in the finished picture, the limit's line shows wherever the cells cross t
       at = middle_of(view, column, row).mix(middle_of(view, column + right, row + down), along)
       expect picture.get(Int(at.x), Int(at.y)) == pixel(theme.limit.color)
     }
+  }
+}
+
+// The first place is off the map, so the others' numbers aren't their order on it.
+const town = Scenario {
+  ..works,
+  places: [
+    Place { name: "Care home", x: -4000, y: 2000 },
+    Place { name: "School", x: 2500, y: 2300 },
+    Place { name: "Farm", x: 2000, y: 1600 },
+  ],
+}
+
+test "each map marks and names the places that are on it, and nothing else changes" {
+  picture = draw(town, map_of(town))
+  for section in lay_out(town, map_of(town)).sections {
+    view = section.view
+    area = Area { left: 0, top: section.top, right: view.right() + 30, bottom: view.bottom() + 30 }
+    expect_only(picture, area, (edit alone) => {
+      alone = draw(works, map_of(works))
+      for (number, name, at) in [
+        (2, "School", middle_of(view, 18, 2)),
+        (3, "Farm", middle_of(view, 13, 9)),
+      ] {
+        label = theme.body.label(name)
+        beside = at - vec2(label.width() / 2 + 2 + 11, 0)
+        label.halo().draw(edit alone, beside, :middle)
+        label.draw(edit alone, beside, :middle)
+        marks.draw_box(edit alone, at, number)
+      }
+    })
+  }
+}
+
+test "each legend explains the places' boxes" {
+  picture = draw(town, map_of(town))
+  layout = lay_out(town, map_of(town))
+  left = layout.legend_left
+  for index, key in town.pollutants {
+    view = layout.sections[index].view
+    area = Area { left: left - 2, top: view.top - 30, right: picture.width, bottom: view.bottom() }
+    expect_only(
+      picture,
+      area,
+      (edit alone) => Legend(key, has_places: true).draw(edit alone, left, view.top),
+    )
   }
 }

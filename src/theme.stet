@@ -10,6 +10,7 @@ pub const title = Style { size: 22, pen: Pen { color: ink, width: 3.1 } }
 pub const heading = Style { size: 16, pen: Pen { color: ink, width: 2.4 } }
 pub const body = Style { size: 11, pen: Pen { color: ink, width: 1.5 } }
 pub const note = Style { size: 10, pen: Pen { color: soft_ink, width: 1.4 } }
+pub const number = Style { size: 10, pen: Pen { color: ink, width: 1.5 } }
 
 // A warning is lettered in bold white, on a red banner.
 pub const warning = Style { size: 13, pen: Pen { color: white, width: 1.7 } }
