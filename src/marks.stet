@@ -12,6 +12,9 @@ pub data StackMark { name: Text, at: Vec2 }
 // A place that's on the map. It's numbered as it is in print.
 pub data PlaceMark { number: Int, name: Text, at: Vec2 }
 
+// The box with a place's number is centered on the place, unless it had to move aside.
+pub data PlaceBox { place: PlaceMark, center: Vec2 }
+
 const stack_radius: F32 = 6
 const name_room: F32 = 160
 
@@ -47,6 +50,16 @@ pub fn draw_box(edit picture: Image, center: Vec2, number: Int) {
   theme.number.label("{number}").draw(edit picture, at, :middle)
 }
 
+// Joins a box that has moved aside to a dot on its place.
+fn draw_pointer(edit picture: Image, box: PlaceBox) {
+  line = polyline([box.center, box.place.at])
+  dot = polyline([box.place.at, box.place.at])
+  theme.rule.halo().draw(edit picture, line)
+  theme.dot.halo().draw(edit picture, dot)
+  theme.rule.draw(edit picture, line)
+  theme.dot.draw(edit picture, dot)
+}
+
 // The room that a symbol or a name takes up. `reach` is half its width and half its height.
 data Spot { center: Vec2, reach: Vec2 }
 
@@ -73,16 +86,69 @@ fn round_symbol(center: Vec2) -> Spot {
   Spot { center, reach: vec2(stack_radius + 1, stack_radius + 1) }
 }
 
+fn PlaceMark.dot(self) -> Spot { Spot { center: @at, reach: vec2(3, 3) } }
+fn PlaceBox.spot(self) -> Spot { Spot { center: @center, reach: box_reach } }
+
+// The ways that a box can move, shortest first. There are enough for 50 places in one corner.
+const moves: List<Vec2> = List
+  .filled_by(41 * 41, i => vec2(F32(i % 41 - 20) * 22, F32(i / 41 - 20) * 20))
+  .sorted_by(move => move.length_squared())
+
+// Whether a box is inside `room`, and clear of the distances that are lettered below the map.
+fn PlaceBox.fits(self, view: View, room: Area) -> Bool {
+  (low, high) = (@center - box_reach, @center + box_reach)
+  is_on_axis = high.y > F32(view.bottom())
+    and low.y < F32(view.bottom() + 26)
+    and low.x < F32(view.right() + 40)
+  F32(room.left) <= low.x
+    and high.x <= F32(room.right)
+    and F32(room.top) <= low.y
+    and high.y <= F32(room.bottom)
+    and not is_on_axis
+}
+
+// Moves each box as little as it takes for its number to be read and for it to hide no other mark.
+// `room` is the map and the blank paper beside and below it, which a small map needs.
+pub fn arrange(
+  view: View,
+  room: Area,
+  stacks: [StackMark],
+  peak: Vec2?,
+  places: [PlaceMark],
+  limit_line: [Segment],
+) -> List<PlaceBox> {
+  var taken = stacks.map(stack => round_symbol(stack.at))
+  if peak is some(center) { taken.push(round_symbol(center)) }
+
+  var boxes = List<PlaceBox>()
+  for place in places {
+    dots = places.filter(other => other.number != place.number).map(other => other.dot())
+    move = moves.first_where(move => {
+      box = PlaceBox { place, center: place.at + move }
+      box.fits(view, room)
+        and not taken.any(other => other.overlaps(box.spot()))
+        and not dots.any(other => other.overlaps(box.spot()))
+        and limit_line.all(segment => segment.distance(box.center) > box_reach.length())
+    }) else vec2(0, 0)
+
+    box = PlaceBox { place, center: place.at + move }
+    taken.push(box.spot())
+    boxes.push(box)
+  }
+
+  boxes
+}
+
 // A name is left out if it would cover a symbol or an earlier name. The stacks' names come first.
 fn place_names(
   view: View,
   stacks: [StackMark],
   peak: Vec2?,
-  places: [PlaceMark] = [],
+  boxes: [PlaceBox] = [],
 ) -> List<(Label, Spot)> {
   named = stacks.map(stack => (stack.name, round_symbol(stack.at)))
-    + places.map(place => (place.name, Spot { center: place.at, reach: box_reach }))
-  var taken = named.map(((_, symbol)) => symbol)
+    + boxes.map(box => (box.place.name, box.spot()))
+  var taken = named.map(((_, symbol)) => symbol) + boxes.map(box => box.place.dot())
   if peak is some(center) { taken.push(round_symbol(center)) }
 
   var names = List<(Label, Spot)>()
@@ -102,14 +168,18 @@ pub fn draw(
   view: View,
   stacks: [StackMark],
   peak: Vec2?,
-  places: [PlaceMark] = [],
+  boxes: [PlaceBox] = [],
 ) {
-  for (name, spot) in place_names(view, stacks, peak, places) {
+  for box in boxes {
+    if box.center != box.place.at { draw_pointer(edit picture, box) }
+  }
+
+  for (name, spot) in place_names(view, stacks, peak, boxes) {
     name.halo().draw(edit picture, spot.center, :middle)
     name.draw(edit picture, spot.center, :middle)
   }
 
-  for place in places { draw_box(edit picture, place.at, place.number) }
+  for box in boxes { draw_box(edit picture, box.center, box.place.number) }
   for stack in stacks { draw_stack(edit picture, stack.at) }
   if peak is some(at) { draw_peak(edit picture, at) }
 }

@@ -66,9 +66,63 @@ test "each place's number fits in its box, and looks like no other" {
 
 test "a place's name goes beside its box, in the room that the stacks' names leave" {
   // Both names would go between the two symbols, since there's no room for the stack's upwind.
-  names = place_names(whole_map, [kiln(2, 100)], none, [school(85, 100)])
+  names = place_names(whole_map, [kiln(2, 100)], none, [
+    PlaceBox { place: school(85, 100), center: vec2(85, 100) },
+  ])
   expect names.map(((name, _)) => name.width())
     == ["Kiln", "School"].map(name => theme.body.label(name).width())
   expect names[0].1.center.x > 2 and names[0].1.center.y == 100
   expect names[1].1.center == vec2(85, 100 - 17)
+}
+
+fn box_center(place: PlaceMark, stacks: [StackMark], peak: Vec2?, limit_line: [Segment]) -> Vec2 {
+  arrange(whole_map, whole_map.area(), stacks, peak, [place], limit_line)[0].center
+}
+
+test "a box stays on its place, unless a stack, the peak, the limit's line or an edge is there" {
+  place = school(200, 100)
+  expect box_center(place, [kiln(217, 100)], vec2(200, 85), []) == place.at
+  expect box_center(place, [kiln(200, 100)], none, []) == vec2(200, 80)
+  expect box_center(place, [], vec2(200, 90), []) == vec2(200, 120)
+  expect box_center(place, [], none, polyline([vec2(205, 0), vec2(205, 200)])) == vec2(178, 100)
+  expect box_center(school(2, 100), [], none, []) == vec2(24, 100)
+  expect box_center(school(200, 2), [], none, []) == vec2(200, 22)
+  expect box_center(school(200, 280), [], none, []) == vec2(200, 260)
+}
+
+test "a box that has moved points to its place" {
+  var picture = Image.blank(100, 100)
+  draw(edit picture, whole_map, [], none, [
+    PlaceBox { place: school(80.5, 70.5), center: vec2(80.5, 30.5) },
+  ])
+  expect picture.get(81, 70) == pixel(theme.dot.color)
+  for y in 40..67 { expect picture.get(80, y) == pixel(theme.rule.color) }
+}
+
+// The flat and the narrow map are each one pixel across, and have the least room that any map gets.
+test "50 crowded places all get boxes and names that cover nothing, however small the map" (
+  scatter: List<(u8, u8)>,
+) {
+  view = View(each(Grid {}, Grid { crosswind: 0 }, Grid { upwind: 0, downwind: 0 }), 0, 0)
+  room = Area { left: 0, top: 0, right: max(view.width(), 1000), bottom: max(view.height(), 110) }
+  places = List.filled_by(50, index => {
+    (x, y) = scatter.get(index) else (0, 0)
+    PlaceMark {
+      number: index + 1,
+      name: "Farm",
+      at: vec2(F32(Int(x) % view.width()), F32(Int(y) % view.height())),
+    }
+  })
+
+  stacks = [kiln(0, 0)]
+  boxes = arrange(view, room, stacks, none, places, [])
+  expect boxes.map(box => box.place) == places and boxes.all(box => box.fits(view, room))
+
+  spots = [round_symbol(stacks[0].at)]
+    + boxes.map(box => box.spot())
+    + place_names(view, stacks, none, boxes).map(((_, spot)) => spot)
+  for spot in spots { expect spots.count(other => other.overlaps(spot)) == 1 }
+  for box in boxes {
+    expect places.all(place => place == box.place or not place.dot().overlaps(box.spot()))
+  }
 }

@@ -23,14 +23,14 @@ fn contour(view: View, field: Field, level: F64) -> List<Segment> {
 }
 
 // The marks go under the limit's line, since one could hide the whole of a patch that's over the
-// limit.
+// limit. They're told where it runs, so that they can keep clear of it.
 pub fn draw_map(
   edit picture: Image,
   view: View,
   map: AirMap,
   pollutant: Pollutant,
   key: Key,
-  draw_marks: fn(edit Image),
+  draw_marks: fn(edit Image, [Segment]),
 ) {
   field = Field {
     columns: map.grid.columns(),
@@ -47,6 +47,6 @@ pub fn draw_map(
 
   limit_line = key.limit.map(limit => contour(view, field, limit)) else []
   theme.limit.halo().draw_within(edit picture, limit_line, view.area())
-  draw_marks(edit picture)
+  draw_marks(edit picture, limit_line)
   theme.limit.draw_within(edit picture, limit_line, view.area())
 }

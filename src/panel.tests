@@ -11,7 +11,7 @@ const zoom = 16
 const small_grid = Grid { cell_size: 100, upwind: 100, downwind: 1000, crosswind: 300 }
 const small_view = View { grid: small_grid, left: 5, top: 9, zoom }
 
-fn no_marks(edit _picture: Image) {}
+fn no_marks(edit _picture: Image, _limit_line: [Segment]) {}
 
 data Drawing { key: Key, amounts: List<F64>, picture: Image }
 

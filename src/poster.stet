@@ -29,6 +29,15 @@ const name_room: F32 = 260
 // A heading starts at `top`, and has a second line if there's a warning.
 data Section { pollutant: Pollutant, top: Int, warning: Text?, view: View, legend: Legend }
 
+// The map, with any paper that's left blank beside and below it.
+fn Section.room(self) -> Area {
+  Area {
+    ..@view.area(),
+    right: @view.left + max(@view.width(), min_map_room),
+    bottom: @view.top + max(@view.height() + axis_height, @legend.height()),
+  }
+}
+
 data Layout { sections: List<Section>, legend_left: Int, width: Int, height: Int }
 
 fn lay_out(scenario: Scenario, map: AirMap) -> Layout {
@@ -40,10 +49,11 @@ fn lay_out(scenario: Scenario, map: AirMap) -> Layout {
     warning_height = if warning is none { 0 } else { banner_height + banner_gap }
     view = View(scenario.grid, map_left, top + heading_height + warning_height)
     legend = Legend(key, has_places: not scenario.places.is_empty())
-    layout.legend_left = view.left + max(view.width(), min_map_room) + margin
-    layout.width = max(layout.width, layout.legend_left + legend.width() + margin)
-    layout.height = view.top + max(view.height() + axis_height, legend.height()) + margin
-    layout.sections.push(Section { pollutant, top, warning, view, legend })
+    section = Section { pollutant, top, warning, view, legend }
+    layout.legend_left = section.room().right + margin
+    layout.width = max(layout.width, layout.legend_left + section.legend.width() + margin)
+    layout.height = section.room().bottom + margin
+    layout.sections.push(section)
   }
 
   layout
@@ -126,14 +136,10 @@ pub fn draw(scenario: Scenario, map: AirMap) -> Image {
     axes.draw(edit picture, view)
     peak =
       map.peak(section.pollutant).map(index => view.locate(map.grid.center(map.grid.cell(index))))
-    panel.draw_map(edit picture, view, map, section.pollutant, key, (edit under) => {
-      marks.draw(
-        edit under,
-        view,
-        stacks_in_view(scenario, view),
-        peak,
-        places_in_view(scenario, view),
-      )
+    (stacks, places) = (stacks_in_view(scenario, view), places_in_view(scenario, view))
+    panel.draw_map(edit picture, view, map, section.pollutant, key, (edit under, limit_line) => {
+      boxes = marks.arrange(view, section.room(), stacks, peak, places, limit_line)
+      marks.draw(edit under, view, stacks, peak, boxes)
     })
 
     section.legend.draw(edit picture, layout.legend_left, view.top)

@@ -341,7 +341,7 @@ test "each map has its own pollutant's cells, lines and peak, with the axes and 
     area = Area { left: 0, top: view.top - 1, right: view.right() + 30, bottom: view.bottom() + 30 }
     expect_only(picture, area, (edit alone) => {
       axes.draw(edit alone, view)
-      panel.draw_map(edit alone, view, map, pollutant, works.pollutants[index], (edit under) => {
+      panel.draw_map(edit alone, view, map, pollutant, works.pollutants[index], (edit under, _) => {
         marks.draw(edit under, view, stacks, peak)
       })
     })
@@ -529,4 +529,29 @@ test "each legend explains the places' boxes" {
       (edit alone) => Legend(key, has_places: true).draw(edit alone, left, view.top),
     )
   }
+}
+
+test "the limit's line stays whole, and doesn't cross the number of a place that it runs through" {
+  bare = Scenario { ..works, grid: Grid { ..works.grid, cell_size: 10 } }
+  place = Place { name: "School", x: 2500, y: 2150 }
+  var scenario = Scenario { ..bare, places: [place] }
+  scenario.pollutants[0].limit = Level(place.air(bare.stacks, bare.wind, bare.grid).first)
+  without = Scenario { ..scenario, places: [] }
+
+  view = lay_out(scenario, map_of(scenario)).sections[0].view
+  (picture, plain) = (draw(scenario, map_of(scenario)), draw(without, map_of(without)))
+  blue = pixel(theme.limit.color)
+  expect count_pixels(picture, view, blue) == count_pixels(plain, view, blue)
+
+  at = places_in_view(scenario, view)[0].at
+  expect picture.get(Int(at.x), Int(at.y)) == blue
+
+  box = Area {
+    left: Int(at.x) - 9,
+    top: Int(at.y) - 27,
+    right: Int(at.x) + 9,
+    bottom: Int(at.y) - 13,
+  }
+
+  expect_only(picture, box, (edit alone) => marks.draw_box(edit alone, at - vec2(0, 20), 1))
 }

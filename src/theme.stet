@@ -18,5 +18,6 @@ pub const banner = srgb(0xb3141c)
 
 pub const rule = Pen { color: soft_ink, width: 1 }
 pub const arrow = Pen { color: ink, width: 2 }
+pub const dot = Pen { color: ink, width: 5 }
 pub const threshold = Pen { color: srgb(0x3d2018), width: 1 }
 pub const limit = Pen { color: srgb(0x0b57d0), width: 2.8 }
