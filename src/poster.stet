@@ -1,4 +1,5 @@
-// The whole picture: the three pollutants' maps, one above another, each with its legend.
+// The whole picture: the three pollutants' maps, one above another, each with its legend, and the
+// table of places.
 import shading { vec2 }
 import ./air_map { AirMap, Wind }
 import ./axes
@@ -9,6 +10,7 @@ import ./marks { PlaceMark, StackMark }
 import ./mix { Pollutant }
 import ./numbers
 import ./panel
+import ./place_table { PlaceTable }
 import ./report
 import ./scenario { Key, Scenario }
 import ./theme
@@ -38,7 +40,14 @@ fn Section.room(self) -> Area {
   }
 }
 
-data Layout { sections: List<Section>, legend_left: Int, width: Int, height: Int }
+data Layout {
+  sections: List<Section>,
+  legend_left: Int,
+  width: Int,
+  height: Int,
+  places: PlaceTable? = none,
+  places_top: Int = 0,
+}
 
 fn lay_out(scenario: Scenario, map: AirMap) -> Layout {
   var layout = Layout { sections: [], legend_left: 0, width: 0, height: header_height }
@@ -54,6 +63,15 @@ fn lay_out(scenario: Scenario, map: AirMap) -> Layout {
     layout.width = max(layout.width, layout.legend_left + section.legend.width() + margin)
     layout.height = section.room().bottom + margin
     layout.sections.push(section)
+  }
+
+  if not scenario.places.is_empty() {
+    on_map = places_in_view(scenario, layout.sections[0].view).map(mark => mark.number)
+    places = PlaceTable(scenario, on_map)
+    layout.places_top = layout.height
+    layout.width = max(layout.width, map_left + places.width() + margin)
+    layout.height += places.height() + margin
+    layout.places = places
   }
 
   layout
@@ -144,6 +162,8 @@ pub fn draw(scenario: Scenario, map: AirMap) -> Image {
 
     section.legend.draw(edit picture, layout.legend_left, view.top)
   }
+
+  if layout.places is some(places) { places.draw(edit picture, map_left, layout.places_top) }
 
   picture
 }

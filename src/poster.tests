@@ -4,7 +4,8 @@ import ./bands { Level }
 import ./grid { Bearing, Cell, CellSize, Grid }
 import ./image { Pixel }
 import ./pixels { expect_only }
-import ./textbook { NearbyStack }
+import ./scenario { Places }
+import ./textbook { NearbyPlace, NearbyStack }
 
 const site = Scenario {
   wind: Wind { speed: 3, from: 250, stability: :b },
@@ -554,4 +555,68 @@ test "the limit's line stays whole, and doesn't cross the number of a place that
   }
 
   expect_only(picture, box, (edit alone) => marks.draw_box(edit alone, at - vec2(0, 20), 1))
+}
+
+test "the table is under the maps, and knows which places they show" {
+  picture = draw(town, map_of(town))
+  top = lay_out(works, map_of(works)).height
+  expect_only(picture, Area { ..picture.area(), top }, (edit alone) => {
+    PlaceTable(town, [2, 3]).draw(edit alone, 84, top)
+  })
+}
+
+// Each threshold is as close to an amount as can be, so that it takes the most digits to show.
+test "the picture grows to hold 50 long names and the longest numbers, under the narrowest map" {
+  set_time_limit(120s)
+  place = Place { name: "Riverside ".repeat(30), x: 500, y: 0 }
+  var scenario = Scenario {
+    wind: Wind { speed: 3, from: 270.01, stability: :d },
+    stacks: [Stack { x: 0, y: 0, height: 30, rates: [1e-20, 1e-20, 1e-20] }],
+    grid: Grid { upwind: 0, downwind: 0 },
+    places: List.filled(50, place),
+  }
+
+  amount = place.air(scenario.stacks, scenario.wind, scenario.grid).first
+  for edit key in scenario.pollutants {
+    key.thresholds = [Level(amount.nextafter(0)), Level(amount), Level(amount.nextafter(1))]
+  }
+
+  (picture, layout) = (draw(scenario, map_of(scenario)), lay_out(scenario, map_of(scenario)))
+  places = PlaceTable(scenario, [])
+  expect places.width() > 1500
+  expect picture.width == 84 + places.width() + 32
+  expect picture.height == layout.places_top + places.height() + 32
+  expect_only(picture, Area { ..picture.area(), top: layout.places_top }, (edit alone) => {
+    places.draw(edit alone, 84, layout.places_top)
+  })
+}
+
+test "any places can be drawn, wherever they are and whatever they're called" (
+  anywhere: List<Place>,
+  listed: List<NearbyPlace>,
+  wind: Wind,
+  pollutants: [Key; 3],
+  reaches: [u8; 2],
+) {
+  set_time_limit(120s)
+  scenario = Scenario {
+    ..site,
+    wind,
+    pollutants,
+    grid: Grid {
+      cell_size: 100,
+      downwind: Int(reaches[0] % 30) * 100,
+      crosswind: Int(reaches[1] % 8) * 100,
+    },
+    places: Places(anywhere.first_items(3) + listed.first_items(5).map(place => place.place())),
+  }
+
+  layout = lay_out(scenario, map_of(scenario))
+  picture = draw(scenario, map_of(scenario))
+  expect (layout.places is none) == scenario.places.is_empty()
+  if layout.places is some(places) {
+    expect layout.places_top > layout.sections[2].room().bottom
+    expect 84 + places.width() < picture.width
+      and layout.places_top + places.height() < picture.height
+  }
 }

@@ -16,6 +16,10 @@ pub const number = Style { size: 10, pen: Pen { color: ink, width: 1.5 } }
 pub const warning = Style { size: 13, pen: Pen { color: white, width: 1.7 } }
 pub const banner = srgb(0xb3141c)
 
+// In the table of places, so is an amount that's over its limit.
+pub const over_limit = Style { size: 11, pen: Pen { color: white, width: 1.7 } }
+pub const stripe = srgb(0xe9edf2)
+
 pub const rule = Pen { color: soft_ink, width: 1 }
 pub const arrow = Pen { color: ink, width: 2 }
 pub const dot = Pen { color: ink, width: 5 }

@@ -1,0 +1,150 @@
+import ./air_map { Place, Stack, Wind }
+import ./bands { Level }
+import ./pixels { expect_only }
+import ./place_report
+import ./textbook { NearbyPlace, NearbyStack }
+
+// The ticket's first case, but that the last pollutant has no limit and nobody emits it.
+const riverside = Scenario {
+  wind: Wind { speed: 4, from: 250, stability: :c },
+  pollutants: [
+    Key { name: "SO₂", limit: 196 },
+    Key { name: "NO₂", limit: 188 },
+    Key { name: "Pb" },
+  ],
+  stacks: [
+    Stack { x: 0, y: 0, height: 70, rates: [32, 12, 0] },
+    Stack { x: 160, y: 380, height: 45, rates: [5, 8, 0] },
+    Stack { x: 620, y: -90, height: 25, rates: [0, 1.2, 0] },
+  ],
+  places: [
+    Place { name: "School", x: 420, y: 820 },
+    Place { name: "Mill Lane", x: 1500, y: 600 },
+    Place { name: "Care home", x: -650, y: -200 },
+  ],
+}
+
+fn drawn(places: PlaceTable) -> Image {
+  var picture = Image.blank(max(places.width(), 1000) + 2, places.height() + 2)
+  places.draw(edit picture, 0, 0)
+  picture
+}
+
+// Expects each column to hold just these words in one row, whole and at full size. Row -1 has the
+// columns' headings.
+fn expect_row(places: PlaceTable, picture: Image, row: Int, words: [Text]) {
+  top = rows_top + row * row_height
+  var group_left = number_width, index = 0
+  for group in places.groups {
+    var left = group_left
+    for column in group.columns {
+      text = words[index]
+      area = Area {
+        left: left + 1,
+        top,
+        right: left + column.width(),
+        bottom: top + row_height - 1,
+      }
+
+      expect_only(picture, area, (edit alone) => {
+        if row % 2 == 1 { alone.fill(area, pixel(theme.stripe)) }
+
+        is_over = text.ends_with("(over)")
+        label = (if is_over { theme.over_limit } else { theme.body }).label(text)
+        expect 8 + label.width() + 8 <= F32(column.width())
+        if is_over {
+          right = left + Int(label.width().ceil()) + 13
+          alone.fill(
+            Area { left: left + 3, top: top + 2, right, bottom: top + 23 },
+            pixel(theme.banner),
+          )
+        }
+
+        label.draw(edit alone, vec2(F32(left + 8), F32(top) + 12.5))
+      })
+
+      left += column.width()
+      index += 1
+    }
+
+    group_left += group.width()
+  }
+
+  expect index == words.size
+}
+
+fn words(row: Str) -> List<Text> { row.split('|').map(word => "{word}") }
+
+test "each place has a row with its number, its name, its amounts and its worst winds" {
+  places = PlaceTable(riverside, [1, 2])
+  picture = drawn(places)
+  expect_row(places, picture, -1, words("Place|" + "|This wind|At worst|in wind from".repeat(3)))
+  for row, expected in [
+    "School||2.552e-11|312.5 (over)|208°|4.082e-11|229.2 (over)|209°|zero|zero|",
+    "Mill Lane||113.2|115.9|249°|48.82|49.04|251°|zero|zero|",
+    "Care home|off the map|zero|269.4 (over)|73°|zero|102.3|73°|zero|zero|",
+  ] {
+    expect_row(places, picture, row, words(expected))
+
+    middle = rows_top + row * row_height + 12
+    box = Area { left: 8, top: middle - 8, right: 28, bottom: middle + 8 }
+    expect_only(
+      picture,
+      box,
+      (edit alone) => marks.draw_box(edit alone, vec2(18, F32(middle)), row + 1),
+    )
+  }
+}
+
+test "each pollutant's columns are headed by its name and its limit" {
+  places = PlaceTable(riverside, [])
+  picture = drawn(places)
+  var left = number_width + places.groups[0].width()
+  for index, (name, limit) in [("SO₂", "limit of 196"), ("NO₂", "limit of 188"), ("Pb", "")] {
+    right = left + places.groups[index + 1].width()
+    area = Area { left: left + 1, top: headings_top, right, bottom: rows_top - row_height }
+    expect_only(picture, area, (edit alone) => {
+      label = theme.heading.label(name)
+      label.draw(edit alone, vec2(F32(left + 8), 72.5))
+      theme.body.label(limit).draw(edit alone, vec2(F32(left + 24) + label.width().ceil(), 74.5))
+    })
+
+    left = right
+  }
+}
+
+test "an amount that only reaches its limit doesn't stand out" {
+  key = Key { name: "a", limit: 196 }
+  expect [196.0, 196.000001].map(amount => amount_entry(key, amount).is_over) == [false, true]
+}
+
+// What the table should make of a printed line's amount.
+fn amount_in(line: Str) -> Text {
+  amount = line.cut_text(": ").1?.cut(' ').0 else panic("a line has a colon")
+  if line.contains("over the limit") { "{amount} (over)" } else { "{amount}" }
+}
+
+test "a row says what its place's printed lines do" (
+  nearby: List<NearbyStack>,
+  listed: NearbyPlace,
+  wind: Wind,
+  limit: u16,
+) {
+  set_time_limit(120s)
+  var site = Scenario {
+    wind,
+    stacks: nearby.first_items(5).map(stack => stack.stack()),
+    places: [listed.place()],
+  }
+
+  site.pollutants[1].limit = Level(F64(limit) + 0.5)
+  printed = place_report.lines(site)
+  var expected = words("Farm|")
+  for pair in printed.lines()[1..].chunks(2) {
+    from = pair[1].cut_text(" from ").1?.cut_text("°").0
+    expected += [amount_in(pair[0]), amount_in(pair[1]), from.map(degrees => "{degrees}°") else ""]
+  }
+
+  places = PlaceTable(site, [1])
+  expect_row(places, drawn(places), 0, expected)
+}
