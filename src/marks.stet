@@ -50,14 +50,15 @@ pub fn draw_box(edit picture: Image, center: Vec2, number: Int) {
   theme.number.label("{number}").draw(edit picture, at, :middle)
 }
 
-// Joins a box that has moved aside to a dot on its place.
-fn draw_pointer(edit picture: Image, box: PlaceBox) {
-  line = polyline([box.center, box.place.at])
-  dot = polyline([box.place.at, box.place.at])
-  theme.rule.halo().draw(edit picture, line)
-  theme.dot.halo().draw(edit picture, dot)
-  theme.rule.draw(edit picture, line)
-  theme.dot.draw(edit picture, dot)
+// Joins each box that has moved aside to a dot on its place.
+fn draw_pointers(edit picture: Image, boxes: [PlaceBox]) {
+  moved = boxes.filter(box => box.center != box.place.at)
+  lines = moved.map(box => Segment { from: box.center, to: box.place.at })
+  dots = moved.map(box => Segment { from: box.place.at, to: box.place.at })
+  theme.rule.halo().draw(edit picture, lines)
+  theme.dot.halo().draw(edit picture, dots)
+  theme.rule.draw(edit picture, lines)
+  theme.dot.draw(edit picture, dots)
 }
 
 // The room that a symbol or a name takes up. `reach` is half its width and half its height.
@@ -170,10 +171,7 @@ pub fn draw(
   peak: Vec2?,
   boxes: [PlaceBox] = [],
 ) {
-  for box in boxes {
-    if box.center != box.place.at { draw_pointer(edit picture, box) }
-  }
-
+  draw_pointers(edit picture, boxes)
   for (name, spot) in place_names(view, stacks, peak, boxes) {
     name.halo().draw(edit picture, spot.center, :middle)
     name.draw(edit picture, spot.center, :middle)

@@ -99,6 +99,14 @@ test "a box that has moved points to its place" {
   for y in 40..67 { expect picture.get(80, y) == pixel(theme.rule.color) }
 }
 
+test "one place's pointer doesn't rub out another's dot" {
+  crossed = PlaceBox { place: school(80.5, 50.5), center: vec2(50.5, 50.5) }
+  crossing = PlaceBox { place: school(81.5, 70.5), center: vec2(81.5, 20.5) }
+  var picture = Image.blank(100, 100)
+  draw(edit picture, whole_map, [], none, [crossed, crossing])
+  for x in 79..=81 { expect picture.get(x, 50) == pixel(theme.dot.color) }
+}
+
 // The flat and the narrow map are each one pixel across, and have the least room that any map gets.
 test "50 crowded places all get boxes and names that cover nothing, however small the map" (
   scatter: List<(u8, u8)>,
