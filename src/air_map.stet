@@ -258,6 +258,7 @@ pub proof fn turning_changes_nothing(
   stacks: [Stack],
   wind: Wind,
   grid: Grid,
+  places: [Place],
   from: Bearing,
   rotation: Bearing,
   index: Int,
@@ -265,8 +266,8 @@ pub proof fn turning_changes_nothing(
   require ((from - wind.from) - (rotation - grid.rotation)) % 360 == 0
   require 0 <= index < grid.cell_count()
 
-  claim if compute(stacks, wind, grid) returns map
-      and compute(stacks, Wind { ..wind, from }, Grid { ..grid, rotation }) returns turned {
+  claim if compute(stacks, wind, grid, places) returns map
+      and compute(stacks, Wind { ..wind, from }, Grid { ..grid, rotation }, places) returns turned {
     identical(turned.cells[index], map.cells[index])
   }
 }
@@ -275,15 +276,16 @@ pub proof fn turning_changes_no_spot(
   stacks: [Stack],
   wind: Wind,
   grid: Grid,
+  places: [Place],
   from: Bearing,
   rotation: Bearing,
   index: Int,
 ) {
   require ((from - wind.from) - (rotation - grid.rotation)) % 360 == 0
-  require 0 <= index < stacks.size * spots_per_stack
+  require 0 <= index < stacks.size * spots_per_stack + places.size
 
-  claim if compute(stacks, wind, grid) returns map
-      and compute(stacks, Wind { ..wind, from }, Grid { ..grid, rotation }) returns turned {
+  claim if compute(stacks, wind, grid, places) returns map
+      and compute(stacks, Wind { ..wind, from }, Grid { ..grid, rotation }, places) returns turned {
     identical(turned.spots[index], map.spots[index])
   }
 }
@@ -293,6 +295,7 @@ pub proof fn a_spot_reads_as_a_cell_would(
   stacks: [Stack],
   wind: Wind,
   grid: Grid,
+  places: [Place],
   index: Int,
   probe: Grid,
   cell: Int,
@@ -306,12 +309,53 @@ pub proof fn a_spot_reads_as_a_cell_would(
     vec2(F64(spot_distance(index % spots_per_stack)), 0),
   )
 
-  claim if compute(stacks, wind, grid) returns map and compute(stacks, wind, probe) returns probed {
+  claim if compute(stacks, wind, grid, places) returns map
+      and compute(stacks, wind, probe) returns probed {
     identical(map.spots[index].air, probed.cells[cell])
       and identical(
         map.spots[index].at,
         probe.frame(wind.from).to_plan(probe.center(probe.cell(cell))),
       )
+  }
+}
+
+// `probe` is a grid that's pinned to the place, so one of its cells is centered there.
+pub proof fn a_place_reads_as_a_cell_would(
+  stacks: [Stack],
+  wind: Wind,
+  grid: Grid,
+  place: Place,
+  probe: Grid,
+  cell: Int,
+) {
+  require identical(probe.x, place.x), identical(probe.y, place.y), probe.rotation == grid.rotation
+  require 0 <= cell < probe.cell_count(), probe.cell(cell) == probe.pin()
+
+  claim if compute(stacks, wind, probe) returns probed {
+    identical(place.air(stacks, wind, grid), probed.cells[cell])
+  }
+}
+
+pub proof fn turning_changes_no_place(
+  stacks: [Stack],
+  wind: Wind,
+  grid: Grid,
+  place: Place,
+  from: Bearing,
+  rotation: Bearing,
+) {
+  require ((from - wind.from) - (rotation - grid.rotation)) % 360 == 0
+
+  claim if place.air(stacks, wind, grid) returns air
+      and place.air(stacks, Wind { ..wind, from }, Grid { ..grid, rotation }) returns turned {
+    identical(turned, air)
+  }
+}
+
+pub proof fn places_change_no_cell(stacks: [Stack], wind: Wind, grid: Grid, places: [Place]) {
+  claim if compute(stacks, wind, grid, places) returns map
+      and compute(stacks, wind, grid) returns without {
+    identical(map.cells, without.cells)
   }
 }
 

@@ -1,6 +1,6 @@
 // What reaches a place in the given wind and in the worst one, and from which stacks.
 import ./air_map { Place, Wind }
-import ./grid { Bearing, Degrees }
+import ./grid { Bearing, Degrees, Grid }
 import ./mix { Pollutant }
 import ./scenario { Scenario }
 import ./shares { Share }
@@ -13,13 +13,12 @@ fn amount(site: Scenario, place: Place, pollutant: Pollutant, from: Bearing) -> 
 }
 
 fn in_wind(site: Scenario, place: Place, pollutant: Pollutant, from: Bearing) -> Exposure {
+  claim if result.amount > 0 { result.shares.sum(share => share.percent) == 100 }
+
   wind = Wind { ..site.wind, from }
+  total = amount(site, place, pollutant, from)
   parts = site.stacks.map(stack => place.air([stack], wind, site.grid).amount(pollutant))
-  Exposure {
-    wind_from: from,
-    amount: amount(site, place, pollutant, from),
-    shares: shares.split(parts),
-  }
+  Exposure { wind_from: from, amount: total, shares: shares.split(total, parts) }
 }
 
 pub fn given(site: Scenario, place: Place, pollutant: Pollutant) -> Exposure {
@@ -34,6 +33,21 @@ fn turned(from: Bearing, degrees: Int) -> Bearing {
 
 // The least turn of the wind, in whole degrees clockwise, that brings the place the most.
 fn worst_turn(site: Scenario, place: Place, pollutant: Pollutant) -> Int {
+  claim 0 <= result < 360
+  claim every turn in 0..360 {
+    amount(site, place, pollutant, turned(site.wind.from, turn)) returns _
+  }
+
+  claim every turn in 0..360 {
+    amount(site, place, pollutant, turned(site.wind.from, turn))
+      <= amount(site, place, pollutant, turned(site.wind.from, result))
+  }
+
+  claim every turn in 0..result {
+    amount(site, place, pollutant, turned(site.wind.from, turn))
+      < amount(site, place, pollutant, turned(site.wind.from, result))
+  }
+
   amounts =
     List.filled_by(360, turn => amount(site, place, pollutant, turned(site.wind.from, turn)))
   amounts.find_max_by(found => found) else panic("there are 360")
@@ -41,4 +55,173 @@ fn worst_turn(site: Scenario, place: Place, pollutant: Pollutant) -> Int {
 
 pub fn worst(site: Scenario, place: Place, pollutant: Pollutant) -> Exposure {
   in_wind(site, place, pollutant, turned(site.wind.from, worst_turn(site, place, pollutant)))
+}
+
+proof fn no_turn_is_worse(
+  site: Scenario,
+  place: Place,
+  pollutant: Pollutant,
+  from: Bearing,
+  turn: Int,
+) {
+  require 0 <= turn < 360, (turned(site.wind.from, turn) - from) % 360 == 0
+
+  claim if worst_turn(site, place, pollutant) returns worst_at
+      and amount(site, place, pollutant, from) returns tried {
+    tried <= amount(site, place, pollutant, turned(site.wind.from, worst_at))
+  }
+
+  turning_keeps_an_amount(site, site, place, pollutant, turned(site.wind.from, turn), from)
+}
+
+// `from` is any bearing that's a whole number of degrees from the given one.
+pub proof fn no_wind_is_worse(site: Scenario, place: Place, pollutant: Pollutant, from: Bearing) {
+  require (from - site.wind.from) % 1 == 0
+
+  spec again = Scenario { ..site, wind: Wind { ..site.wind, from } }
+  claim if worst(site, place, pollutant) returns found
+      and given(again, place, pollutant) returns other {
+    other.amount <= found.amount
+  }
+
+  no_turn_is_worse(
+    site,
+    place,
+    pollutant,
+    from,
+    (from - site.wind.from).units.floor_mod(36_000) / 100,
+  )
+}
+
+pub proof fn the_worst_wind_repeats_it(site: Scenario, place: Place, pollutant: Pollutant) {
+  claim if worst(site, place, pollutant) returns found {
+    found.wind_from < 360
+      and (found.wind_from - site.wind.from) % 1 == 0
+      and identical(
+        given(
+          Scenario { ..site, wind: Wind { ..site.wind, from: found.wind_from } },
+          place,
+          pollutant,
+        ),
+        found,
+      )
+  }
+}
+
+// The two sites are the same, except that `other` has its plan turned by `angle`.
+spec fn is_turned(site: Scenario, other: Scenario, angle: Degrees) -> Bool {
+  identical(other.stacks, site.stacks)
+    and identical(other.wind, Wind { ..site.wind, from: other.wind.from })
+    and identical(other.grid, Grid { ..site.grid, rotation: other.grid.rotation })
+    and (other.grid.rotation - site.grid.rotation - angle) % 360 == 0
+}
+
+proof fn turning_keeps_an_amount(
+  site: Scenario,
+  other: Scenario,
+  place: Place,
+  pollutant: Pollutant,
+  from: Bearing,
+  other_from: Bearing,
+) {
+  require is_turned(site, other, other_from - from)
+
+  claim if amount(site, place, pollutant, from) returns before
+      and amount(other, place, pollutant, other_from) returns after {
+    identical(after, before)
+  }
+
+  air_map.turning_changes_no_place(
+    site.stacks,
+    Wind { ..site.wind, from },
+    site.grid,
+    place,
+    other_from,
+    other.grid.rotation,
+  )
+}
+
+proof fn turning_keeps_an_exposure(
+  site: Scenario,
+  other: Scenario,
+  place: Place,
+  pollutant: Pollutant,
+  from: Bearing,
+  other_from: Bearing,
+) {
+  require is_turned(site, other, other_from - from)
+
+  claim if in_wind(site, place, pollutant, from) returns before
+      and in_wind(other, place, pollutant, other_from) returns after {
+    identical(after.amount, before.amount) and after.shares == before.shares
+  }
+}
+
+proof fn turning_keeps_the_worst_turn(
+  site: Scenario,
+  other: Scenario,
+  place: Place,
+  pollutant: Pollutant,
+) {
+  require is_turned(site, other, other.wind.from - site.wind.from)
+
+  claim if worst_turn(site, place, pollutant) returns before
+      and worst_turn(other, place, pollutant) returns after {
+    after == before
+  }
+
+  prove every turn in 0..360 {
+    if amount(site, place, pollutant, turned(site.wind.from, turn)) returns before
+        and amount(other, place, pollutant, turned(other.wind.from, turn)) returns after {
+      identical(after, before)
+    }
+  } by {
+    turning_keeps_an_amount(
+      site,
+      other,
+      place,
+      pollutant,
+      turned(site.wind.from, turn),
+      turned(other.wind.from, turn),
+    )
+  }
+}
+
+pub proof fn turning_only_turns_the_wind(
+  site: Scenario,
+  place: Place,
+  pollutant: Pollutant,
+  from: Bearing,
+  rotation: Bearing,
+) {
+  require ((from - site.wind.from) - (rotation - site.grid.rotation)) % 360 == 0
+
+  spec other = Scenario {
+    ..site,
+    wind: Wind { ..site.wind, from },
+    grid: Grid { ..site.grid, rotation },
+  }
+
+  claim if given(site, place, pollutant) returns before
+      and given(other, place, pollutant) returns after {
+    identical(after.amount, before.amount) and after.shares == before.shares
+  }
+
+  claim if worst(site, place, pollutant) returns before
+      and worst(other, place, pollutant) returns after {
+    identical(after.amount, before.amount)
+      and after.shares == before.shares
+      and ((after.wind_from - before.wind_from) - (from - site.wind.from)) % 360 == 0
+  }
+
+  turning_keeps_the_worst_turn(site, other, place, pollutant)
+  turn = worst_turn(site, place, pollutant)
+  turning_keeps_an_exposure(
+    site,
+    other,
+    place,
+    pollutant,
+    turned(site.wind.from, turn),
+    turned(from, turn),
+  )
 }

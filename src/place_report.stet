@@ -17,6 +17,15 @@ fn share_text(stacks: [Stack], share: Share) -> Text {
 
 // What follows the colon. `wind` names the wind, unless it's the given one.
 fn describe(key: Key, stacks: [Stack], found: Exposure, wind: Str = "") -> Text {
+  // The amount that's shown, and the one that's compared with the limit, is the one that was found.
+  claim before numbers.concentration(shown, _) { identical(shown, found.amount) }
+  claim before report.against_limit(used, compared) {
+    identical(used, key) and identical(compared, found.amount)
+  }
+
+  claim (result == "zero") == (found.amount == 0)
+  claim if key.limit is some(limit) and found.amount > limit { result.contains("over the limit") }
+
   if found.amount == 0 { return "zero" }
 
   listed = found.shares.map(share => share_text(stacks, share)).join(", ")
@@ -25,12 +34,24 @@ fn describe(key: Key, stacks: [Stack], found: Exposure, wind: Str = "") -> Text 
 }
 
 fn given_line(site: Scenario, place: Place, pollutant: Pollutant) -> Text {
+  claim if exposure.given(site, place, pollutant) returns found
+      and site.key(pollutant).limit is some(limit)
+      and found.amount > limit {
+    result.contains("over the limit")
+  }
+
   key = site.key(pollutant)
   given = exposure.given(site, place, pollutant)
   "  {printf.replace_control_chars(key.name)}: {describe(key, site.stacks, given)}"
 }
 
 fn worst_line(site: Scenario, place: Place, pollutant: Pollutant) -> Text {
+  claim if exposure.worst(site, place, pollutant) returns found
+      and site.key(pollutant).limit is some(limit)
+      and found.amount > limit {
+    result.contains("over the limit")
+  }
+
   key = site.key(pollutant)
   worst = exposure.worst(site, place, pollutant)
   wind = " in a wind from {numbers.bearing(worst.wind_from)}"

@@ -13,8 +13,11 @@ test "an amount is rounded and judged as a peak is, and only zero is called zero
     (196.0004, "196.0004 µg/m³, over the limit of 196 (stack 1 100%)"),
     (199.96, "199.96 µg/m³, over the limit of 196 (stack 1 100%)"),
   )
-  expect describe(key, stacks, Exposure { wind_from: 0, amount, shares: shares.split([amount]) })
-    == shown
+  expect describe(key, stacks, Exposure {
+    wind_from: 0,
+    amount,
+    shares: shares.split(amount, [amount]),
+  }) == shown
 }
 
 test "no name can add a line of its own" {

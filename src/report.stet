@@ -3,6 +3,7 @@
 import printf
 import ./air_map { AirMap, Spot, Wind }
 import ./bands
+import ./exposure
 import ./grid { Bearing, Grid, PlanPoint }
 import ./mix { Pollutant }
 import ./numbers
@@ -152,6 +153,27 @@ pub fn peaks(scenario: Scenario, map: AirMap) -> Text {
   lines
 }
 
+pub proof fn no_line_reassures_while_a_place_is_over(
+  site: Scenario,
+  index: Int,
+  pollutant: Pollutant,
+) {
+  require 0 <= index < site.places.size
+
+  claim if air_map.compute(site.stacks, site.wind, site.grid, site.places) returns map
+      and exposure.given(site, site.places[index], pollutant) returns found
+      and site.key(pollutant).limit is some(limit)
+      and found.amount > limit
+      and printed_line(site, map, pollutant) returns line {
+    line.contains("over the limit")
+  }
+
+  prove if air_map.compute(site.stacks, site.wind, site.grid, site.places) returns map
+      and exposure.given(site, site.places[index], pollutant) returns found {
+    identical(map.spots[site.stacks.size * 311 + index].air.amount(pollutant), found.amount)
+  }
+}
+
 pub proof fn turning_changes_no_line(
   site: Scenario,
   from: Bearing,
@@ -166,8 +188,30 @@ pub proof fn turning_changes_no_line(
     grid: Grid { ..site.grid, rotation },
   }
 
-  claim if air_map.compute(site.stacks, site.wind, site.grid) returns map
-      and air_map.compute(turned.stacks, turned.wind, turned.grid) returns turned_map {
+  claim if air_map.compute(site.stacks, site.wind, site.grid, site.places) returns map
+      and air_map.compute(
+        turned.stacks, turned.wind, turned.grid, turned.places,
+      ) returns turned_map {
     printed_line(turned, turned_map, pollutant) == printed_line(site, map, pollutant)
+  }
+
+  prove every index in 0..site.stacks.size * 311 + site.places.size {
+    if air_map.compute(site.stacks, site.wind, site.grid, site.places) returns map
+        and air_map.compute(
+          turned.stacks, turned.wind, turned.grid, turned.places,
+        ) returns turned_map {
+      identical(turned_map.spots[index], map.spots[index])
+    }
+  } by {
+    air_map.turning_changes_no_spot(
+      site.stacks, site.wind, site.grid, site.places, from, rotation, index,
+    )
+  }
+
+  prove if air_map.compute(site.stacks, site.wind, site.grid, site.places) returns map
+      and air_map.compute(
+        turned.stacks, turned.wind, turned.grid, turned.places,
+      ) returns turned_map {
+    identical(turned_map.spots, map.spots) and identical(turned_map.cells, map.cells)
   }
 }

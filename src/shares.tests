@@ -1,5 +1,5 @@
 fn pairs(parts: [F64]) -> List<(Int, Int)> {
-  split(parts).map(share => (share.stack, share.percent))
+  split(parts.sum(), parts).map(share => (share.stack, share.percent))
 }
 
 test "the points left over go to the largest remainders, and the largest percent is first" {
@@ -69,7 +69,7 @@ test "shares add up to 100, and each is less than a point from the true one" (
   total = parts.sum()
   if total == 0 { return }
 
-  shares = split(parts)
+  shares = split(total, parts)
   expect shares.sum(share => share.percent) == 100
   for stack, part in parts {
     percent = shares.first_where(share => share.stack == stack)?.percent else 0
