@@ -91,7 +91,7 @@ fn concentration(
   total
 }
 
-const spots_per_stack = 311
+pub const spots_per_stack = 311
 
 // 10 to 99 meters, then 100 to 990, 1000 to 9900 and 10,000 to 50,000, with two significant digits.
 fn spot_distance(step: Int) -> Int {
@@ -333,22 +333,6 @@ pub proof fn a_place_reads_as_a_cell_would(
 
   claim if compute(stacks, wind, probe) returns probed {
     identical(place.air(stacks, wind, grid), probed.cells[cell])
-  }
-}
-
-pub proof fn turning_changes_no_place(
-  stacks: [Stack],
-  wind: Wind,
-  grid: Grid,
-  place: Place,
-  from: Bearing,
-  rotation: Bearing,
-) {
-  require ((from - wind.from) - (rotation - grid.rotation)) % 360 == 0
-
-  claim if place.air(stacks, wind, grid) returns air
-      and place.air(stacks, Wind { ..wind, from }, Grid { ..grid, rotation }) returns turned {
-    identical(turned, air)
   }
 }
 

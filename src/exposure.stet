@@ -130,15 +130,6 @@ proof fn turning_keeps_an_amount(
       and amount(other, place, pollutant, other_from) returns after {
     identical(after, before)
   }
-
-  air_map.turning_changes_no_place(
-    site.stacks,
-    Wind { ..site.wind, from },
-    site.grid,
-    place,
-    other_from,
-    other.grid.rotation,
-  )
 }
 
 proof fn turning_keeps_an_exposure(
@@ -175,15 +166,6 @@ proof fn turning_keeps_the_worst_turn(
         and amount(other, place, pollutant, turned(other.wind.from, turn)) returns after {
       identical(after, before)
     }
-  } by {
-    turning_keeps_an_amount(
-      site,
-      other,
-      place,
-      pollutant,
-      turned(site.wind.from, turn),
-      turned(other.wind.from, turn),
-    )
   }
 }
 

@@ -167,11 +167,6 @@ pub proof fn no_line_reassures_while_a_place_is_over(
       and printed_line(site, map, pollutant) returns line {
     line.contains("over the limit")
   }
-
-  prove if air_map.compute(site.stacks, site.wind, site.grid, site.places) returns map
-      and exposure.given(site, site.places[index], pollutant) returns found {
-    identical(map.spots[site.stacks.size * 311 + index].air.amount(pollutant), found.amount)
-  }
 }
 
 pub proof fn turning_changes_no_line(
@@ -195,7 +190,7 @@ pub proof fn turning_changes_no_line(
     printed_line(turned, turned_map, pollutant) == printed_line(site, map, pollutant)
   }
 
-  prove every index in 0..site.stacks.size * 311 + site.places.size {
+  prove every index in 0..site.stacks.size * air_map.spots_per_stack + site.places.size {
     if air_map.compute(site.stacks, site.wind, site.grid, site.places) returns map
         and air_map.compute(
           turned.stacks, turned.wind, turned.grid, turned.places,

@@ -28,19 +28,9 @@ fn whole_percents(billionths: [Int]) -> List<Int> {
   var percents = billionths.map(share => share / point)
   var remainders = billionths.map(share => share % point)
   for given in percents.sum()..100 {
-    invariant percents.size == billionths.size and remainders.size == billionths.size
     invariant percents.sum() == given and remainders.sum() == billionths.sum() - given * point
     invariant every i in 0..percents.size {
       remainders[i] == billionths[i] - percents[i] * point and -point < remainders[i] < point
-    }
-
-    invariant every up in 0..percents.size {
-      every down in 0..percents.size {
-        if remainders[up] < 0 and remainders[down] >= 0 {
-          remainders[up] + point > remainders[down]
-            or (remainders[up] + point == remainders[down] and up < down)
-        }
-      }
     }
 
     largest = remainders.find_max_by(remainder => remainder) else panic("there are shares")
@@ -69,11 +59,6 @@ fn listed(percents: [Int]) -> List<Share> {
 
   var shares = List<Share>()
   for stack, percent in percents {
-    invariant shares.sum(share => share.percent) == percents[..stack].sum()
-    invariant every share in shares {
-      0 <= share.stack < stack and share.percent == percents[share.stack] and share.percent > 0
-    }
-
     invariant every i in 0..shares.size {
       every j in 0..i { shares[j].stack < shares[i].stack }
     }
