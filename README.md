@@ -1,6 +1,6 @@
 # Gaussian Plume Air Map
 
-`plume` draws where the smoke from several chimneys goes. It works out the ground-level concentration of three pollutants over a grid that's turned to match the wind, saves one PPM picture with a banded map, contour lines and a legend for each, and prints each one's peak cell. It warns if it finds worse air that the grid misses.
+`plume` draws where the smoke from several chimneys goes. It works out the ground-level concentration of three pollutants over a grid that's turned to match the wind, saves one PPM picture with a banded map, contour lines and a legend for each, and prints each one's peak cell. It warns if it finds worse air that the grid misses. For each place that you list, such as a school, it says what gets there, from which stacks, and in the worst wind.
 
     stet build -o tmp/plume
     tmp/plume examples/riverside.json tmp/riverside.ppm
@@ -10,6 +10,11 @@ That prints:
     SO₂: peak 269.9 µg/m³ in column 231, row 140 (x 615 m, y 224 m), over the limit of 196
     NO₂: peak 164.8 µg/m³ in column 239, row 80 (x 550 m, y 520 m), within the limit of 188
     PM₁₀: peak 201.7 µg/m³ in column 255, row 199 (x 829 m, y -12 m), over the limit of 150
+    1. School (x 420 m, y 820 m)
+      SO₂: 2.552e-11 µg/m³, within the limit of 196 (Lime kiln 100%)
+      SO₂ at worst: 312.5 µg/m³ in a wind from 208°, over the limit of 196 (Boilers 72%, Lime kiln 28%)
+
+and goes on with the school's other pollutants, and two more places.
 
 In the picture, the wind blows from left to right, and a compass shows north. Columns and rows count from 0 at a map's top left, and x and y are on your site plan. The exit code is 2 for a mistake in the command or the scenario, and 3 if the output couldn't be written.
 
@@ -29,53 +34,69 @@ Only the wind and the stacks are needed:
 | `stacks[].x`, `y` | meters on the site plan: east and north, unless the plan is rotated | |
 | `stacks[].height` | meters, including any rise of the plume | |
 | `stacks[].rates` | grams a second of each of the three pollutants | |
-| `stacks[].name` | its label on the map | none |
+| `stacks[].name` | its label on the map and in a place's shares | none on the map, and "stack 2" in shares |
+| `places` | up to 50 | none |
+| `places[].name` | its name, which can't be blank | |
+| `places[].x`, `y` | meters on the site plan, as for a stack | |
 | `title` | the picture's title | Air quality at ground level |
 | `pollutants` | three of them, in the order of `rates` | SO₂, NO₂, PM₁₀ |
 | `pollutants[].name` | its heading, which is needed if you list `pollutants` | |
 | `pollutants[].thresholds` | the rising µg/m³ at which bands change and contours are drawn | 1, 2, 5, 10, 20, 50, 100, 200 |
-| `pollutants[].limit` | the µg/m³ of a bold blue contour, which the peak is compared with | none |
+| `pollutants[].limit` | the µg/m³ of a bold blue contour, which the peak and the places are compared with | none |
 | `grid.x`, `y` | the point on the plan that the grid is pinned to, and swings around | 0, 0 |
 | `grid.upwind`, `downwind`, `crosswind` | whole meters that it reaches from there, with `crosswind` on each side | 500, 4500, 700 |
 | `grid.cell_size` | whole meters | 5 |
-| `grid.rotation` | turns the plan, with its grid and stacks, by degrees clockwise: it's the bearing of the plan's y axis | 0 |
+| `grid.rotation` | turns the plan, with its grid, stacks and places, by degrees clockwise: it's the bearing of the plan's y axis | 0 |
 
 The model is the steady Gaussian plume over flat, open country, with Briggs's spreads. It knows nothing of buildings, hills, inversions or background pollution.
 
+## Places
+A place's amount is what a cell centered on it would read, on the grid or off it. Each amount is split among the stacks in whole percents that add up to 100, with the largest first and any of 0% left out.
+
+"At worst" is the most that the place gets in 360 winds: the given one, turned clockwise by 0 to 359 whole degrees. **It tries no other speed or stability class,** so other weather can bring more, and so can a wind between two of those directions. To see the map in the worst wind, run again with its bearing as `wind.from`, and leave `grid.rotation` as it is.
+
+Each map marks the places on it with their numbers, in boxes. A box that has had to move aside points to a dot on its place. The table under the maps lists every place, and shows an amount that's over its limit in white on red, followed by "(over)".
+
 ## When the grid misses the worst air
-A peak is the highest of the cells' centers, so a coarse grid can miss a narrow plume, and a short one a distant peak. So `plume` also works out the air, from all the stacks together, at 311 *spots* straight downwind of each stack, on the grid or off it. They're a meter apart from 10 m, 10 m apart from 100 m, 100 m apart from 1 km, and a kilometer apart from 10 km to 50 km.
+A peak is the highest of the cells' centers, so a coarse grid can miss a narrow plume, and a short one a distant peak. So `plume` also works out the air, from all the stacks together, at 311 *spots* straight downwind of each stack, on the grid or off it. They're a meter apart from 10 m, 10 m apart from 100 m, 100 m apart from 1 km, and a kilometer apart from 10 km to 50 km. In the given wind, each listed place is a spot too. Other winds never cause a warning.
 
 If a pollutant's highest spot is more than 1.1 times its peak, or is over its limit when the peak isn't, its line ends with a warning. The picture has the same warning, on a red banner above that map.
 
     SO₂: peak 166.9 µg/m³ in column 199, row 60 (x 495 m, y 400 m), within the limit of 196; but the grid misses 467.3 µg/m³ (x 16000 m, y 0 m), over the limit of 196
 
-The spots are only a sample too. They can miss a higher place between two plumes, between two spots, less than 10 m from a stack or beyond 50 km. So a line that never says "over the limit" means that no cell's center and no spot is over it, and not that no place is.
+The spots are only a sample too. They can miss higher air between two plumes, between two spots, less than 10 m from a stack or beyond 50 km. So a line that never says "over the limit" means that no cell's center and no spot is over it, and not that the air is within it everywhere.
 
 ## What's proved and what's tested
 Proved, for every scenario, of any run that doesn't stop at one of the run-time checks below:
 - The map for all stacks is the sum of each stack's own map, pollutant by pollutant. It's exact to the last bit when they're added in the order listed.
-- Adding the same angle to `wind.from` and `grid.rotation` changes no cell and no spot, to the last bit, and no pollutant's printed line.
+- Adding the same angle to `wind.from` and `grid.rotation` changes no cell and no spot, to the last bit, and no peak's printed line. It changes no place's amounts or shares, and turns each worst wind by that angle. That the places' lines change in no other way is only tested.
 - A cell that's upwind of every stack reads zero. Placing the stacks, and the cells between the grid's corners, in the wind's frame is only tested.
-- Every concentration, in a cell or at a spot, is a finite number, and none is negative. This rests on the run-time checks of `exp`, sine and cosine.
+- Every concentration, in a cell, at a spot or at a place in any wind, is a finite number, and none is negative. This rests on the run-time checks of `exp`, sine and cosine.
 - A cell's band never falls as its concentration rises, and the concentration lies between that band's thresholds. Painting the cell in its band's color is only tested.
 - Every cell is at most the peak, and every cell before it in reading order is lower. That highest amount is the one that's rounded for showing, and the one that's compared with the limit. A pollutant is called "zero in every cell" just when it is. The rounding, the peak's printed place and putting each line together are only tested.
-- If any cell or any spot is over a pollutant's limit, its line says "over the limit". Joining the three lines, and lettering the same words in the picture, are only tested.
-- There's a warning of missed air just when some spot is more than 1.1 times every cell, or is over the limit when no cell is. The amount that it rounds and compares with the limit, and the place that it gives, are those of the first of the highest spots. The rounding and the wording are only tested.
-- Each stack has 311 spots, straight downwind of it. Each reads, to the last bit, what a cell centered on it would in a grid that's pinned to that stack. Their distances are only tested, as is turning them into places on the plan.
+- If any cell or any spot is over a pollutant's limit, or any place is in the given wind, its peak's line says "over the limit". Joining the three lines, and lettering the same words in the picture, are only tested.
+- There's a warning of missed air just when some spot is more than 1.1 times every cell, or is over the limit when no cell is. The amount that it rounds and compares with the limit, and the position that it gives, are those of the first of the highest spots. The rounding and the wording are only tested.
+- Each stack has 311 spots, straight downwind of it. Each reads, to the last bit, what a cell centered on it would in a grid that's pinned to that stack. Their distances are only tested, as is turning them into positions on the plan.
+- Places change no cell. Each is a spot, after the stacks' own and in the order listed, and reads, to the last bit, what the cell at the pin would in a grid that's pinned to it.
+- No wind that's a whole number of degrees from the given one brings a place more than its "at worst", and each lesser turn brings less. The worst wind's bearing is below 360, and with that as `wind.from` the place gets exactly that amount and those shares. Writing the bearing out is only tested.
+- The shares of an amount above zero add up to 100. Given each stack's share to nine decimal places, its whole percent is less than a point from that, and the spare points go to the largest remainders. The largest percent is listed first, none is 0%, and ties go to the stack listed first. Working out those finer shares from the stacks' plumes, and naming the stacks, are only tested.
+- A place's line says "over the limit" if its amount is, and its amount is described as "zero" just when it is. The rounding, the rest of the wording and joining the lines are only tested.
 - A grid's first and last cells, at opposite corners, are as far out as each reach asks, and less than a cell farther. It's never larger than 4001 by 4001 cells.
-- The saved picture and the printed peaks are both made from the map of all the stacks, the wind and the grid that were read from SCENARIO. A run that exits with 0 has saved the one and printed the other, unless it only gave help. Reading the JSON, and what's drawn from that map, are only tested.
+- The saved picture and the printed peaks are both made from the map of all the stacks and places, the wind and the grid that were read from SCENARIO, and the places' lines are made from that same scenario. A run that exits with 0 has saved the one and printed the other, unless it only gave help. Reading the JSON, and what's drawn from that map, are only tested.
 - A saved file is a PPM header followed by exactly three bytes for each pixel that it declares. It's only saved to MAP, after a check has found that MAP isn't the scenario's file.
 
 Only tested:
-- The concentrations themselves, in cells and at spots, against worked examples, a separate version of the textbook formula and the conservation of mass.
+- The concentrations themselves, in cells, at spots and at places, against worked examples, a separate version of the textbook formula and the conservation of mass.
 - Each map's pixels, against its cells: the bands' colors, and a line for each threshold and the limit, where the cells cross it and nowhere else. No mark or name covers the limit's line in the finished picture.
 - The legend, compass, axes, marks and lettering, both alone and in the whole picture, where each map has to have its own pollutant's heading, warning, legend and peak. Each letter in the font has a shape of its own, but no test can tell that it looks right.
+- The places' boxes and names, which cover no other mark even with 50 in one corner of a map, and the table, whose rows have to say what the printed lines do.
 - That an older map is replaced whole or not at all, through a kill, a power loss or a failing disk, and that the map can't go to standard output.
-- The largest grid. With three stacks it takes about 8 seconds and 700 MB.
-- Many stacks. The spots' time grows with the square of their number: about 0.1 seconds for 100 stacks, 12 for 1000 and 100 for 3000.
+- The largest grid. With three stacks and 50 places it takes about 8 seconds and 700 MB.
+- Many stacks. The spots' time grows with the square of their number: about 0.1 seconds for 100 stacks, 12 for 1000 and 100 for 3000. 50 places add about 2 seconds for each 1000 stacks.
 
 Checked at run time:
 - Each number's range, as the scenario is read.
 - That `exp` gives a number from 0 to 1, and sine and cosine one from -1 to 1, since the prover can't follow them. The argument of `exp` is proved to be a number that isn't positive, and a test tries every angle that can be given.
-- That a peak or a spot, as it's shown, is in the same band and on the same side of its limit as the exact one.
+- That the stacks' shares of an amount, to nine decimal places, aren't negative and add up to within a point of 100.
+- That a peak, a spot or a place's amount, as it's shown, is in the same band and on the same side of its limit as the exact one.
 - Indexes and whole-number arithmetic that aren't proved safe.
