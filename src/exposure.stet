@@ -28,6 +28,9 @@ pub fn given(site: Scenario, place: Place, pollutant: Pollutant) -> Exposure {
 fn turned(from: Bearing, degrees: Int) -> Bearing {
   require 0 <= degrees < 360
 
+  // Bearings grow clockwise.
+  claim result < 360 and (result - from - Degrees(degrees)) % 360 == 0
+
   (from + Degrees(degrees)) % 360
 }
 
