@@ -1,7 +1,7 @@
 # Notes
 
 ## Open questions about the spec
-None.
+- Should a trace that's over its limit be hidden too? A limit can be below 0.001 µg/m³, as a dioxin's is. The ticket on traces gives a trace no verdict or warning, but rule 9 says that air over the limit is always reported. The rule wins: such an amount is shown in full, like a larger one, as a peak, in a warning and at a place.
 
 ## Rules that must always hold
 1. The map for all stacks is the sum of the maps for each stack alone, pollutant by pollutant.
@@ -12,18 +12,23 @@ None.
 6. No cell is higher than the peak cell that's printed for its pollutant.
 7. Every concentration is a finite number, and none is negative.
 8. The saved picture and the printed peaks are of the same map, which is the given scenario's.
-9. If any cell or any spot is over a pollutant's limit, its printed line and its heading in the picture both say "over the limit". In the given wind, each place is a spot.
+9. If any cell or any spot is over a pollutant's limit, even if it holds only a trace, its printed line and its heading in the picture both say "over the limit". In the given wind, each place is a spot.
 10. A place's amount, and a warning's, is what a cell centered there would read. No spot is higher than a warning's.
 11. Turning the wind and the grid by the same angle changes no printed line, except that each worst wind turns by that angle.
 12. None of the 360 winds gives a place more than its "at worst", and running again with that `wind.from` gives it exactly that amount and those shares.
 13. An amount's shares add up to 100, and each is less than a point from that stack's true share.
 14. Places change no cell, band, contour or peak.
+15. An amount of 0.001 µg/m³ or more is shown as a number, and is never called "under 0.001".
+16. A trace is never called zero, and zero is never called a trace.
+17. Showing an amount as a trace changes no cell, band or contour.
 
 ## Other rules
 - The stacks and the places turn with the grid. All are placed on a site plan, and it's the plan that turns.
 - The plume is the steady Gaussian one over flat ground that reflects it, with Briggs's open-country spreads for classes A to F. A stack's height includes any rise.
 - The peak is the peak cell. Spots along each plume, which README.md lists, can only add a warning: they change no cell, band, contour or cross.
 - Of equal spots, the highest is that of the stack listed first, and then the nearest. The places come after the stacks' spots, in the order listed. A stack has spots for every pollutant, even one that it doesn't emit.
+- A trace is an exact amount above zero and under 0.001 µg/m³. Unless it's over its limit, it's shown as just "under 0.001": at a place with no wind, verdict or shares, and as a peak with no position, verdict, remark about the edge or cross.
+- A highest spot that's a trace causes no warning, unless it's over the limit. A larger one can cause one even after a peak that's a trace.
 - A warning compares exact amounts. Its amount and its place are shown as a peak's are, and it doesn't change the exit code. Only the given wind can cause one.
 - Of winds that give a place exactly the same amount, the worst is the least turn clockwise from the given one. Its bearing is shown below 360, with no trailing zeros.
 - Shares are whole percents. Each is rounded down, and the points left over go to the largest remainders, one each. The largest percent is listed first, and 0% is left out. Every tie goes to the stack listed first.
@@ -37,8 +42,8 @@ None.
 - A pollutant has 1 to 12 thresholds, since more colors couldn't be told apart. Thresholds and limits are above 0.
 - A field that the scenario doesn't define is refused, and not ignored.
 - A concentration that equals a threshold is in the band above it. A peak that equals its limit is within it.
-- A peak is compared with its limit exactly. It's shown to four significant digits, or as a whole number from 1000 up, with more digits if rounding would put it on the other side of its limit or in another band.
-- Of equal peaks, the first in reading order is reported. A pollutant that's zero everywhere has no peak. A peak on the grid's edge comes with a warning that it may be higher outside, unless a spot's warning takes its place.
+- A peak is compared with its limit exactly. Unless it's shown as a trace, it has four significant digits, or is a whole number from 1000 up, with more digits if rounding would put it on the other side of its limit or in another band.
+- Of equal peaks, the first in reading order is reported. A pollutant that's zero everywhere has no peak. A peak on the grid's edge comes with a warning that it may be higher outside, unless it's shown as a trace or a spot's warning takes its place.
 - In the picture, a spot's warning is a second line of its pollutant's heading, in white on a red banner that's at least 1000 pixels wide. It moves that map down, and takes no room when there's none.
 - Each cell is a square of one color, enlarged if the grid is coarse. Contours are interpolated between cells' centers, so they don't follow the squares' edges.
 - Nothing covers a limit's line, which is drawn over the stacks, the places, their names and the peak's cross. Those do cover the bands and the other contours.
