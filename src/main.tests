@@ -310,13 +310,13 @@ test "it says what reaches each place, from which stack, and in the worst wind" 
       "NO₂: peak 164.8 µg/m³ in column 239, row 80 (x 550 m, y 520 m), within the limit of 188",
       "PM₁₀: peak 201.7 µg/m³ in column 255, row 199 (x 829 m, y -12 m), over the limit of 150",
       "1. School (x 420 m, y 820 m)",
-      "  SO₂: 2.552e-11 µg/m³, within the limit of 196 (Lime kiln 100%)",
+      "  SO₂: under 0.001 µg/m³",
       "  SO₂ at worst: 312.5 µg/m³ in a wind from 208°, over the limit of 196"
         + " (Boilers 72%, Lime kiln 28%)",
-      "  NO₂: 4.082e-11 µg/m³, within the limit of 188 (Lime kiln 100%)",
+      "  NO₂: under 0.001 µg/m³",
       "  NO₂ at worst: 229.2 µg/m³ in a wind from 209°, over the limit of 188"
         + " (Lime kiln 65%, Boilers 35%)",
-      "  PM₁₀: 1.276e-11 µg/m³, within the limit of 150 (Lime kiln 100%)",
+      "  PM₁₀: under 0.001 µg/m³",
       "  PM₁₀ at worst: 57.09 µg/m³ in a wind from 210°, within the limit of 150"
         + " (Lime kiln 83%, Boilers 17%)",
       "2. Mill Lane (x 1500 m, y 600 m)",
@@ -369,13 +369,13 @@ test "places turn with the plan, and so do their worst winds" with scenarios {
       "NO₂: peak 164.8 µg/m³ in column 239, row 80 (x 550 m, y 520 m), within the limit of 188",
       "PM₁₀: peak 201.7 µg/m³ in column 255, row 199 (x 829 m, y -12 m), over the limit of 150",
       "1. School (x 420 m, y 820 m)",
-      "  SO₂: 2.552e-11 µg/m³, within the limit of 196 (Lime kiln 100%)",
+      "  SO₂: under 0.001 µg/m³",
       "  SO₂ at worst: 312.5 µg/m³ in a wind from 328.25°, over the limit of 196"
         + " (Boilers 72%, Lime kiln 28%)",
-      "  NO₂: 4.082e-11 µg/m³, within the limit of 188 (Lime kiln 100%)",
+      "  NO₂: under 0.001 µg/m³",
       "  NO₂ at worst: 229.2 µg/m³ in a wind from 329.25°, over the limit of 188"
         + " (Lime kiln 65%, Boilers 35%)",
-      "  PM₁₀: 1.276e-11 µg/m³, within the limit of 150 (Lime kiln 100%)",
+      "  PM₁₀: under 0.001 µg/m³",
       "  PM₁₀ at worst: 57.09 µg/m³ in a wind from 330.25°, within the limit of 150"
         + " (Lime kiln 83%, Boilers 17%)",
       "2. Mill Lane (x 1500 m, y 600 m)",
@@ -493,6 +493,50 @@ test "a place that's over the limit only in another wind causes no warning" with
       "  NO₂ at worst: 55.52 µg/m³ in a wind from 183.5°, within the limit of 188 (A 100%)",
       "  PM₁₀: zero",
       "  PM₁₀ at worst: 26.02 µg/m³ in a wind from 184.5° (B 100%)",
+    ]
+  })
+}
+
+test "a trace at a place has no wind, verdict or shares" with scenarios {
+  with_tool(() => {
+    given = `
+      {
+        "wind": {"speed": 5, "from": 270, "stability": "D"},
+        "pollutants": [
+          {"name": "SO₂", "limit": 196},
+          {"name": "NO₂", "limit": 188},
+          {"name": "PM₁₀"}
+        ],
+        "stacks": [
+          {"name": "Boilers", "x": 0, "y": 0, "height": 50, "rates": [20, 2, 0]},
+          {"name": "Kiln", "x": 0, "y": -20, "height": 30, "rates": [5, 0.5, 0.2]}
+        ],
+        "grid": {"cell_size": 10, "downwind": 2000, "crosswind": 400},
+        "places": [{"name": "School", "x": 800, "y": 290}, {"name": "Farm", "x": -300, "y": 40}]
+      }
+      `
+    expect printed_for(given) == [
+      "SO₂: peak 301.4 µg/m³ in column 118, row 41 (x 680 m, y -10 m), over the limit of 196",
+      "NO₂: peak 30.14 µg/m³ in column 118, row 41 (x 680 m, y -10 m), within the limit of 188",
+      "PM₁₀: peak 6.18 µg/m³ in column 93, row 42 (x 430 m, y -20 m)",
+      "1. School (x 800 m, y 290 m)",
+      "  SO₂: 0.003291 µg/m³, within the limit of 196 (Boilers 90%, Kiln 10%)",
+      "  SO₂ at worst: 286.1 µg/m³ in a wind from 250°, over the limit of 196"
+        + " (Boilers 68%, Kiln 32%)",
+      "  NO₂: under 0.001 µg/m³",
+      "  NO₂ at worst: 28.61 µg/m³ in a wind from 250°, within the limit of 188"
+        + " (Boilers 68%, Kiln 32%)",
+      "  PM₁₀: under 0.001 µg/m³",
+      "  PM₁₀ at worst: 3.848 µg/m³ in a wind from 249° (Kiln 100%)",
+      "2. Farm (x -300 m, y 40 m)",
+      "  SO₂: zero",
+      "  SO₂ at worst: 134.1 µg/m³ in a wind from 101°, within the limit of 196"
+        + " (Kiln 92%, Boilers 8%)",
+      "  NO₂: zero",
+      "  NO₂ at worst: 13.41 µg/m³ in a wind from 101°, within the limit of 188"
+        + " (Kiln 92%, Boilers 8%)",
+      "  PM₁₀: zero",
+      "  PM₁₀ at worst: 4.94 µg/m³ in a wind from 101° (Kiln 100%)",
     ]
   })
 }

@@ -8,6 +8,7 @@ import ./numbers
 import ./report
 import ./scenario { Key, Scenario }
 import ./shares { Share }
+import ./traces
 
 fn share_text(stacks: [Stack], share: Share) -> Text {
   name = stacks[share.stack].name
@@ -27,6 +28,7 @@ fn describe(key: Key, stacks: [Stack], found: Exposure, wind: Str = "") -> Text 
   claim if key.limit is some(limit) and found.amount > limit { result.contains("over the limit") }
 
   if found.amount == 0 { return "zero" }
+  if traces.is_negligible(key, found.amount) { return "{traces.words} µg/m³" }
 
   listed = found.shares.map(share => share_text(stacks, share)).join(", ")
   verdict = report.against_limit(key, found.amount)

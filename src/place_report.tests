@@ -8,7 +8,9 @@ test "an amount is rounded and judged as a peak is, and only zero is called zero
   key = Key { name: "a", thresholds: [200], limit: 196 }
   (amount, shown) = each(
     (0.0, "zero"),
-    (5e-324, "4.941e-324 µg/m³, within the limit of 196 (stack 1 100%)"),
+    (5e-324, "under 0.001 µg/m³"),
+    (0.00099998, "under 0.001 µg/m³"),
+    (0.001, "0.001 µg/m³, within the limit of 196 (stack 1 100%)"),
     (196.0, "196 µg/m³, within the limit of 196 (stack 1 100%)"),
     (196.0004, "196.0004 µg/m³, over the limit of 196 (stack 1 100%)"),
     (199.96, "199.96 µg/m³, over the limit of 196 (stack 1 100%)"),
@@ -18,6 +20,16 @@ test "an amount is rounded and judged as a peak is, and only zero is called zero
     amount,
     shares: shares.split(amount, [amount]),
   }) == shown
+}
+
+test "a trace has no wind, verdict or shares, unless it's over its limit" {
+  key = Key { name: "a", limit: 0.0002 }
+  (amount, shown) = each(
+    (0.0002, "under 0.001 µg/m³"),
+    (0.0003, "0.0003 µg/m³ in a wind from 9°, over the limit of 0.0002 (stack 1 100%)"),
+  )
+  found = Exposure { wind_from: 9, amount, shares: shares.split(amount, [amount]) }
+  expect describe(key, stacks, found, " in a wind from 9°") == shown
 }
 
 test "no name can add a line of its own" {

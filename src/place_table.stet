@@ -1,6 +1,6 @@
 // The table under the maps, with a row for each place.
 import shading { vec2 }
-import ./exposure
+import ./exposure { Exposure }
 import ./image { Area, Image, pixel }
 import ./lettering { Label }
 import ./marks
@@ -10,6 +10,7 @@ import ./pen { polyline }
 import ./report
 import ./scenario { Key, Scenario }
 import ./theme
+import ./traces
 
 const row_height = 24
 const padding = 8
@@ -38,6 +39,7 @@ fn plain(text: Str) -> Entry { Entry { label: theme.body.label(text) } }
 
 fn amount_entry(key: Key, amount: F64) -> Entry {
   if amount == 0 { return plain("zero") }
+  if traces.is_negligible(key, amount) { return plain(traces.words) }
 
   shown = report.rounded(key, amount)
   if key.limit is some(limit) and amount > limit {
@@ -45,6 +47,11 @@ fn amount_entry(key: Key, amount: F64) -> Entry {
   }
 
   plain(shown)
+}
+
+fn wind_entry(key: Key, worst: Exposure) -> Entry {
+  if worst.amount == 0 or traces.is_negligible(key, worst.amount) { return plain("") }
+  plain(numbers.bearing(worst.wind_from))
 }
 
 fn Column.new(heading: Str, take entries: List<Entry>) -> Column {
@@ -55,15 +62,13 @@ fn pollutant_group(site: Scenario, pollutant: Pollutant) -> Group {
   key = site.key(pollutant)
   given = site.places.map(place => exposure.given(site, place, pollutant))
   worst = site.places.map(place => exposure.worst(site, place, pollutant))
-  winds =
-    worst.map(found => plain(if found.amount == 0 { "" } else { numbers.bearing(found.wind_from) }))
   Group {
     name: theme.heading.label(key.name, room: pollutant_name_room),
     limit: theme.body.label(key.limit.map(limit => "limit of {limit}") else ""),
     columns: [
       Column("This wind", given.map(found => amount_entry(key, found.amount))),
       Column("At worst", worst.map(found => amount_entry(key, found.amount))),
-      Column("in wind from", winds),
+      Column("in wind from", worst.map(found => wind_entry(key, found))),
     ],
   }
 }

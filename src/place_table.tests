@@ -80,7 +80,7 @@ test "each place has a row with its number, its name, its amounts and its worst 
   picture = drawn(places)
   expect_row(places, picture, -1, words("Place|" + "|This wind|At worst|in wind from".repeat(3)))
   for row, expected in [
-    "School||2.552e-11|312.5 (over)|208°|4.082e-11|229.2 (over)|209°|zero|zero|",
+    "School||under 0.001|312.5 (over)|208°|under 0.001|229.2 (over)|209°|zero|zero|",
     "Mill Lane||113.2|115.9|249°|48.82|49.04|251°|zero|zero|",
     "Care home|off the map|zero|269.4 (over)|73°|zero|102.3|73°|zero|zero|",
   ] {
@@ -93,6 +93,32 @@ test "each place has a row with its number, its name, its amounts and its worst 
       box,
       (edit alone) => marks.draw_box(edit alone, vec2(18, F32(middle)), row + 1),
     )
+  }
+}
+
+// The stacks emit a millionth as much as above.
+test "a trace has no wind, unless it's over its limit" {
+  site = Scenario {
+    ..riverside,
+    pollutants: [
+      Key { name: "a", limit: 0.0002 },
+      Key { name: "b", limit: 188 },
+      Key { name: "c" },
+    ],
+    stacks: riverside.stacks.map(stack => Stack {
+      ..stack,
+      rates: [stack.rates[0] / 1e6, stack.rates[1] / 1e6, 0],
+    }),
+  }
+
+  places = PlaceTable(site, [1, 2, 3])
+  picture = drawn(places)
+  for row, expected in [
+    "School||under 0.001|0.0003125 (over)|208°|under 0.001|under 0.001||zero|zero|",
+    "Mill Lane||under 0.001|under 0.001||under 0.001|under 0.001||zero|zero|",
+    "Care home||zero|0.0002694 (over)|73°|zero|under 0.001||zero|zero|",
+  ] {
+    expect_row(places, picture, row, words(expected))
   }
 }
 
@@ -120,7 +146,7 @@ test "an amount that only reaches its limit doesn't stand out" {
 
 // What the table should make of a printed line's amount.
 fn amount_in(line: Str) -> Text {
-  amount = line.cut_text(": ").1?.cut(' ').0 else panic("a line has a colon")
+  amount = line.cut_text(": ").1?.cut_text(" µg/m³").0 else panic("a line has a colon")
   if line.contains("over the limit") { "{amount} (over)" } else { "{amount}" }
 }
 

@@ -566,6 +566,7 @@ test "the table is under the maps, and knows which places they show" {
 }
 
 // Each threshold is as close to an amount as can be, so that it takes the most digits to show.
+// The amounts are traces, so they need a lower limit to be shown as numbers.
 test "the picture grows to hold 50 long names and the longest numbers, under the narrowest map" {
   set_time_limit(120s)
   place = Place { name: "Riverside ".repeat(30), x: 500, y: 0 }
@@ -579,6 +580,7 @@ test "the picture grows to hold 50 long names and the longest numbers, under the
   amount = place.air(scenario.stacks, scenario.wind, scenario.grid).first
   for edit key in scenario.pollutants {
     key.thresholds = [Level(amount.nextafter(0)), Level(amount), Level(amount.nextafter(1))]
+    key.limit = Level(1e-20)
   }
 
   (picture, layout) = (draw(scenario, map_of(scenario)), lay_out(scenario, map_of(scenario)))
