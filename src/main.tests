@@ -541,6 +541,81 @@ test "a trace at a place has no wind, verdict or shares" with scenarios {
   })
 }
 
+test "a peak that's a trace has no position or verdict, and isn't called zero" with scenarios {
+  with_tool(() => {
+    given = `
+      {
+        "wind": {"speed": 5, "from": 270, "stability": "D"},
+        "pollutants": [
+          {"name": "SO₂", "limit": 196},
+          {"name": "Lead", "limit": 0.15},
+          {"name": "PM₁₀"}
+        ],
+        "stacks": [{"name": "Boilers", "x": 0, "y": 0, "height": 50, "rates": [10, 2e-05, 0]}],
+        "grid": {"cell_size": 10, "downwind": 2000, "crosswind": 400},
+        "places": [{"name": "Clinic", "x": 700, "y": 300}]
+      }
+      `
+    expect printed_for(given) == [
+      "SO₂: peak 96.87 µg/m³ in column 131, row 40 (x 810 m, y 0 m), within the limit of 196",
+      "Lead: under 0.001 µg/m³ in every cell",
+      "PM₁₀: zero in every cell",
+      "1. Clinic (x 700 m, y 300 m)",
+      "  SO₂: under 0.001 µg/m³",
+      "  SO₂ at worst: 96.2 µg/m³ in a wind from 247°, within the limit of 196 (Boilers 100%)",
+      "  Lead: under 0.001 µg/m³",
+      "  Lead at worst: under 0.001 µg/m³",
+      "  PM₁₀: zero",
+      "  PM₁₀ at worst: zero",
+    ]
+  })
+}
+
+test "a trace goes by the exact amount, and not by the rounded one" with scenarios {
+  with_tool(() => {
+    given = `
+      {
+        "wind": {"speed": 5, "from": 270, "stability": "D"},
+        "stacks": [
+          {"name": "Mill", "x": 0, "y": 0, "height": 30, "rates": [0.000105114, 0.000105118, 3.15347e-05]}
+        ],
+        "grid": {"cell_size": 10, "downwind": 2000, "crosswind": 200},
+        "places": [{"name": "Park", "x": 1500, "y": 0}]
+      }
+      `
+    expect printed_for(given) == [
+      "SO₂: peak 0.003248 µg/m³ in column 93, row 20 (x 430 m, y 0 m)",
+      "NO₂: peak 0.003248 µg/m³ in column 93, row 20 (x 430 m, y 0 m)",
+      "PM₁₀: under 0.001 µg/m³ in every cell",
+      "1. Park (x 1500 m, y 0 m)",
+      "  SO₂: under 0.001 µg/m³",
+      "  SO₂ at worst: under 0.001 µg/m³",
+      "  NO₂: 0.001 µg/m³ (Mill 100%)",
+      "  NO₂ at worst: 0.001 µg/m³ in a wind from 270° (Mill 100%)",
+      "  PM₁₀: under 0.001 µg/m³",
+      "  PM₁₀ at worst: under 0.001 µg/m³",
+    ]
+  })
+}
+
+test "a peak that's a trace has no remark about the edge" with scenarios {
+  with_tool(() => {
+    given = `
+      {
+        "wind": {"speed": 5, "from": 270, "stability": "D"},
+        "stacks": [{"x": 0, "y": 0, "height": 30, "rates": [3.2641e-05, 3.26423e-05, 1.63208e-05]}],
+        "grid": {"cell_size": 10, "downwind": 400, "crosswind": 100}
+      }
+      `
+    expect printed_for(given) == [
+      "SO₂: under 0.001 µg/m³ in every cell",
+      "NO₂: peak 0.001 µg/m³ in column 90, row 10"
+        + " (x 400 m, y 0 m); that's on the grid's edge, so it may be higher outside",
+      "PM₁₀: under 0.001 µg/m³ in every cell",
+    ]
+  })
+}
+
 test "a place with a blank name is refused, and so is a 51st" with scenarios {
   with_tool(() => {
     blank = `{"name": "School", "x": 800, "y": 0}, {"name": "  ", "x": 900, "y": 0}`

@@ -152,8 +152,8 @@ pub fn draw(scenario: Scenario, map: AirMap) -> Image {
     key = scenario.key(section.pollutant)
     draw_heading(edit picture, section, key, report.summary(key, map, section.pollutant))
     axes.draw(edit picture, view)
-    peak =
-      map.peak(section.pollutant).map(index => view.locate(map.grid.center(map.grid.cell(index))))
+    peak = report.notable_peak(key, map, section.pollutant)
+      .map(index => view.locate(map.grid.center(map.grid.cell(index))))
     (stacks, places) = (stacks_in_view(scenario, view), places_in_view(scenario, view))
     panel.draw_map(edit picture, view, map, section.pollutant, key, (edit under, limit_line) => {
       boxes = marks.arrange(view, section.room(), stacks, peak, places, limit_line)

@@ -349,6 +349,34 @@ test "each map has its own pollutant's cells, lines and peak, with the axes and 
   }
 }
 
+// The stack is in row 5, and the peak's cell is behind it in column 5, with 0.0003194 µg/m³.
+test "a peak that's a trace has no number and no cross, unless it's over its limit" {
+  (limit, summary, is_marked) = each(
+    (Level(196), "under 0.001 µg/m³ in every cell", false),
+    (Level(0.0003), "peak 0.0003194 µg/m³, over the limit of 0.0003", true),
+  )
+  key = Key { name: "Pb", thresholds: [0.00001, 0.0001], limit }
+  var scenario = Scenario {
+    ..site,
+    stacks: [Stack { x: 0, y: 0, height: 30, rates: [5e-6, 0, 0] }],
+  }
+
+  scenario.pollutants[0] = key
+  map = map_of(scenario)
+  (picture, layout) = (draw(scenario, map), lay_out(scenario, map))
+  expect_heading(picture, layout, 0, "Pb", summary, none)
+
+  // The bands and the contours are drawn either way.
+  view = layout.sections[0].view
+  expect main_color(picture, view, 6, 5) == pixel(bands.color(key.thresholds, 2))
+  expect_only(picture, view.area(), (edit alone) => {
+    panel.draw_map(edit alone, view, map, :first, key, (edit under, _) => {
+      peak = if is_marked { some(middle_of(view, 5, 5)) } else { none }
+      marks.draw(edit under, view, [StackMark { name: "", at: middle_of(view, 3, 5) }], peak)
+    })
+  })
+}
+
 // Which way from `center` the ink lies, of that which is between these two distances from it.
 fn way_to_ink(picture: Image, center: Vec2, nearest: F32, farthest: F32) -> Vec2 {
   var total: Vec2 = vec2(0, 0)

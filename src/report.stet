@@ -8,6 +8,7 @@ import ./grid { Bearing, Grid, PlanPoint }
 import ./mix { Pollutant }
 import ./numbers
 import ./scenario { Key, Scenario }
+import ./traces
 
 spec fn is_highest(amount: F64, map: AirMap, pollutant: Pollutant) -> Bool {
   (every cell in map.cells { cell.amount(pollutant) <= amount })
@@ -102,6 +103,12 @@ pub fn warning(key: Key, map: AirMap, pollutant: Pollutant) -> Text? {
   "but the grid misses {rounded(key, amount)} µg/m³ {position(spot.at)}{against_limit(key, amount)}"
 }
 
+// Returns the index of the peak's cell, if there's enough there to be worth pointing out.
+pub fn notable_peak(key: Key, map: AirMap, pollutant: Pollutant) -> Int? {
+  peak = try map.peak(pollutant)
+  if traces.is_negligible(key, map.cells[peak].amount(pollutant)) { none } else { peak }
+}
+
 // What the cells show. `location` says where the peak is. The picture leaves it out, since it marks
 // the place.
 pub fn summary(key: Key, map: AirMap, pollutant: Pollutant, location: Str = "") -> Text {
@@ -118,6 +125,8 @@ pub fn summary(key: Key, map: AirMap, pollutant: Pollutant, location: Str = "") 
 
   peak = map.peak(pollutant) else return "zero in every cell"
   amount = map.cells[peak].amount(pollutant)
+  if traces.is_negligible(key, amount) { return "{traces.words} µg/m³ in every cell" }
+
   var line = "peak {rounded(key, amount)} µg/m³{location}{against_limit(key, amount)}"
   if map.grid.is_on_edge(map.grid.cell(peak)) and missed_spot(key, map, pollutant) is none {
     line += "; that's on the grid's edge, so it may be higher outside"

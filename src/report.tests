@@ -76,6 +76,10 @@ fn model_line(name: Str, amounts: [F64], spot: ModelSpot, limit: Level) -> Text 
     return "{name}: zero in every cell" + if is_missed { missed } else { "" }
   }
 
+  if highest < 0.001 and not is_over {
+    return "{name}: under 0.001 µg/m³ in every cell" + if is_missed { missed } else { "" }
+  }
+
   first = amounts.find(highest) else panic("it's one of them")
   (column, row) = (first % 6, first / 6)
   shown = rounded(Key { name, limit }, highest)
@@ -161,6 +165,11 @@ test "a reader who compares the peak that's shown with the limit or the legend i
   )
 
   line = summary(key, map, :first)
+  if peak < 0.001 and peak <= (key.limit else 1) {
+    expect line == "under 0.001 µg/m³ in every cell"
+    return
+  }
+
   shown = line.words().get(1)?.to_float() else panic("the peak comes second")
   expect (shown - peak).abs() <= peak * 0.0005001
   expect (shown >= key.thresholds[0]) == (peak >= key.thresholds[0])
