@@ -616,6 +616,89 @@ test "a peak that's a trace has no remark about the edge" with scenarios {
   })
 }
 
+test "a larger spot is warned of after a peak that's a trace" with scenarios {
+  with_tool(() => {
+    given = `
+      {
+        "wind": {"speed": 2, "from": 270, "stability": "F"},
+        "pollutants": [
+          {"name": "SO₂", "limit": 196},
+          {"name": "NO₂", "limit": 188},
+          {"name": "Mercury"}
+        ],
+        "stacks": [{"x": 0, "y": 0, "height": 90, "rates": [200, 40, 0.0001]}],
+        "grid": {"cell_size": 10, "downwind": 800, "crosswind": 200}
+      }
+      `
+    expect printed_for(given) == [
+      "SO₂: under 0.001 µg/m³ in every cell"
+        + "; but the grid misses 231.1 µg/m³ (x 13000 m, y 0 m), over the limit of 196",
+      "NO₂: under 0.001 µg/m³ in every cell"
+        + "; but the grid misses 46.21 µg/m³ (x 13000 m, y 0 m), within the limit of 188",
+      "Mercury: under 0.001 µg/m³ in every cell",
+    ]
+  })
+}
+
+test "a spot that's a trace causes no warning" with scenarios {
+  with_tool(() => {
+    given = `
+      {
+        "wind": {"speed": 5, "from": 270, "stability": "D"},
+        "pollutants": [
+          {"name": "SO₂", "limit": 196},
+          {"name": "Lead", "limit": 0.15},
+          {"name": "PM₁₀"}
+        ],
+        "stacks": [{"x": 3000, "y": 0, "height": 40, "rates": [8, 3e-05, 0]}],
+        "grid": {"cell_size": 10, "downwind": 1000, "crosswind": 200}
+      }
+      `
+    expect printed_for(given) == [
+      "SO₂: zero in every cell"
+        + "; but the grid misses 129.5 µg/m³ (x 3610 m, y 0 m), within the limit of 196",
+      "Lead: zero in every cell",
+      "PM₁₀: zero in every cell",
+    ]
+  })
+}
+
+// 8 g/s from such a stack gives 129.5 µg/m³ at 610 m, as above, and this is a millionth of that.
+test "a trace that's over its limit is shown in full" with scenarios {
+  with_tool(() => {
+    given = `
+      {
+        "wind": {"speed": 5, "from": 270, "stability": "D"},
+        "pollutants": [
+          {"name": "a", "limit": 0.0001},
+          {"name": "b", "limit": 0.0001},
+          {"name": "c", "limit": 0.0001}
+        ],
+        "stacks": [
+          {"name": "Near", "x": 0, "y": 0, "height": 40, "rates": [8e-6, 8e-7, 0]},
+          {"name": "Far", "x": 0, "y": 9000, "height": 40, "rates": [0, 8e-6, 8e-6]}
+        ],
+        "grid": {"cell_size": 10, "downwind": 1000, "crosswind": 200},
+        "places": [{"name": "Farm", "x": 0, "y": -610}]
+      }
+      `
+    expect printed_for(given) == [
+      "a: peak 0.0001295 µg/m³ in column 111, row 20 (x 610 m, y 0 m), over the limit of 0.0001",
+      "b: under 0.001 µg/m³ in every cell"
+        + "; but the grid misses 0.0001295 µg/m³ (x 610 m, y 9000 m), over the limit of 0.0001",
+      "c: zero in every cell"
+        + "; but the grid misses 0.0001295 µg/m³ (x 610 m, y 9000 m), over the limit of 0.0001",
+      "1. Farm (x 0 m, y -610 m)",
+      "  a: zero",
+      "  a at worst: 0.0001295 µg/m³ in a wind from 0°, over the limit of 0.0001 (Near 100%)",
+      "  b: zero",
+      "  b at worst: under 0.001 µg/m³",
+      "  c: zero",
+      "  c at worst: under 0.001 µg/m³",
+    ]
+  })
+}
+
 test "a place with a blank name is refused, and so is a 51st" with scenarios {
   with_tool(() => {
     blank = `{"name": "School", "x": 800, "y": 0}, {"name": "  ", "x": 900, "y": 0}`

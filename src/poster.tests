@@ -377,6 +377,28 @@ test "a peak that's a trace has no number and no cross, unless it's over its lim
   })
 }
 
+// The stack is beyond the map, and its highest spot has 0.0005872 µg/m³.
+test "a spot that's a trace has no banner, unless it's over its limit" {
+  (limit, warning): (Level, Str?) = each(
+    (Level(0.15), none),
+    (
+      Level(0.0005),
+      some("but the grid misses 0.0005872 µg/m³ (x 9059 m, y 2000 m), over the limit of 0.0005"),
+    ),
+  )
+  var scenario = Scenario { ..works, stacks: [Stack { ..works.stacks[2], rates: [0, 0, 1e-6] }] }
+  scenario.pollutants[2].limit = limit
+  map = map_of(scenario)
+  expect_heading(
+    draw(scenario, map),
+    lay_out(scenario, map),
+    2,
+    "Pb",
+    "zero in every cell",
+    warning,
+  )
+}
+
 // Which way from `center` the ink lies, of that which is between these two distances from it.
 fn way_to_ink(picture: Image, center: Vec2, nearest: F32, farthest: F32) -> Vec2 {
   var total: Vec2 = vec2(0, 0)

@@ -55,10 +55,11 @@ pub fn against_limit(key: Key, peak: F64) -> Text {
   if peak > limit { ", over the limit of {limit}" } else { ", within the limit of {limit}" }
 }
 
-// A spot that's more than this many times the peak cell is worth a warning, whatever the limit.
+// A spot that's more than this many times the peak cell is worth a warning, even within the limit.
 const tolerated_ratio = 1.1
 
 fn is_worth_a_warning(key: Key, spot: F64, peak: F64) -> Bool {
+  if traces.is_negligible(key, spot) { return false }
   spot > tolerated_ratio * peak or (key.limit is some(limit) and peak <= limit < spot)
 }
 
@@ -67,7 +68,9 @@ fn missed_spot(key: Key, map: AirMap, pollutant: Pollutant) -> Spot? {
   claim if result is some(missed) { identical(map.highest_spot(pollutant), some(missed)) }
   claim (result is not none)
     == ((any spot in map.spots {
-      every cell in map.cells { spot.air.amount(pollutant) > 1.1 * cell.amount(pollutant) }
+      (spot.air.amount(pollutant) >= 0.001
+          or (key.limit is some(limit) and spot.air.amount(pollutant) > limit))
+        and every cell in map.cells { spot.air.amount(pollutant) > 1.1 * cell.amount(pollutant) }
     })
       or (has_spot_over_limit(key, map, pollutant)
         and not has_cell_over_limit(key, map, pollutant)))

@@ -1,3 +1,4 @@
+import arrays
 import vectors { vec2 }
 import ./air_map { Rate, Stack, Wind }
 import ./bands { Level }
@@ -23,11 +24,23 @@ test "a spot is worth a warning if it's over 1.1 times the peak, or only it is o
   plain = Key { name: "a" }
   expect [9.0, 10.0, 11.0, 11.000001].map(spot => is_worth_a_warning(plain, spot, 10))
     == [false, false, false, true]
-  expect [0.0, 5e-324].map(spot => is_worth_a_warning(plain, spot, 0)) == [false, true]
+  expect [0.0, 0.001].map(spot => is_worth_a_warning(plain, spot, 0)) == [false, true]
 
   limited = Key { name: "a", limit: 196 }
   expect [196.0, 196.000001].map(spot => is_worth_a_warning(limited, spot, 190)) == [false, true]
   expect [196.0, 196.000001].map(peak => is_worth_a_warning(limited, 200, peak)) == [true, false]
+}
+
+test "a spot that's a trace is only worth a warning if it's over the limit" {
+  (spot, peak) = (each(0.0003, 0.00099998), each(0.0, 0.0001))
+  expect not is_worth_a_warning(Key { name: "a" }, each(5e-324, spot), peak)
+  expect not is_worth_a_warning(Key { name: "a", limit: Level(spot) }, spot, peak)
+  expect is_worth_a_warning(Key { name: "a", limit: each(Level(0.0002), Level(1e-9)) }, spot, peak)
+}
+
+// Scales a stack's rates, to bring its plume down to traces.
+fn scaled(stack: Stack, scale: F64) -> Stack {
+  Stack { ..stack, rates: arrays.map(stack.rates, rate => Rate(rate * scale)) }
 }
 
 // A stack on one of the grid's 6 by 5 cells, or halfway between two rows, where their cells tie.
@@ -68,7 +81,8 @@ fn model_spot(site: Scenario, pollutant: Int) -> ModelSpot {
 fn model_line(name: Str, amounts: [F64], spot: ModelSpot, limit: Level) -> Text {
   highest = amounts.max() else panic("there are cells")
   is_over = amounts.any(amount => amount > limit)
-  is_missed = spot.amount > highest * 1.1 or (spot.amount > limit and not is_over)
+  matters = spot.amount >= 0.001 or spot.amount > limit
+  is_missed = matters and (spot.amount > highest * 1.1 or (spot.amount > limit and not is_over))
   missed = "; but the grid misses {rounded(Key { name, limit }, spot.amount)} µg/m³"
     + " (x {spot.x} m, y {spot.y} m), {if spot.amount > limit { "over" } else { "within" }}"
     + " the limit of {limit}"
@@ -94,11 +108,13 @@ fn model_line(name: Str, amounts: [F64], spot: ModelSpot, limit: Level) -> Text 
 test "each line gives its own pollutant's first highest cell and spot, against its own limit" (
   placed: List<GridStack>,
 ) {
+  set_time_limit(120s)
+  (scale, low_limit) = each((1.0, Level(10)), (1e-8, Level(0.0002)))
   site = Scenario {
     wind: Wind { speed: 3, from: 270, stability: :c },
-    stacks: placed.map(stack => stack.stack()),
+    stacks: placed.map(stack => scaled(stack.stack(), scale)),
     pollutants: [
-      Key { name: "a", limit: 10 },
+      Key { name: "a", limit: low_limit },
       Key { name: "b", limit: 1000 },
       Key { name: "c", limit: 30000 },
     ],
@@ -107,13 +123,13 @@ test "each line gives its own pollutant's first highest cell and spot, against i
 
   map = air_map.compute(site.stacks, site.wind, site.grid)
   expect peaks(site, map).lines() == [
-    model_line("a", map.cells.map(cell => cell.first), model_spot(site, 0), 10),
+    model_line("a", map.cells.map(cell => cell.first), model_spot(site, 0), low_limit),
     model_line("b", map.cells.map(cell => cell.second), model_spot(site, 1), 1000),
     model_line("c", map.cells.map(cell => cell.third), model_spot(site, 2), 30000),
   ]
 }
 
-// Each limit is just under or just over the worst air, wherever that is.
+// Each limit is just under or just over the worst air, wherever that is and however slight.
 test "a line says that the air is over the limit just when some cell or spot is" (
   nearby: List<NearbyStack>,
   wind: Wind,
@@ -121,11 +137,11 @@ test "a line says that the air is over the limit just when some cell or spot is"
   cell_size: u8,
 ) {
   set_time_limit(120s)
-  is_over = each(true, false)
+  (is_over, scale) = (each(true, false), each(1.0, 1e-12))
   size = Int(cell_size) + 1
   var site = Scenario {
     wind,
-    stacks: nearby.first_items(5).map(stack => stack.stack()),
+    stacks: nearby.first_items(5).map(stack => scaled(stack.stack(), scale)),
     grid: Grid { rotation, cell_size: size, upwind: size, downwind: 9 * size, crosswind: 3 * size },
   }
 
