@@ -25,6 +25,9 @@ fn describe(key: Key, stacks: [Stack], found: Exposure, wind: Str = "") -> Text 
   }
 
   claim (result == "zero") == (found.amount == 0)
+  claim (result == "under 0.001 µg/m³")
+    == (0 < found.amount < 0.001 and not (key.limit is some(limit) and found.amount > limit))
+
   claim if key.limit is some(limit) and found.amount > limit { result.contains("over the limit") }
 
   if found.amount == 0 { return "zero" }

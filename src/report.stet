@@ -28,6 +28,11 @@ spec fn has_spot_over_limit(key: Key, map: AirMap, pollutant: Pollutant) -> Bool
   key.limit is some(limit) and any spot in map.spots { spot.air.amount(pollutant) > limit }
 }
 
+spec fn has_only_traces(map: AirMap, pollutant: Pollutant) -> Bool {
+  (every cell in map.cells { cell.amount(pollutant) < 0.001 })
+    and any cell in map.cells { cell.amount(pollutant) > 0 }
+}
+
 // Four significant digits, or as many more as it takes to stay in the peak's band and on its side
 // of the limit.
 pub fn rounded(key: Key, peak: F64) -> Text {
@@ -108,6 +113,11 @@ pub fn warning(key: Key, map: AirMap, pollutant: Pollutant) -> Text? {
 
 // Returns the index of the peak's cell, if there's enough there to be worth pointing out.
 pub fn notable_peak(key: Key, map: AirMap, pollutant: Pollutant) -> Int? {
+  claim if result is not none { result == map.peak(pollutant) }
+  claim (result is not none)
+    == (has_cell_over_limit(key, map, pollutant)
+      or any cell in map.cells { cell.amount(pollutant) >= 0.001 })
+
   peak = try map.peak(pollutant)
   if traces.is_negligible(key, map.cells[peak].amount(pollutant)) { none } else { peak }
 }
@@ -124,6 +134,11 @@ pub fn summary(key: Key, map: AirMap, pollutant: Pollutant, location: Str = "") 
   // Nobody is told that polluted air is clean.
   claim (result == "zero in every cell") == every cell in map.cells { cell.amount(pollutant) == 0 }
 
+  claim (result == "under 0.001 µg/m³ in every cell")
+    == (has_only_traces(map, pollutant) and not has_cell_over_limit(key, map, pollutant))
+
+  // No amount that matters is played down.
+  claim if any cell in map.cells { cell.amount(pollutant) >= 0.001 } { result.starts_with("peak ") }
   claim if has_cell_over_limit(key, map, pollutant) { result.contains("over the limit") }
 
   peak = map.peak(pollutant) else return "zero in every cell"
