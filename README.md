@@ -11,7 +11,7 @@ That prints:
     NO₂: peak 164.8 µg/m³ in column 239, row 80 (x 550 m, y 520 m), within the limit of 188
     PM₁₀: peak 201.7 µg/m³ in column 255, row 199 (x 829 m, y -12 m), over the limit of 150
     1. School (x 420 m, y 820 m)
-      SO₂: 2.552e-11 µg/m³, within the limit of 196 (Lime kiln 100%)
+      SO₂: under 0.001 µg/m³
       SO₂ at worst: 312.5 µg/m³ in a wind from 208°, over the limit of 196 (Boilers 72%, Lime kiln 28%)
 
 and goes on with the school's other pollutants, and two more places.
@@ -51,7 +51,7 @@ Only the wind and the stacks are needed:
 The model is the steady Gaussian plume over flat, open country, with Briggs's spreads. It knows nothing of buildings, hills, inversions or background pollution.
 
 ## Places
-A place's amount is what a cell centered on it would read, on the grid or off it. Each amount is split among the stacks in whole percents that add up to 100, with the largest first and any of 0% left out.
+A place's amount is what a cell centered on it would read, on the grid or off it. Unless it's zero or shown as a [trace](#traces), it's split among the stacks in whole percents that add up to 100, with the largest first and any of 0% left out.
 
 "At worst" is the most that the place gets in 360 winds: the given one, turned clockwise by 0 to 359 whole degrees. **It tries no other speed or stability class,** so other weather can bring more, and so can a wind between two of those directions. To see the map in the worst wind, run again with its bearing as `wind.from`, and leave `grid.rotation` as it is.
 
@@ -60,11 +60,20 @@ Each map marks the places on it with their numbers, in boxes. A box that has had
 ## When the grid misses the worst air
 A peak is the highest of the cells' centers, so a coarse grid can miss a narrow plume, and a short one a distant peak. So `plume` also works out the air, from all the stacks together, at 311 *spots* straight downwind of each stack, on the grid or off it. They're a meter apart from 10 m, 10 m apart from 100 m, 100 m apart from 1 km, and a kilometer apart from 10 km to 50 km. In the given wind, each listed place is a spot too. Other winds never cause a warning.
 
-If a pollutant's highest spot is more than 1.1 times its peak, or is over its limit when the peak isn't, its line ends with a warning. The picture has the same warning, on a red banner above that map.
+If a pollutant's highest spot is more than 1.1 times its peak, or is over its limit when the peak isn't, its line ends with a warning, unless that spot is only a trace that isn't over the limit. The picture has the same warning, on a red banner above that map.
 
     SO₂: peak 166.9 µg/m³ in column 199, row 60 (x 495 m, y 400 m), within the limit of 196; but the grid misses 467.3 µg/m³ (x 16000 m, y 0 m), over the limit of 196
 
 The spots are only a sample too. They can miss higher air between two plumes, between two spots, less than 10 m from a stack or beyond 50 km. So a line that never says "over the limit" means that no cell's center and no spot is over it, and not that the air is within it everywhere.
+
+## Traces
+A *trace* is above zero and under 0.001 µg/m³, going by the exact amount, so 0.00099998 is one. It's too small to matter, and is shown without a number. Zero is still "zero".
+
+At a place, a trace is just "under 0.001", in print and in the table, with no wind, verdict or shares. A peak that's a trace has no position, verdict, remark about the grid's edge or cross on its map, though its bands and contours are drawn as usual. A highest spot that's a trace causes no warning, but a larger one still does:
+
+    SO₂: under 0.001 µg/m³ in every cell; but the grid misses 231.1 µg/m³ (x 13000 m, y 0 m), over the limit of 196
+
+**A trace that's over its limit is shown in full,** just as a larger amount is, whether it's a peak, a spot or at a place. That can only happen with a limit below 0.001. So an amount that's called "under 0.001" is never over its limit.
 
 ## What's proved and what's tested
 Proved, for every scenario, of any run that doesn't stop at one of the run-time checks below:
@@ -74,13 +83,14 @@ Proved, for every scenario, of any run that doesn't stop at one of the run-time 
 - Every concentration, in a cell, at a spot or at a place in any wind, is a finite number, and none is negative. This rests on the run-time checks of `exp`, sine and cosine.
 - A cell's band never falls as its concentration rises, and the concentration lies between that band's thresholds. Painting the cell in its band's color is only tested.
 - Every cell is at most the peak, and every cell before it in reading order is lower. That highest amount is the one that's rounded for showing, and the one that's compared with the limit. A pollutant is called "zero in every cell" just when it is. The rounding, the peak's printed place and putting each line together are only tested.
+- A pollutant is called "under 0.001 µg/m³ in every cell" just when its highest cell is a trace that isn't over the limit. If any cell has 0.001 or more, a peak is given. The peak's cell is chosen for a cross just when it has that much or is over the limit. Drawing the cross is only tested.
 - If any cell or any spot is over a pollutant's limit, or any place is in the given wind, its peak's line says "over the limit". Joining the three lines, and lettering the same words in the picture, are only tested.
-- There's a warning of missed air just when some spot is more than 1.1 times every cell, or is over the limit when no cell is. The amount that it rounds and compares with the limit, and the position that it gives, are those of the first of the highest spots. The rounding and the wording are only tested.
+- There's a warning of missed air just when some spot is more than 1.1 times every cell and is either at least 0.001 or over the limit, or when one is over the limit and no cell is. The amount that it rounds and compares with the limit, and the position that it gives, are those of the first of the highest spots. The rounding and the wording are only tested.
 - Each stack has 311 spots, straight downwind of it. Each reads, to the last bit, what a cell centered on it would in a grid that's pinned to that stack. Their distances are only tested, as is turning them into positions on the plan.
 - Places change no cell. Each is a spot, after the stacks' own and in the order listed, and reads, to the last bit, what the cell at the pin would in a grid that's pinned to it.
 - No wind that's a whole number of degrees from the given one brings a place more than its "at worst", and each lesser turn brings less. The worst wind's bearing is below 360, and with that as `wind.from` the place gets exactly that amount and those shares. Writing the bearing out is only tested.
 - The shares of an amount above zero add up to 100. Given each stack's share to nine decimal places, its whole percent is less than a point from that, and the spare points go to the largest remainders. The largest percent is listed first, none is 0%, and ties go to the stack listed first. Working out those finer shares from the stacks' plumes, and naming the stacks, are only tested.
-- A place's line says "over the limit" if its amount is, and its amount is described as "zero" just when it is. The rounding, the rest of the wording and joining the lines are only tested.
+- A place's line says "over the limit" if its amount is, and its amount is described as "zero" just when it is, and as "under 0.001 µg/m³" just when it's a trace that isn't over the limit. The rounding, the rest of the wording, joining the lines and the table are only tested.
 - A grid's first and last cells, at opposite corners, are as far out as each reach asks, and less than a cell farther. It's never larger than 4001 by 4001 cells.
 - The saved picture and the printed peaks are both made from the map of all the stacks and places, the wind and the grid that were read from SCENARIO, and the places' lines are made from that same scenario. A run that exits with 0 has saved the one and printed the other, unless it only gave help. Reading the JSON, and what's drawn from that map, are only tested.
 - A saved file is a PPM header followed by exactly three bytes for each pixel that it declares. It's only saved to MAP, after a check has found that MAP isn't the scenario's file.
@@ -98,5 +108,5 @@ Checked at run time:
 - Each number's range, as the scenario is read.
 - That `exp` gives a number from 0 to 1, and sine and cosine one from -1 to 1, since the prover can't follow them. The argument of `exp` is proved to be a number that isn't positive, and a test tries every angle that can be given.
 - That the stacks' shares of an amount, to nine decimal places, aren't negative and add up to within a point of 100.
-- That a peak, a spot or a place's amount, as it's shown, is in the same band and on the same side of its limit as the exact one.
+- That a peak, a spot or a place's amount, if it's shown as a number, is in the same band and on the same side of its limit as the exact one.
 - Indexes and whole-number arithmetic that aren't proved safe.
