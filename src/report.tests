@@ -1,4 +1,3 @@
-import arrays
 import vectors { vec2 }
 import ./air_map { Rate, Stack, Wind }
 import ./bands { Level }
@@ -40,7 +39,9 @@ test "a spot that's a trace is only worth a warning if it's over the limit" {
 
 // Scales a stack's rates, to bring its plume down to traces.
 fn scaled(stack: Stack, scale: F64) -> Stack {
-  Stack { ..stack, rates: arrays.map(stack.rates, rate => Rate(rate * scale)) }
+  var smaller = copy stack
+  for edit rate in smaller.rates { rate = Rate(rate * scale) }
+  smaller
 }
 
 // A stack on one of the grid's 6 by 5 cells, or halfway between two rows, where their cells tie.
