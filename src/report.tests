@@ -56,6 +56,9 @@ fn GridStack.stack(self) -> Stack {
   }
 }
 
+// The spots' work grows with the square of this.
+type GridStacks = List<GridStack> where it.size <= 64
+
 data ModelSpot { x: F64, y: F64, amount: F64 }
 
 // The first of the highest spots in a west wind, or one of zero if they're all clean.
@@ -107,7 +110,7 @@ fn model_line(name: Str, amounts: [F64], spot: ModelSpot, limit: Level) -> Text 
 }
 
 test "each line gives its own pollutant's first highest cell and spot, against its own limit" (
-  placed: List<GridStack>,
+  placed: GridStacks,
 ) {
   set_time_limit(120s)
   (scale, low_limit) = each((1.0, Level(10)), (1e-8, Level(0.0002)))
