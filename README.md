@@ -76,27 +76,43 @@ At a place, a trace is just "under 0.001", in print and in the table, with no wi
 **A trace that's over its limit is shown in full,** just as a larger amount is, whether it's a peak, a spot or at a place. That can only happen with a limit below 0.001. So an amount that's called "under 0.001" is never over its limit.
 
 ## What's proved and what's tested
-Proved, for every scenario, of any run that doesn't stop at one of the run-time checks below:
-- The map for all stacks is the sum of each stack's own map, pollutant by pollutant. It's exact to the last bit when they're added in the order listed.
-- Adding the same angle to `wind.from` and `grid.rotation` changes no cell and no spot, to the last bit, and no peak's printed line. It changes no place's amounts or shares, and turns each worst wind by that angle. That the places' lines change in no other way is only tested.
-- A cell that's upwind of every stack reads zero. Placing the stacks, and the cells between the grid's corners, in the wind's frame is only tested.
-- Every concentration, in a cell, at a spot or at a place in any wind, is a finite number, and none is negative. This rests on the run-time checks of `exp`, sine and cosine.
-- A cell's band never falls as its concentration rises, and the concentration lies between that band's thresholds. Painting the cell in its band's color is only tested.
-- Every cell is at most the peak, and every cell before it in reading order is lower. That highest amount is the one that's rounded for showing, and the one that's compared with the limit. A pollutant is called "zero in every cell" just when it is. The rounding, the peak's printed place and putting each line together are only tested.
-- A pollutant is called "under 0.001 µg/m³ in every cell" just when its highest cell is a trace that isn't over the limit. If any cell has 0.001 or more, a peak is given. The peak's cell is chosen for a cross just when it has that much or is over the limit. Drawing the cross is only tested.
-- If any cell or any spot is over a pollutant's limit, or any place is in the given wind, its peak's line says "over the limit". Joining the three lines, and lettering the same words in the picture, are only tested.
-- There's a warning of missed air just when some spot is more than 1.1 times every cell and is either at least 0.001 or over the limit, or when one is over the limit and no cell is. The amount that it rounds and compares with the limit, and the position that it gives, are those of the first of the highest spots. The rounding and the wording are only tested.
-- Each stack has 311 spots, straight downwind of it. Each reads, to the last bit, what a cell centered on it would in a grid that's pinned to that stack. Their distances are only tested, as is turning them into positions on the plan.
-- Places change no cell. Each is a spot, after the stacks' own and in the order listed, and reads, to the last bit, what the cell at the pin would in a grid that's pinned to it.
-- No wind that's a whole number of degrees from the given one brings a place more than its "at worst", and each lesser turn brings less. The worst wind's bearing is below 360, and with that as `wind.from` the place gets exactly that amount and those shares. Writing the bearing out is only tested.
-- The shares of an amount above zero add up to 100. Given each stack's share to nine decimal places, its whole percent is less than a point from that, and the spare points go to the largest remainders. The largest percent is listed first, none is 0%, and ties go to the stack listed first. Working out those finer shares from the stacks' plumes, and naming the stacks, are only tested.
-- A place's line says "over the limit" if its amount is, and its amount is described as "zero" just when it is, and as "under 0.001 µg/m³" just when it's a trace that isn't over the limit. The rounding, the rest of the wording, joining the lines and the table are only tested.
-- A grid's first and last cells, at opposite corners, are as far out as each reach asks, and less than a cell farther. It's never larger than 4001 by 4001 cells.
-- The saved picture and the printed peaks are both made from the map of all the stacks and places, the wind and the grid that were read from SCENARIO, and the places' lines are made from that same scenario. A run that exits with 0 has saved the one and printed the other, unless it only gave help. Reading the JSON, and what's drawn from that map, are only tested.
-- A saved file is a PPM header followed by exactly three bytes for each pixel that it declares. It's only saved to MAP, after a check has found that MAP isn't the scenario's file.
+The rules below are proved for every scenario, unless the run stops at one of the run-time checks at the end. They're about the amounts that the program works out, and don't show that those amounts are right. The computer keeps about 16 digits, so two amounts that are equal on paper can differ in the last one, and then they don't count as a tie. An amount that's too small for it to hold counts as zero.
 
-Only tested:
-- The concentrations themselves, in cells, at spots and at places, against worked examples, a separate version of the textbook formula and the conservation of mass.
+### Proved
+The map:
+- The map for all stacks is the sum of each stack's own map, pollutant by pollutant. It's exact when they're added in the order listed.
+- Adding the same angle to `wind.from` and `grid.rotation` changes no cell, spot or peak's line, and no place's amounts or shares. Each worst wind turns by that angle.
+- A cell that's upwind of every stack reads zero.
+- Every concentration is a finite number, and none is negative.
+- A cell's concentration lies between its band's thresholds, and its band never falls as its concentration rises.
+- The grid goes as far as each reach asks, and less than a cell farther. It's never larger than 4001 by 4001 cells.
+- Places change no cell.
+
+Peaks and warnings:
+- The peak is the highest cell, and the first in reading order if several are equal. Its exact amount is what's compared with the limit.
+- A pollutant is called "zero in every cell" just when it is, and "under 0.001 µg/m³ in every cell" just when its highest cell is a trace that isn't over the limit. In those two cases no cell is chosen for a cross. Otherwise the peak's is.
+- If any cell or spot is over a pollutant's limit, its line says "over the limit". In the given wind, each place is a spot.
+- A spot reads what a cell centered on it would.
+- A warning is called for just when the highest spot is over the limit and the peak isn't, or when it's more than 1.1 times the peak and is either at least 0.001 or over the limit. It's about the first of the highest spots. That the line then ends with the warning is only tested.
+
+Places:
+- No wind that's a whole number of degrees from the given one brings a place more than its "at worst". Of equal winds, the least turn clockwise is chosen. Running again in that wind gives exactly that amount and those shares.
+- If the amount that's found for a place is over the limit, its line says so. That amount is called "zero" just when it is, and "under 0.001 µg/m³" just when it's a trace that isn't over the limit. That it's the same amount as at the place's spot is only tested.
+- The shares of an amount above zero add up to 100. Each is rounded by less than a point, and the spare points go to the largest remainders. The largest is listed first, none is 0%, and ties go to the stack listed first. Working out each stack's share before it's rounded is only tested.
+
+The output:
+- The saved picture and the printed lines are all made from the one scenario that was read. A run that exits with 0 has saved the picture and printed the lines, unless it only gave help.
+- A saved file is a PPM header followed by exactly three bytes for each pixel that it declares. It's only saved to MAP, after a check that MAP isn't the scenario's file.
+
+### Only tested
+The proved rules rely on these parts, which aren't proved themselves:
+- Reading the scenario, and pairing each pollutant with its own rates, name, thresholds and limit.
+- The concentrations themselves, in cells, at spots and at places. They're tested against worked examples, a separate version of the textbook formula and the conservation of mass.
+- Which way the wind blows across the plan, and where the stacks, the spots and the cells between the grid's corners lie. That includes how many spots there are.
+- Turning the results into text: rounding amounts, writing positions, bearings and names, and putting each line together.
+- All of the drawing, including the headings, the banners and the table.
+
+The tests also cover:
 - Each map's pixels, against its cells: the bands' colors, and a line for each threshold and the limit, where the cells cross it and nowhere else. No mark or name covers the limit's line in the finished picture.
 - The legend, compass, axes, marks and lettering, both alone and in the whole picture, where each map has to have its own pollutant's heading, warning, legend and peak. Each letter in the font has a shape of its own, but no test can tell that it looks right.
 - The places' boxes and names, which cover no other mark even with 50 in one corner of a map, and the table, whose rows have to say what the printed lines do.
@@ -104,9 +120,9 @@ Only tested:
 - The largest grid. With three stacks and 50 places it takes about 8 seconds and 700 MB.
 - Many stacks. The spots' time grows with the square of their number: about 0.1 seconds for 100 stacks, 12 for 1000 and 100 for 3000. 50 places add about 2 seconds for each 1000 stacks.
 
-Checked at run time:
+### Checked at run time
 - Each number's range, as the scenario is read.
-- That `exp` gives a number from 0 to 1, and sine and cosine one from -1 to 1, since the prover can't follow them. The argument of `exp` is proved to be a number that isn't positive, and a test tries every angle that can be given.
+- That `exp` gives a number from 0 to 1, and sine and cosine one from -1 to 1, since the prover can't follow them. The proof that concentrations are finite rests on this. The argument of `exp` is proved to be a number that isn't positive, and a test tries every angle that can be given.
 - That the stacks' shares of an amount, to nine decimal places, aren't negative and add up to within a point of 100.
 - That a peak, a spot or a place's amount, if it's shown as a number, is in the same band and on the same side of its limit as the exact one.
 - Indexes and whole-number arithmetic that aren't proved safe.
