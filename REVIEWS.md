@@ -48,3 +48,31 @@ README.md or NOTES.md allows each of these, but each could mislead a meeting. Un
 
 ### What README.md calls proved
 In a scratch copy I made five slips at once, and all 101 claims were still proved: a place's printed amount capped at 100, two pollutants' names and limits swapped, the wind reversed, 300 spots for each stack, and a warning that's within the limit left out of its line. README.md is corrected in the next commit to say that those parts are only tested.
+
+## 2027-01-07, at 8c2f0d5
+One small bug, in the lettering. I found no wrong amount, band or verdict, and no panic. The last review checked the printed lines, so this one looked mostly at the picture. The program hasn't changed since then, so that review's bug 1 is still open.
+
+### What I tried
+- 400 random scenarios, with turned plans and moved grids, whose pictures I compared with a separate model: each cell's color against its legend, the limit's line, the stacks' marks and the peak's cross. Nothing differed.
+- By eye: crowded places, places on a stack or in a corner, a tiny patch over the limit, a map that's all over it, long names, 12 thresholds, the compass, and accented letters and signs.
+- About 80 odd spellings of a scenario's fields, such as exponents, -0, null, quoted numbers, an escaped repeat of a field, and control characters in names. Each was read rightly or refused with a message.
+- Missing, extra and swapped arguments, a closed or full output, file names that are very long or aren't UTF-8, a link to nothing, and an older map's permissions.
+- No stacks, a title of two million letters, and a stack exactly a meter upwind of a cell in each of four winds.
+- The largest grid with 100 stacks at its upwind end, 12 thresholds and 50 places takes 74 s and 720 MB, and 55 s with no places or contours.
+
+### Bug 1 (small): "≠" is drawn as "=", which reverses what was written
+
+    {"title": "Within the limit ≠ safe",
+     "wind": {"speed": 5, "from": 270, "stability": "D"},
+     "stacks": [{"x": 0, "y": 0, "height": 50, "rates": [100, 50, 5]}]}
+
+The title should have "≠", or else the box that NOTES.md promises for a sign that the font lacks, as "≤" gets. The picture is headed "Within the limit = safe", and is byte for byte the one that's saved for that title. The run exits with 0 and gives no message. Likewise "≮" is drawn as "<", and "≯" as ">".
+
+### For the owner to decide
+README.md or NOTES.md allows each of these. The wind is from 270°, the grid is the default and the limit is 196.
+
+1. **A small patch over the limit can silence the warning about a far larger one off the map.** At 3 m/s in class F, 1000 g/s from 100 m at (0, 0) gives "the grid misses 465.2 µg/m³ (x 16000 m, y 0 m), over the limit". Add 2 g/s from 10 m at (0, 400), and the warning and its banner go, since the peak is now 556.4. The line does say "over the limit", but the map shows just one patch, about 1.2 km long, behind the small stack. Nothing says that the tall stack's plume is over the limit from 6 km to 50 km.
+2. **Another scenario can be overwritten without a word.** In a folder with a.json and b.json, `plume *.json` replaces b.json with a's picture, and exits with 0. Only the scenario that's being read is protected.
+3. **Among close places, a box can seem to point to the wrong dot.** Pointers run under other boxes and through other dots. With 25 houses in a square, at x = 1000 to 1200 and y = 0 to 200 in steps of 50, listed row by row, and 8 g/s from 30 m at (0, 0) at 5 m/s in class D, the pointers of 16, 18 and 23 pass under boxes 6, 12 and 13. The table is unaffected.
+4. **Cutting a name short can remove the part that matters.** "Particulate matter, PM₂.₅ (24-hour mean)" is headed "Particulate matter, PM₂.…". "St Mary's Primary School, Lower Site (north)" and its "(south)" twin get the same name in the table.
+5. **Ordinary Western European text can get empty boxes too,** beyond the last review's item 7: the º of "Nº 1", the quotation marks « and „, the Catalan ·, and ½. So can a soft hyphen or a zero-width space, which a pasted name can hold unseen.
