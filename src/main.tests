@@ -774,6 +774,20 @@ test "the scenario is never overwritten" with scenarios {
   })
 }
 
+test "another scenario, or notes with a picture's name, aren't overwritten" with scenarios {
+  (name, contents): (Str, Str) =
+    each(("b.json", site), ("notes.ppm", "Points to raise at the meeting\n"))
+  with_tool(() => {
+    write_file(name, contents)
+    expect run_command("site.json {name}") == CommandResult {
+      exit_code: 2,
+      stderr: "plume: the map would overwrite {name}, which isn't a PPM\n",
+    }
+
+    expect read_file(name) == contents
+  })
+}
+
 test "a map that can't be saved is reported" with scenarios {
   with_tool(() => {
     expect run_command("site.json none/map.ppm") == CommandResult {
