@@ -73,6 +73,20 @@ claim before io.save(path, _, _) {
   }
 }
 
+// Whatever is saved, it never replaces a file that has something other than a PPM in it.
+claim before io.save(path, _, _) {
+  any io.stat(looked_at) returned found {
+    looked_at == path
+      and if found is some(stat) and stat.kind == :file {
+        every contents: List<u8> {
+          if io.holds(path.display(), contents) {
+            contents.is_empty() or contents.starts_with("P6")
+          }
+        }
+      }
+  }
+}
+
 claim never uses files except [files.read, io.save]
 claim never uses Stdout except [cli.read, cli.report, io.write_stdout]
 

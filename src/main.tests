@@ -13,6 +13,12 @@ fn with_tool(scene: fn()) {
   scenarios.run(main, autostart: false, files: [("site.json", site)], scene)
 }
 
+// One row of cells and short legends keep the picture small, for tests that draw it many times.
+fn small_site() -> Text {
+  key = `{"name": "a", "thresholds": [1]}`
+  site.replace("300", "0").replace(`"stacks"`, "\"pollutants\": [{key}, {key}, {key}], \"stacks\"")
+}
+
 // The expected concentrations were worked out separately.
 test "it prints each pollutant's peak cell, and where that is on the plan" with scenarios {
   with_tool(() => {
@@ -788,6 +794,24 @@ test "another scenario, or notes with a picture's name, aren't overwritten" with
   })
 }
 
+test "a file is replaced just when it's empty or begins with P6" (rest: List<u8>) with scenarios {
+  set_time_limit(120s)
+  with_tool(() => {
+    write_file("site.json", small_site())
+    for start in ["", "P", "P6", "P3", "p6", " P6"] {
+      before = concat([start, rest])
+      write_file("map.ppm", before)
+      run = run_command("site.json map.ppm")
+      after = read_file_bytes("map.ppm") else panic("the file is gone")
+      if before.is_empty() or before.starts_with("P6") {
+        expect run.exit_code == 0 and after.size > 1_000_000
+      } else {
+        expect run.exit_code == 2 and run.stdout == "" and after == before
+      }
+    }
+  })
+}
+
 test "a map that can't be saved is reported" with scenarios {
   with_tool(() => {
     expect run_command("site.json none/map.ppm") == CommandResult {
@@ -800,12 +824,7 @@ test "a map that can't be saved is reported" with scenarios {
 test "an older map is replaced whole or not at all" with scenarios {
   set_time_limit(120s)
   with_tool(() => {
-    // One row of cells and short legends keep the picture small, since it's drawn for each fault.
-    key = `{"name": "a", "thresholds": [1]}`
-    small = site
-      .replace("300", "0")
-      .replace(`"stacks"`, "\"pollutants\": [{key}, {key}, {key}], \"stacks\"")
-    write_file("site.json", small)
+    write_file("site.json", small_site())
     write_file("map.ppm", "an older map")
     scenarios.check_all_or_nothing("site.json map.ppm")
   })
