@@ -21,6 +21,7 @@
 15. An amount of 0.001 µg/m³ or more is shown as a number, and is never called "under 0.001".
 16. A trace is never called zero, and zero is never called a trace.
 17. Showing an amount as a trace changes no cell, band or contour.
+18. A file that's neither empty nor begins with "P6" is never changed.
 
 ## Other rules
 - The stacks and the places turn with the grid. All are placed on a site plan, and it's the plan that turns.
@@ -51,4 +52,4 @@
 - The table of places is always lettered at full size, and the picture widens if it has to. An amount that's over its limit is white on red, and is followed by "(over)". With no places, there's no table, and the legend doesn't mention them.
 - A title or a name that's too long is cut short in the picture. The lines about the weather, a peak and a warning are never cut, but lettered smaller. A stack's or a place's name is left off the map if it would cover another name or a mark, or wouldn't fit. The stacks' names get their room first.
 - The font has ASCII, the letters of most European languages that use the Latin alphabet (Latin-1, Latin Extended-A and Romanian), and the small digits and signs of formulas such as NOₓ and Cr⁶⁺. It leaves off other accents, such as some of Vietnamese's, and draws a box for anything else.
-- The map can't be written over the scenario, or to standard output. A file is replaced whole or not at all.
+- The map can't be written over the scenario, or to standard output. A file is replaced whole or not at all. What it holds is looked at once the picture is drawn, and a link is judged by the file that it leads to.

@@ -18,6 +18,8 @@ and goes on with the school's other pollutants, and two more places.
 
 In the picture, the wind blows from left to right, and a compass shows north. Columns and rows count from 0 at a map's top left, and x and y are on your site plan. The exit code is 2 for a mistake in the command or the scenario, and 3 if the output couldn't be written.
 
+An existing file is only replaced if it's empty or begins with "P6", as a PPM does. Any other is kept, whatever its name, and the exit code is 2. One that can't be read is kept too, and the exit code is 3.
+
 ## The scenario
 Only the wind and the stacks are needed:
 
@@ -103,6 +105,7 @@ Places:
 The output:
 - The saved picture and the printed lines are all made from the one scenario that was read. A run that exits with 0 has saved the picture and printed the lines, unless it only gave help.
 - A saved file is a PPM header followed by exactly three bytes for each pixel that it declares. It's only saved to MAP, after a check that MAP isn't the scenario's file.
+- A file is only replaced if it was found to be empty or to begin with "P6". It's looked at just before the save, so what another program writes there during the save isn't protected.
 
 ### Only tested
 The proved rules rely on these parts, which aren't proved themselves:

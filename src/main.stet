@@ -104,6 +104,16 @@ fn clash(options: Options) -> LogLine? {
   none
 }
 
+// Whether it's a file that has something other than a PPM in it. A pipe or a device isn't read,
+// since that could wait for ever, or take what was meant for someone else.
+fn has_other_contents(path: Path) -> Bool {
+  if io.stat(path)?.kind != :file { return false }
+
+  var start: [u8; 2] = [0; 2]
+  size = io.open(path).read_at(0, edit start)
+  size > 0 and start[..size] != "P6".bytes
+}
+
 fn main() -> u8 {
   // A run that succeeds has saved the picture and printed the peaks. One that only gives help ends
   // inside `cli.read`.
@@ -125,7 +135,15 @@ fn main() -> u8 {
   if problem is some(reason) { return io.report(bad_input, "plume: {reason}") }
 
   map = air_map.compute(site.stacks, site.wind, site.grid, site.places)
-  io.save(options.map.path(), poster.draw(site, map).to_ppm()) catch e {
+  file = poster.draw(site, map).to_ppm()
+  {
+    // This comes last, since a large map takes long enough for someone to save a file meanwhile.
+    if has_other_contents(options.map.path()) {
+      return io.report(bad_input, "plume: the map would overwrite {options.map}, which isn't a PPM")
+    }
+
+    io.save(options.map.path(), file)
+  } catch e {
     return io.report(lost_output, "plume: the map wasn't saved: {e}")
   }
 

@@ -1,4 +1,5 @@
 // These tests run the real main on a simulated machine.
+import file_details
 import server/scenarios { CommandResult, read_file, read_file_bytes, run_command, write_file }
 
 const site = `
@@ -765,7 +766,7 @@ test "the scenario's picture replaces an older and longer file" with scenarios {
   with_tool(() => {
     given = scenario.parse(site)
     picture = poster.draw(given, air_map.compute(given.stacks, given.wind, given.grid)).to_ppm()
-    write_file("map.ppm", List.filled(picture.size + 1, u8(0)))
+    write_file("map.ppm", concat(["P6", List.filled(picture.size, u8(0))]))
     expect run_command("site.json map.ppm").exit_code == 0
     is_that_picture = read_file_bytes("map.ppm") == picture
     expect is_that_picture
@@ -812,6 +813,17 @@ test "a file is replaced just when it's empty or begins with P6" (rest: List<u8>
   })
 }
 
+test "a file that can be written but not read is kept" with scenarios {
+  contents = each("", "P6 of an older map", "Notes")
+  with_tool(() => {
+    write_file("map.ppm", contents)
+    file_details.chmod("map.ppm", 0o200)
+    run = run_command("site.json map.ppm")
+    expect run.exit_code == 3 and run.stdout == ""
+    expect read_file("map.ppm") == contents
+  })
+}
+
 test "a map that can't be saved is reported" with scenarios {
   with_tool(() => {
     expect run_command("site.json none/map.ppm") == CommandResult {
@@ -825,7 +837,7 @@ test "an older map is replaced whole or not at all" with scenarios {
   set_time_limit(120s)
   with_tool(() => {
     write_file("site.json", small_site())
-    write_file("map.ppm", "an older map")
+    write_file("map.ppm", "P6 of an older map")
     scenarios.check_all_or_nothing("site.json map.ppm")
   })
 }

@@ -41,6 +41,22 @@ if [ -c /dev/full ]; then
   expect_text err "the peaks weren't printed"
 fi
 
+# A link is judged by the file that it leads to.
+cp site.json other.json
+ln -s other.json link.ppm
+expect_exit 2 "$PROGRAM" site.json link.ppm
+expect_text err "isn't a PPM"
+cmp site.json other.json
+
+# A device is written to, and a folder or a pipe is refused without being read.
+expect_exit 0 "$PROGRAM" site.json /dev/zero
+mkdir folder
+mkfifo pipe
+for map in folder pipe; do
+  expect_exit 3 "$PROGRAM" site.json $map
+  expect_text err "the map wasn't saved"
+done
+
 expect_exit 2 "$PROGRAM" missing map.ppm
 expect_text err 'no such file or folder'
 
