@@ -224,6 +224,93 @@ test "a warning gives the stacks' total, and its place on a turned plan" with sc
   })
 }
 
+test "a small patch over the limit doesn't silence the warning of a plume off the map"
+    with scenarios {
+  set_time_limit(120s)
+  with_tool(() => {
+    given = `
+      {
+        "wind": {"speed": 3, "from": 270, "stability": "F"},
+        "pollutants": [
+          {"name": "SO₂", "limit": 196},
+          {"name": "NO₂", "limit": 188},
+          {"name": "PM₁₀"}
+        ],
+        "stacks": [
+          {"name": "Smelter", "x": 0, "y": 0, "height": 100, "rates": [1000, 100, 20]},
+          {"name": "Vent", "x": 0, "y": 400, "height": 10, "rates": [2, 1, 0.1]}
+        ]
+      }
+      `
+    expect printed_for(given) == [
+      "SO₂: peak 556.4 µg/m³ in column 199, row 60 (x 495 m, y 400 m), over the limit of 196"
+        + "; off the map it reaches 472.3 µg/m³ (x 16000 m, y 0 m), over the limit of 196",
+      "NO₂: peak 278.2 µg/m³ in column 199, row 60 (x 495 m, y 400 m), over the limit of 188",
+      "PM₁₀: peak 27.82 µg/m³ in column 199, row 60 (x 495 m, y 400 m)",
+    ]
+  })
+}
+
+test "a spot off the map is named after one that the grid misses, but never twice" with scenarios {
+  with_tool(() => {
+    given = `
+      {
+        "wind": {"speed": 3, "from": 270, "stability": "F"},
+        "pollutants": [
+          {"name": "SO₂", "limit": 196},
+          {"name": "NO₂", "limit": 188},
+          {"name": "PM₁₀"}
+        ],
+        "stacks": [
+          {"name": "Smelter", "x": 0, "y": 0, "height": 100, "rates": [1000, 1200, 20]},
+          {"name": "Vent", "x": 0, "y": 440, "height": 10, "rates": [3, 0.5, 0.1]}
+        ],
+        "grid": {"cell_size": 100}
+      }
+      `
+    expect printed_for(given) == [
+      "SO₂: peak 281.6 µg/m³ in column 14, row 3 (x 900 m, y 400 m), over the limit of 196"
+        + "; but the grid misses 834.5 µg/m³ (x 490 m, y 440 m), over the limit of 196"
+        + "; off the map it reaches 474.7 µg/m³ (x 16000 m, y 0 m), over the limit of 196",
+      "NO₂: peak 135.3 µg/m³ in column 50, row 7 (x 4500 m, y 0 m), within the limit of 188"
+        + "; but the grid misses 559.8 µg/m³ (x 16000 m, y 0 m), over the limit of 188",
+      "PM₁₀: peak 9.386 µg/m³ in column 14, row 3 (x 900 m, y 400 m)"
+        + "; but the grid misses 27.82 µg/m³ (x 490 m, y 440 m)",
+    ]
+  })
+}
+
+test "a place that's off the map and over the limit is warned of" with scenarios {
+  with_tool(() => {
+    given = `
+      {
+        "wind": {"speed": 4, "from": 200, "stability": "D"},
+        "pollutants": [
+          {"name": "SO₂", "limit": 196},
+          {"name": "NO₂", "limit": 188},
+          {"name": "PM₁₀"}
+        ],
+        "stacks": [{"name": "Kiln", "x": 0, "y": 0, "height": 30, "rates": [40, 10, 2]}],
+        "grid": {"rotation": 20, "cell_size": 10, "downwind": 1500, "crosswind": 300},
+        "places": [{"name": "Clinic", "x": 0, "y": 1540}]
+      }
+      `
+    expect printed_for(given) == [
+      "SO₂: peak 1545 µg/m³ in column 93, row 30 (x 0 m, y 430 m), over the limit of 196"
+        + "; off the map it reaches 459 µg/m³ (x 0 m, y 1540 m), over the limit of 196",
+      "NO₂: peak 386.2 µg/m³ in column 93, row 30 (x 0 m, y 430 m), over the limit of 188",
+      "PM₁₀: peak 77.25 µg/m³ in column 93, row 30 (x 0 m, y 430 m)",
+      "1. Clinic (x 0 m, y 1540 m)",
+      "  SO₂: 459 µg/m³, over the limit of 196 (Kiln 100%)",
+      "  SO₂ at worst: 459 µg/m³ in a wind from 200°, over the limit of 196 (Kiln 100%)",
+      "  NO₂: 114.8 µg/m³, within the limit of 188 (Kiln 100%)",
+      "  NO₂ at worst: 114.8 µg/m³ in a wind from 200°, within the limit of 188 (Kiln 100%)",
+      "  PM₁₀: 22.95 µg/m³ (Kiln 100%)",
+      "  PM₁₀ at worst: 22.95 µg/m³ in a wind from 200° (Kiln 100%)",
+    ]
+  })
+}
+
 test "a grid that finds the worst air gets no warning" with scenarios {
   set_time_limit(120s)
   with_tool(() => {
