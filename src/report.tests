@@ -4,7 +4,7 @@ import ./bands { Level }
 import ./grid { Bearing, Grid }
 import ./mix { Mix }
 import ./plume { Source }
-import ./textbook { NearbyStack }
+import ./textbook { NearbyPlace, NearbyStack }
 
 test "a peak that only reaches the limit is within it" {
   key = Key { name: "a", limit: 196 }
@@ -159,6 +159,53 @@ test "a line says that the air is over the limit just when some cell or spot is"
 
     site.pollutants[index].limit = Level(worst * if is_over { 0.999999 } else { 1.000001 })
     expect peaks(site, map).lines()[index].contains("over the limit") == is_over
+  }
+}
+
+// Each limit is just under or just over the worst air off the map, whatever the map itself holds.
+// The grid's pin keeps the spots clear of its edge, where the model's rounding could differ.
+test "a line names the highest spot off the map, once, if it's over the limit" (
+  nearby: List<NearbyStack>,
+  listed: List<NearbyPlace>,
+  wind: Wind,
+  rotation: Bearing,
+  cell_size: u8,
+) {
+  set_time_limit(120s)
+  is_over = each(true, false)
+  size = Int(cell_size) + 1
+  var site = Scenario {
+    wind,
+    stacks: nearby.first_items(5).map(stack => stack.stack()),
+    places: listed.first_items(5).map(place => place.place()),
+    grid: Grid {
+      x: 31.4159,
+      y: -15.9265,
+      rotation,
+      cell_size: size,
+      upwind: size,
+      downwind: 9 * size,
+      crosswind: 3 * size,
+    },
+  }
+
+  map = air_map.compute(site.stacks, wind, site.grid, site.places)
+  outside = map.spots.filter(spot => textbook.is_off_map(spot.at.x, spot.at.y, wind, site.grid))
+  for index, pollutant in Pollutant.all {
+    highest = outside.max_by(spot => spot.air.amount(pollutant)) else continue
+    amount = highest.air.amount(pollutant)
+    limit = Level.of(if is_over { amount.nextafter(0) } else { amount }) else continue
+    site.pollutants[index].limit = limit
+    line = "{peaks(site, map).lines()[index]}"
+    if is_over {
+      shown = rounded(site.pollutants[index], amount)
+      named = " {shown} µg/m³ {position(highest.at)}, over the limit of {limit}"
+      expect line.ends_with("; off the map it reaches{named}")
+        or line.ends_with("; but the grid misses{named}")
+      expect not line.contains("misses{named}; off") and not line.contains("edge")
+    } else {
+      expect not line.contains("off the map")
+    }
   }
 }
 

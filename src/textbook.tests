@@ -49,6 +49,22 @@ pub fn amount(
   total * 1e6
 }
 
+// Whether a point of the plan is outside every cell's square.
+pub fn is_off_map(x: F64, y: F64, wind: Wind, grid: Grid) -> Bool {
+  toward = (F64(wind.from) + 180 - F64(grid.rotation)).to_radians()
+  ahead = (x - grid.x) * toward.sin() + (y - grid.y) * toward.cos()
+  left = (y - grid.y) * toward.sin() - (x - grid.x) * toward.cos()
+  size = grid.cell_size
+  for column in -grid.upwind.ceil_div(size)..=grid.downwind.ceil_div(size) {
+    for row in -grid.crosswind.ceil_div(size)..=grid.crosswind.ceil_div(size) {
+      gap = max((ahead - F64(column * size)).abs(), (left - F64(row * size)).abs())
+      if gap <= F64(size) / 2 { return false }
+    }
+  }
+
+  true
+}
+
 // How far downwind of a stack its spots are, nearest first.
 pub fn spot_distances() -> List<Int> {
   var distances = List<Int>()
