@@ -13,7 +13,7 @@
 7. Every concentration is a finite number, and none is negative.
 8. The saved picture and the printed peaks are of the same map, which is the given scenario's.
 9. If any cell or any spot is over a pollutant's limit, even if it holds only a trace, its printed line and its heading in the picture both say "over the limit". In the given wind, each place is a spot.
-10. A place's amount, and a warning's, is what a cell centered there would read. No spot is higher than a warning's.
+10. A place's amount, and a warning's, is what a cell centered there would read. No spot is higher than the one that "the grid misses".
 11. Turning the wind and the grid by the same angle changes no printed line, except that each worst wind turns by that angle.
 12. None of the 360 winds gives a place more than its "at worst", and running again with that `wind.from` gives it exactly that amount and those shares.
 13. An amount's shares add up to 100, and each is less than a point from that stack's true share.
@@ -22,12 +22,14 @@
 16. A trace is never called zero, and zero is never called a trace.
 17. Showing an amount as a trace changes no cell, band or contour.
 18. A file that's neither empty nor begins with "P6" is never changed.
+19. If any spot off the map is over a limit, that pollutant's line and heading both name the highest such spot.
 
 ## Other rules
 - The stacks and the places turn with the grid. All are placed on a site plan, and it's the plan that turns.
 - The plume is the steady Gaussian one over flat ground that reflects it, with Briggs's open-country spreads for classes A to F. A stack's height includes any rise.
 - The peak is the peak cell. Spots along each plume, which README.md lists, can only add a warning: they change no cell, band, contour or cross.
-- Of equal spots, the highest is that of the stack listed first, and then the nearest. The places come after the stacks' spots, in the order listed. A stack has spots for every pollutant, even one that it doesn't emit.
+- A spot that's just on the outer side of a cell's square is on the map.
+- Of equal spots, on the map or off it, the highest is that of the stack listed first, and then the nearest. The places come after the stacks' spots, in the order listed. A stack has spots for every pollutant, even one that it doesn't emit.
 - A trace is an exact amount above zero and under 0.001 µg/m³. Unless it's over its limit, it's shown as just "under 0.001": at a place with no wind, verdict or shares, and as a peak with no position, verdict, remark about the edge or cross.
 - A highest spot that's a trace causes no warning, unless it's over the limit. A larger one can cause one even after a peak that's a trace.
 - A warning compares exact amounts. Its amount and its place are shown as a peak's are, and it doesn't change the exit code. Only the given wind can cause one.
@@ -45,7 +47,7 @@
 - A concentration that equals a threshold is in the band above it. A peak that equals its limit is within it.
 - A peak is compared with its limit exactly. Unless it's shown as a trace, it has four significant digits, or is a whole number from 1000 up, with more digits if rounding would put it on the other side of its limit or in another band.
 - Of equal peaks, the first in reading order is reported. A pollutant that's zero everywhere has no peak. A peak on the grid's edge comes with a warning that it may be higher outside, unless it's shown as a trace or a spot's warning takes its place.
-- In the picture, a spot's warning is a second line of its pollutant's heading, in white on a red banner that's at least 1000 pixels wide. It moves that map down, and takes no room when there's none.
+- In the picture, each warning is another line of its pollutant's heading, in white on a red banner of its own that's at least 1000 pixels wide. It moves that map down, and takes no room when there's none.
 - Each cell is a square of one color, enlarged if the grid is coarse. Contours are interpolated between cells' centers, so they don't follow the squares' edges.
 - Nothing covers a limit's line, which is drawn over the stacks, the places, their names and the peak's cross. Those do cover the bands and the other contours.
 - A place on the map is marked by its number in a box. Where that would cover another mark, lie under the limit's line or stick out over the axes or the heading, the box moves to the nearest room, and a line joins it to a dot on the place. It stays put if there's no room nearby.

@@ -1,6 +1,6 @@
 # Gaussian Plume Air Map
 
-`plume` draws where the smoke from several chimneys goes. It works out the ground-level concentration of three pollutants over a grid that's turned to match the wind, saves one PPM picture with a banded map, contour lines and a legend for each, and prints each one's peak cell. It warns if it finds worse air that the grid misses. For each place that you list, such as a school, it says what gets there, from which stacks, and in the worst wind.
+`plume` draws where the smoke from several chimneys goes. It works out the ground-level concentration of three pollutants over a grid that's turned to match the wind, saves one PPM picture with a banded map, contour lines and a legend for each, and prints each one's peak cell. It warns if it finds worse air that the grid misses, or air off the map that's over a limit. For each place that you list, such as a school, it says what gets there, from which stacks, and in the worst wind.
 
     stet build -o tmp/plume
     tmp/plume examples/riverside.json tmp/riverside.ppm
@@ -62,9 +62,15 @@ Each map marks the places on it with their numbers, in boxes. A box that has had
 ## When the grid misses the worst air
 A peak is the highest of the cells' centers, so a coarse grid can miss a narrow plume, and a short one a distant peak. So `plume` also works out the air, from all the stacks together, at 311 *spots* straight downwind of each stack, on the grid or off it. They're a meter apart from 10 m, 10 m apart from 100 m, 100 m apart from 1 km, and a kilometer apart from 10 km to 50 km. In the given wind, each listed place is a spot too. Other winds never cause a warning.
 
-If a pollutant's highest spot is more than 1.1 times its peak, or is over its limit when the peak isn't, its line ends with a warning, unless that spot is only a trace that isn't over the limit. The picture has the same warning, on a red banner above that map.
+If a pollutant's highest spot is more than 1.1 times its peak, or is over its limit when the peak isn't, its line gets a warning, unless that spot is only a trace that isn't over the limit. The picture has the same warning, on a red banner above that map.
 
     SO₂: peak 166.9 µg/m³ in column 199, row 60 (x 495 m, y 400 m), within the limit of 196; but the grid misses 467.3 µg/m³ (x 16000 m, y 0 m), over the limit of 196
+
+A spot is *off the map* if it's outside every cell's square. If the highest of those is over the limit, the line names it, however high the peak is:
+
+    SO₂: peak 556.4 µg/m³ in column 199, row 60 (x 495 m, y 400 m), over the limit of 196; off the map it reaches 472.3 µg/m³ (x 16000 m, y 0 m), over the limit of 196
+
+That's left out if "the grid misses" already names that spot, and comes after it if it names another. Each warning has its own banner.
 
 The spots are only a sample too. They can miss higher air between two plumes, between two spots, less than 10 m from a stack or beyond 50 km. So a line that never says "over the limit" means that no cell's center and no spot is over it, and not that the air is within it everywhere.
 
@@ -95,7 +101,8 @@ Peaks and warnings:
 - A pollutant is called "zero in every cell" just when it is, and "under 0.001 µg/m³ in every cell" just when its highest cell is a trace that isn't over the limit. In those two cases no cell is chosen for a cross. Otherwise the peak's is.
 - If any cell or spot is over a pollutant's limit, its line says "over the limit". In the given wind, each place is a spot.
 - A spot reads what a cell centered on it would.
-- A warning is called for just when the highest spot is over the limit and the peak isn't, or when it's more than 1.1 times the peak and is either at least 0.001 or over the limit. It's about the first of the highest spots. That the line then ends with the warning is only tested.
+- "The grid misses" is called for just when the highest spot is over the limit and the peak isn't, or when it's more than 1.1 times the peak and is either at least 0.001 or over the limit. It's about the first of the highest spots. That the line then has the warning is only tested.
+- If any spot that's found to be off the map is over the limit, the line gives the amount and position of the first of the highest such spots, and so does the last warning that's worded for the heading. "Off the map it reaches" is called for just then, unless "the grid misses" is about that spot. Finding which spots are off the map is only tested.
 
 Places:
 - No wind that's a whole number of degrees from the given one brings a place more than its "at worst". Of equal winds, the least turn clockwise is chosen. Running again in that wind gives exactly that amount and those shares.

@@ -26,7 +26,7 @@ pub data Wind is Json { speed: Speed, from: Bearing, stability: Stability }
 
 // A point straight downwind of a stack or at a listed place, on the grid or off it, and the air
 // there.
-pub data Spot { at: PlanPoint, air: Mix }
+pub data Spot { at: PlanPoint, air: Mix, is_off_map: Bool }
 
 // The spots are in the order of their stacks, and each stack's nearest is first. The places' spots
 // come last.
@@ -109,7 +109,12 @@ fn spot_behind(stack: Stack, meters: Int, stacks: [Stack], wind: Wind, grid: Gri
 
   frame = Grid { ..grid, x: stack.x, y: stack.y }.frame(wind.from)
   at = vec2(F64(meters), 0)
-  Spot { at: frame.to_plan(at), air: concentration(stacks, frame, at, wind.speed, wind.stability) }
+  Spot {
+    at: frame.to_plan(at),
+    air: concentration(stacks, frame, at, wind.speed, wind.stability),
+    // Going by way of the plan could round a spot that's just on the map's side to beyond it.
+    is_off_map: not grid.covers(stack.position(grid.frame(wind.from)) + at),
+  }
 }
 
 // This measures from the place, so that where the grid is pinned can't change what the place gets.
@@ -124,7 +129,8 @@ pub fn Place.air(self, stacks: [Stack], wind: Wind, grid: Grid) -> Mix {
 }
 
 fn Place.spot(self, stacks: [Stack], wind: Wind, grid: Grid) -> Spot {
-  Spot { at: vec2(@x, @y), air: @air(stacks, wind, grid) }
+  is_off_map = not grid.covers(@position(grid.frame(wind.from)))
+  Spot { at: vec2(@x, @y), air: @air(stacks, wind, grid), is_off_map }
 }
 
 pub fn compute(stacks: [Stack], wind: Wind, grid: Grid, places: [Place] = []) -> AirMap {
@@ -225,6 +231,27 @@ pub fn AirMap.highest_spot(self, pollutant: Pollutant) -> Spot? {
   }
 
   @spots.max_by(spot => spot.air.amount(pollutant))
+}
+
+// The same, of just the spots that are off the map.
+pub fn AirMap.highest_spot_off_map(self, pollutant: Pollutant) -> Spot? {
+  claim (result is none) == every spot in @spots { not spot.is_off_map }
+  claim if result is some(highest) {
+    highest.is_off_map and every spot in @spots {
+      if spot.is_off_map { spot.air.amount(pollutant) <= highest.air.amount(pollutant) }
+    }
+  }
+
+  claim if result is some(highest) {
+    any index in 0..@spots.size {
+      identical(@spots[index], highest) and every spot in @spots[..index] {
+        if spot.is_off_map { spot.air.amount(pollutant) < highest.air.amount(pollutant) }
+      }
+    }
+  }
+
+  highest = try @spots.max_by(spot => (spot.is_off_map, spot.air.amount(pollutant)))
+  if highest.is_off_map { highest } else { none }
 }
 
 proof fn adding_clean_air_changes_nothing(total: Mix, added: Mix) {

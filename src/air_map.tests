@@ -227,3 +227,12 @@ test "a place is the highest spot only if it's higher than the stacks' spots and
   expect compute(stacks, wind, small_grid, between_spots).highest_spot(:first)?.at
     == vec2(814.0, 90_000.0)
 }
+
+// The last cell's square ends 950 m from the pin.
+test "a spot on the side of the last cell's square is on the map, in any wind" (from: Bearing) {
+  stack = Stack { x: 512_000.3, y: 4_182_000.7, height: 10, rates: [1, 1, 1] }
+  grid = Grid { ..small_grid, x: stack.x, y: stack.y }
+  expect compute([stack], Wind { speed: 3, from, stability: :d }, grid).spots
+      .map(spot => spot.is_off_map)
+    == textbook.spot_distances().map(meters => meters > 950)
+}

@@ -62,6 +62,13 @@ pub fn Grid.center(self, cell: Cell) -> WindPoint {
   vec2(F64((cell.column - pin.column) * @cell_size), F64((pin.row - cell.row) * @cell_size))
 }
 
+// Whether a point is in some cell's square, or on its side.
+pub fn Grid.covers(self, point: WindPoint) -> Bool {
+  (first, last) = (@center(@cell(0)), @center(@cell(@cell_count() - 1)))
+  half = F64(@cell_size) / 2
+  first.x - half <= point.x <= last.x + half and last.y - half <= point.y <= first.y + half
+}
+
 // A cosine and a sine. The prover can't follow those, so this is checked as a Frame is made.
 type Direction = Vec2<F64> where -1 <= it.x <= 1 and -1 <= it.y <= 1
 

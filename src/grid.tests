@@ -11,6 +11,13 @@ test "a grid covers its reach in whole cells, with one centered on its pin" {
 
 expect Grid { upwind: 0, downwind: 0, crosswind: 0 }.cell_count() == 1
 
+test "a grid covers its cells' squares, as far as their outer sides" {
+  grid = Grid { cell_size: 5, upwind: 6, downwind: 20, crosswind: 1 }
+  expect grid.covers(vec2(each(-12.5, 0.0, 22.5), each(-7.5, 0.0, 7.5)))
+  expect not grid.covers(vec2(each(-12.500001, 22.500001), 0.0))
+  expect not grid.covers(vec2(0.0, each(-7.500001, 7.500001)))
+}
+
 test "a wind is named for where it comes from" {
   grid = Grid { x: 1000, y: 2000 }
   ahead = vec2(100.0, 0.0)

@@ -144,7 +144,7 @@ test "it warns of a site that's nowhere near the grid" with scenarios {
   })
 }
 
-test "the warning about the edge stays only where no spot is worth one" with scenarios {
+test "either warning takes the place of the remark about the edge" with scenarios {
   with_tool(() => {
     given = `
       {
@@ -166,7 +166,7 @@ test "the warning about the edge stays only where no spot is worth one" with sce
       "SO₂: peak 23.68 µg/m³ in column 115, row 70 (x 650 m, y 0 m), within the limit of 196"
         + "; but the grid misses 236.9 µg/m³ (x 1900 m, y 0 m), over the limit of 196",
       "NO₂: peak 305.7 µg/m³ in column 115, row 40 (x 650 m, y 300 m), over the limit of 188"
-        + "; that's on the grid's edge, so it may be higher outside",
+        + "; off the map it reaches 309.1 µg/m³ (x 710 m, y 300 m), over the limit of 188",
       "PM₁₀: peak 345.7 µg/m³ in column 70, row 100 (x 200 m, y -300 m), over the limit of 150",
     ]
   })

@@ -20,7 +20,7 @@ const margin = 32
 const header_height = 100
 const heading_height = 36
 const banner_height = 28
-const banner_gap = 6
+const warning_height = banner_height + 6
 const map_left = 84
 const axis_height = 12
 
@@ -28,8 +28,8 @@ const axis_height = 12
 const min_map_room = 1000
 const name_room: F32 = 260
 
-// A heading starts at `top`, and has a second line if there's a warning.
-data Section { pollutant: Pollutant, top: Int, warning: Text?, view: View, legend: Legend }
+// A heading starts at `top`, and has another line for each warning.
+data Section { pollutant: Pollutant, top: Int, warnings: List<Text>, view: View, legend: Legend }
 
 // The map, with any paper that's left blank beside and below it.
 fn Section.room(self) -> Area {
@@ -54,11 +54,10 @@ fn lay_out(scenario: Scenario, map: AirMap) -> Layout {
   for pollutant in Pollutant.all {
     key = scenario.key(pollutant)
     top = layout.height
-    warning = report.warning(key, map, pollutant)
-    warning_height = if warning is none { 0 } else { banner_height + banner_gap }
-    view = View(scenario.grid, map_left, top + heading_height + warning_height)
+    warnings = report.warnings(key, map, pollutant)
+    view = View(scenario.grid, map_left, top + heading_height + warnings.size * warning_height)
     legend = Legend(key, has_places: not scenario.places.is_empty())
-    section = Section { pollutant, top, warning, view, legend }
+    section = Section { pollutant, top, warnings, view, legend }
     layout.legend_left = section.room().right + margin
     layout.width = max(layout.width, layout.legend_left + section.legend.width() + margin)
     layout.height = section.room().bottom + margin
@@ -121,15 +120,14 @@ fn draw_header(edit picture: Image, scenario: Scenario, view: View) {
 }
 
 // The banner runs along the top of the map, and past its end if it's narrow.
-fn draw_warning(edit picture: Image, view: View, warning: Str) {
+fn draw_warning(edit picture: Image, view: View, top: Int, warning: Str) {
   width = max(view.width(), min_map_room)
-  bottom = view.top - banner_gap
-  banner = Area { left: view.left, top: bottom - banner_height, right: view.left + width, bottom }
+  banner = Area { left: view.left, top, right: view.left + width, bottom: top + banner_height }
   picture.fill(banner, pixel(theme.banner))
 
   padding = 10
   theme.warning.whole_label(warning, room: F32(width - 2 * padding))
-    .draw(edit picture, vec2(F32(banner.left + padding), F32(bottom - banner_height / 2)))
+    .draw(edit picture, vec2(F32(banner.left + padding), F32(top + banner_height / 2)))
 }
 
 fn draw_heading(edit picture: Image, section: Section, key: Key, summary: Str) {
@@ -140,7 +138,10 @@ fn draw_heading(edit picture: Image, section: Section, key: Key, summary: Str) {
   indent = name.width() + 16
   theme.body.whole_label(summary, room: F32(min_map_room) - indent)
     .draw(edit picture, start + vec2(indent, 2.5))
-  if section.warning is some(warning) { draw_warning(edit picture, section.view, warning) }
+  for index, warning in section.warnings {
+    top = section.top + heading_height + index * warning_height
+    draw_warning(edit picture, section.view, top, warning)
+  }
 }
 
 pub fn draw(scenario: Scenario, map: AirMap) -> Image {

@@ -209,17 +209,17 @@ test "the header has the scenario's title and weather, and counts the stacks off
   )
 }
 
-// Expects just these words above a map, at their full size. Only a warning may take a second line.
+// Expects just these words above a map, at their full size. Each warning has a line of its own.
 fn expect_heading(
   picture: Image,
   layout: Layout,
   index: Int,
   name: Str,
   summary: Str,
-  warning: Str?,
+  warnings: [Text],
 ) {
   view = layout.sections[index].view
-  top = view.top - if warning is none { 36 } else { 70 }
+  top = view.top - 36 - 34 * warnings.size
   expect top == layout.sections[index].top
 
   area = Area { left: 80, top, right: layout.legend_left - 2, bottom: view.top - 1 }
@@ -228,10 +228,11 @@ fn expect_heading(
     start = vec2(84, F32(top + 18))
     label.draw(edit alone, start)
     theme.body.label(summary).draw(edit alone, start + vec2(label.width() + 16, 2.5))
-    if warning is some(words) {
-      banner = Area { left: 84, top: top + 36, right: layout.legend_left - 32, bottom: top + 64 }
+    for line, words in warnings {
+      below = top + 36 + 34 * line
+      banner = Area { left: 84, top: below, right: layout.legend_left - 32, bottom: below + 28 }
       alone.fill(banner, pixel(theme.banner))
-      theme.warning.label(words).draw(edit alone, vec2(94, F32(top + 50)))
+      theme.warning.label(words).draw(edit alone, vec2(94, F32(below + 14)))
     }
   })
 }
@@ -239,23 +240,14 @@ fn expect_heading(
 test "each map's heading has its own pollutant's name, peak, limit and warning" {
   map = map_of(works)
   (picture, layout) = (draw(works, map), lay_out(works, map))
-  expect_heading(picture, layout, 0, "CO", "peak 3194 µg/m³, within the limit of 9000", none)
-  expect_heading(
-    picture,
-    layout,
-    1,
-    "H₂S",
-    "peak 7849 µg/m³, over the limit of 30",
+  expect_heading(picture, layout, 0, "CO", "peak 3194 µg/m³, within the limit of 9000", [])
+  expect_heading(picture, layout, 1, "H₂S", "peak 7849 µg/m³, over the limit of 30", [
     "but the grid misses 11744 µg/m³ (x 1559 m, y 2300 m), over the limit of 30",
-  )
-  expect_heading(
-    picture,
-    layout,
-    2,
-    "Pb",
-    "zero in every cell",
+    "off the map it reaches 589.8 µg/m³ (x 9059 m, y 2000 m), over the limit of 30",
+  ])
+  expect_heading(picture, layout, 2, "Pb", "zero in every cell", [
     "but the grid misses 587.2 µg/m³ (x 9059 m, y 2000 m)",
-  )
+  ])
 }
 
 // Each map is at most 4 cells long, so it's narrower than its heading.
@@ -282,11 +274,11 @@ test "a heading says all that its printed line does, but for where the peak is" 
   printed = report.peaks(scenario, map)
   for index, line in printed.lines() {
     (name, some(said)) = line.cut_text(": ") else panic("a line starts with a name")
-    (of_cells, missed) = said.cut_text("; but ")
-    (peak, location) = of_cells.cut_text(" in column ")
+    marked = said.replace("; but ", "|but ").replace("; off ", "|off ")
+    parts = marked.split('|').map(part => "{part}")
+    (peak, location) = parts[0].cut_text(" in column ")
     verdict = location?.cut(')').1 else ""
-    warning: Text? = missed.map(words => "but {words}")
-    expect_heading(picture, layout, index, name, "{peak}{verdict}", warning)
+    expect_heading(picture, layout, index, name, "{peak}{verdict}", parts[1..])
   }
 }
 
@@ -300,7 +292,7 @@ test "the longest warning is whole, and larger than the other words, over the na
   }
 
   map = map_of(scenario)
-  words = report.warning(key, map, :first) else panic("the stack is off the map")
+  [words] = report.warnings(key, map, :first) else panic("the stack is off the map")
   expect words.ends_with("y -100000007 m), over the limit of 0.0000012345678901234567")
   label = theme.warning.whole_label(words, room: 980)
   expect label.width() > theme.body.label(words).width()
@@ -364,7 +356,7 @@ test "a peak that's a trace has no number and no cross, unless it's over its lim
   scenario.pollutants[0] = key
   map = map_of(scenario)
   (picture, layout) = (draw(scenario, map), lay_out(scenario, map))
-  expect_heading(picture, layout, 0, "Pb", summary, none)
+  expect_heading(picture, layout, 0, "Pb", summary, [])
 
   // The bands and the contours are drawn either way.
   view = layout.sections[0].view
@@ -379,11 +371,11 @@ test "a peak that's a trace has no number and no cross, unless it's over its lim
 
 // The stack is beyond the map, and its highest spot has 0.0005872 µg/m³.
 test "a spot that's a trace has no banner, unless it's over its limit" {
-  (limit, warning): (Level, Str?) = each(
-    (Level(0.15), none),
+  (limit, warnings): (Level, List<Text>) = each(
+    (Level(0.15), []),
     (
       Level(0.0005),
-      some("but the grid misses 0.0005872 µg/m³ (x 9059 m, y 2000 m), over the limit of 0.0005"),
+      ["but the grid misses 0.0005872 µg/m³ (x 9059 m, y 2000 m), over the limit of 0.0005"],
     ),
   )
   var scenario = Scenario { ..works, stacks: [Stack { ..works.stacks[2], rates: [0, 0, 1e-6] }] }
@@ -395,7 +387,7 @@ test "a spot that's a trace has no banner, unless it's over its limit" {
     2,
     "Pb",
     "zero in every cell",
-    warning,
+    warnings,
   )
 }
 
@@ -465,6 +457,7 @@ test "a long title or name is cut short, but not a warning or the count of stack
   }
 
   scenario.grid = Grid { ..works.grid, downwind: 200 }
+  (scenario.stacks[0].rates[0], scenario.stacks[2].rates[0]) = (1, 0)
   scenario.pollutants[0] = Key { name: long, limit: 196.49999999999997 }
   map = map_of(scenario)
   expect report.summary(scenario.pollutants[0], map, :first).ends_with("may be higher outside")

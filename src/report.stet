@@ -28,6 +28,11 @@ spec fn has_spot_over_limit(key: Key, map: AirMap, pollutant: Pollutant) -> Bool
   key.limit is some(limit) and any spot in map.spots { spot.air.amount(pollutant) > limit }
 }
 
+spec fn has_spot_off_map_over_limit(key: Key, map: AirMap, pollutant: Pollutant) -> Bool {
+  key.limit is some(limit)
+    and any spot in map.spots { spot.is_off_map and spot.air.amount(pollutant) > limit }
+}
+
 spec fn has_only_traces(map: AirMap, pollutant: Pollutant) -> Bool {
   (every cell in map.cells { cell.amount(pollutant) < 0.001 })
     and any cell in map.cells { cell.amount(pollutant) > 0 }
@@ -87,8 +92,17 @@ fn missed_spot(key: Key, map: AirMap, pollutant: Pollutant) -> Spot? {
 
 pub fn position(at: PlanPoint) -> Text { "(x {numbers.meters(at.x)}, y {numbers.meters(at.y)})" }
 
-// What has to follow the summary, if the grid has missed worse air.
-pub fn warning(key: Key, map: AirMap, pollutant: Pollutant) -> Text? {
+// How a warning names a spot.
+fn spot_words(key: Key, spot: Spot, pollutant: Pollutant) -> Text {
+  claim result.contains(rounded(key, spot.air.amount(pollutant)))
+    and result.contains(position(spot.at))
+
+  amount = spot.air.amount(pollutant)
+  "{rounded(key, amount)} µg/m³ {position(spot.at)}{against_limit(key, amount)}"
+}
+
+// The warning of worse air than the cells show, on the map or off it.
+fn missed_warning(key: Key, map: AirMap, pollutant: Pollutant) -> Text? {
   claim (result is none) == (missed_spot(key, map, pollutant) is none)
   claim before position(at) {
     map.highest_spot(pollutant) is some(highest) and identical(at, highest.at)
@@ -107,8 +121,41 @@ pub fn warning(key: Key, map: AirMap, pollutant: Pollutant) -> Text? {
   }
 
   spot = try missed_spot(key, map, pollutant)
-  amount = spot.air.amount(pollutant)
-  "but the grid misses {rounded(key, amount)} µg/m³ {position(spot.at)}{against_limit(key, amount)}"
+  "but the grid misses {spot_words(key, spot, pollutant)}"
+}
+
+// Returns the highest spot off the map, if it's over the limit and isn't the missed spot.
+fn spot_beyond(key: Key, map: AirMap, pollutant: Pollutant) -> Spot? {
+  claim if result is some(beyond) { identical(map.highest_spot_off_map(pollutant), some(beyond)) }
+  claim (result is not none)
+    == (has_spot_off_map_over_limit(key, map, pollutant)
+      and not identical(missed_spot(key, map, pollutant), map.highest_spot_off_map(pollutant)))
+
+  // The missed spot is the highest of all, so if it's off the map, it's the highest there too.
+  if missed_spot(key, map, pollutant) is some(missed) and missed.is_off_map { return none }
+
+  spot = try map.highest_spot_off_map(pollutant)
+  if key.limit is some(limit) and spot.air.amount(pollutant) > limit { spot } else { none }
+}
+
+fn off_map_warning(key: Key, map: AirMap, pollutant: Pollutant) -> Text? {
+  spot = try spot_beyond(key, map, pollutant)
+  "off the map it reaches {spot_words(key, spot, pollutant)}"
+}
+
+// What has to follow the summary in a heading, if there's air that the map doesn't show.
+pub fn warnings(key: Key, map: AirMap, pollutant: Pollutant) -> List<Text> {
+  claim if has_spot_off_map_over_limit(key, map, pollutant) {
+    map.highest_spot_off_map(pollutant) is some(highest)
+      and result.last() is some(last)
+      and last.contains(spot_words(key, highest, pollutant))
+  }
+
+  var found = List<Text>()
+  if missed_warning(key, map, pollutant) is some(missed) { found.push(missed) }
+  if off_map_warning(key, map, pollutant) is some(beyond) { found.push(beyond) }
+
+  found
 }
 
 // Returns the index of the peak's cell, if there's enough there to be worth pointing out.
@@ -146,7 +193,9 @@ pub fn summary(key: Key, map: AirMap, pollutant: Pollutant, location: Str = "") 
   if traces.is_negligible(key, amount) { return "{traces.words} µg/m³ in every cell" }
 
   var line = "peak {rounded(key, amount)} µg/m³{location}{against_limit(key, amount)}"
-  if map.grid.is_on_edge(map.grid.cell(peak)) and missed_spot(key, map, pollutant) is none {
+  if map.grid.is_on_edge(map.grid.cell(peak))
+      and missed_spot(key, map, pollutant) is none
+      and spot_beyond(key, map, pollutant) is none {
     line += "; that's on the grid's edge, so it may be higher outside"
   }
 
@@ -165,10 +214,17 @@ fn printed_line(scenario: Scenario, map: AirMap, pollutant: Pollutant) -> Text {
     result.contains("over the limit")
   }
 
+  // Whatever is on the map, the worst air beyond it is named if it's over the limit.
+  claim if has_spot_off_map_over_limit(scenario.key(pollutant), map, pollutant) {
+    map.highest_spot_off_map(pollutant) is some(highest)
+      and result.contains(spot_words(scenario.key(pollutant), highest, pollutant))
+  }
+
   key = scenario.key(pollutant)
   location = peak_location(scenario, map, pollutant)
   var line = "{printf.replace_control_chars(key.name)}: {summary(key, map, pollutant, location)}"
-  if warning(key, map, pollutant) is some(missed) { line += "; {missed}" }
+  if missed_warning(key, map, pollutant) is some(missed) { line += "; {missed}" }
+  if off_map_warning(key, map, pollutant) is some(beyond) { line += "; {beyond}" }
 
   line
 }

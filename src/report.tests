@@ -1,7 +1,7 @@
 import vectors { vec2 }
 import ./air_map { Rate, Stack, Wind }
 import ./bands { Level }
-import ./grid { Bearing, Grid }
+import ./grid { Bearing, Coordinate, Grid }
 import ./mix { Mix }
 import ./plume { Source }
 import ./textbook { NearbyPlace, NearbyStack }
@@ -61,9 +61,12 @@ type GridStacks = List<GridStack> where it.size <= 64
 
 data ModelSpot { x: F64, y: F64, amount: F64 }
 
-// The first of the highest spots in a west wind, or one of zero if they're all clean.
-fn model_spot(site: Scenario, pollutant: Int) -> ModelSpot {
-  var highest = ModelSpot { x: 0, y: 0, amount: 0 }
+// The first of the highest spots in a west wind, and the first of those beyond that grid's cells.
+// Each is one of zero if they're all clean.
+data ModelSpots { highest: ModelSpot, off_map: ModelSpot }
+
+fn model_spots(site: Scenario, pollutant: Int) -> ModelSpots {
+  var highest = ModelSpot { x: 0, y: 0, amount: 0 }, off_map = highest
   for behind in site.stacks {
     for meters in textbook.spot_distances() {
       var spot = ModelSpot { x: behind.x + F64(meters), y: behind.y, amount: 0 }
@@ -75,14 +78,16 @@ fn model_spot(site: Scenario, pollutant: Int) -> ModelSpot {
       }
 
       if spot.amount > highest.amount { highest = spot }
+      if spot.x > 450 and spot.amount > off_map.amount { off_map = spot }
     }
   }
 
-  highest
+  ModelSpots { highest, off_map }
 }
 
 // The line for one pollutant, in a west wind over that grid.
-fn model_line(name: Str, amounts: [F64], spot: ModelSpot, limit: Level) -> Text {
+fn model_line(name: Str, amounts: [F64], spots: ModelSpots, limit: Level) -> Text {
+  (spot, far) = (spots.highest, spots.off_map)
   highest = amounts.max() else panic("there are cells")
   is_over = amounts.any(amount => amount > limit)
   matters = spot.amount >= 0.001 or spot.amount > limit
@@ -90,13 +95,14 @@ fn model_line(name: Str, amounts: [F64], spot: ModelSpot, limit: Level) -> Text 
   missed = "; but the grid misses {rounded(Key { name, limit }, spot.amount)} µg/m³"
     + " (x {spot.x} m, y {spot.y} m), {if spot.amount > limit { "over" } else { "within" }}"
     + " the limit of {limit}"
-  if highest == 0 {
-    return "{name}: zero in every cell" + if is_missed { missed } else { "" }
+  var warned: Text = if is_missed { missed } else { "" }
+  if far.amount > limit and not (is_missed and far == spot) {
+    warned += "; off the map it reaches {rounded(Key { name, limit }, far.amount)} µg/m³"
+      + " (x {far.x} m, y {far.y} m), over the limit of {limit}"
   }
 
-  if highest < 0.001 and not is_over {
-    return "{name}: under 0.001 µg/m³ in every cell" + if is_missed { missed } else { "" }
-  }
+  if highest == 0 { return "{name}: zero in every cell{warned}" }
+  if highest < 0.001 and not is_over { return "{name}: under 0.001 µg/m³ in every cell{warned}" }
 
   first = amounts.find(highest) else panic("it's one of them")
   (column, row) = (first % 6, first / 6)
@@ -106,7 +112,7 @@ fn model_line(name: Str, amounts: [F64], spot: ModelSpot, limit: Level) -> Text 
   edge = if is_inside { "" } else { "; that's on the grid's edge, so it may be higher outside" }
   "{name}: peak {shown} µg/m³ in column {column}, row {row}"
     + " (x {column * 100 - 100} m, y {200 - row * 100} m), {verdict} the limit of {limit}"
-    + if is_missed { missed } else { edge }
+    + if warned.is_empty() { edge } else { warned }
 }
 
 test "each line gives its own pollutant's first highest cell and spot, against its own limit" (
@@ -127,9 +133,9 @@ test "each line gives its own pollutant's first highest cell and spot, against i
 
   map = air_map.compute(site.stacks, site.wind, site.grid)
   expect peaks(site, map).lines() == [
-    model_line("a", map.cells.map(cell => cell.first), model_spot(site, 0), low_limit),
-    model_line("b", map.cells.map(cell => cell.second), model_spot(site, 1), 1000),
-    model_line("c", map.cells.map(cell => cell.third), model_spot(site, 2), 30000),
+    model_line("a", map.cells.map(cell => cell.first), model_spots(site, 0), low_limit),
+    model_line("b", map.cells.map(cell => cell.second), model_spots(site, 1), 1000),
+    model_line("c", map.cells.map(cell => cell.third), model_spots(site, 2), 30000),
   ]
 }
 
@@ -207,6 +213,28 @@ test "a line names the highest spot off the map, once, if it's over the limit" (
       expect not line.contains("off the map")
     }
   }
+}
+
+// The stacks are alike and far apart. Only the one at y = 50 is on the map, between two rows.
+test "of equal spots off the map, the first is named, even if it ties with one on the map" {
+  (ys, expected): ([F64; 3], Str) = each(
+    ([50.0, 9e4, -9e4], "but the grid misses (x 490 m, y 50 m); off the map (x 490 m, y 90000 m)"),
+    ([50.0, -9e4, 9e4], "but the grid misses (x 490 m, y 50 m); off the map (x 490 m, y -90000 m)"),
+    ([9e4, 50.0, -9e4], "but the grid misses (x 490 m, y 90000 m)"),
+  )
+
+  stacks = ys.map(y => Stack { x: 0, y: Coordinate(y), height: 10, rates: [1, 0, 0] })
+  map = air_map.compute(
+    stacks,
+    Wind { speed: 3, from: 270, stability: :f },
+    Grid { cell_size: 100 },
+  )
+  said = warnings(Key { name: "a", limit: 196 }, map, :first).join("; ")
+  expect said
+      .replace(" it reaches", "")
+      .replace(" 278.2 µg/m³", "")
+      .replace(", over the limit of 196", "")
+    == expected
 }
 
 // Peaks run from about 1e-13 to 1e19, and the level shares from none to all of a peak's digits.
