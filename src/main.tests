@@ -793,6 +793,75 @@ test "a trace that's over its limit is shown in full" with scenarios {
   })
 }
 
+test "a dioxin that's close to its limit is shown in full" with scenarios {
+  with_tool(() => {
+    given = `
+      {
+        "wind": {"speed": 5, "from": 270, "stability": "D"},
+        "pollutants": [
+          {"name": "Dioxins", "thresholds": [1e-09, 1e-08, 5e-08], "limit": 1e-07},
+          {"name": "Cr⁶⁺", "limit": 0.0002},
+          {"name": "Cadmium", "limit": 0.005}
+        ],
+        "stacks": [
+          {"name": "Incinerator", "x": 0, "y": 0, "height": 50, "rates": [1.03e-08, 2.5e-05, 2e-06]}
+        ],
+        "grid": {"cell_size": 10, "downwind": 2000, "crosswind": 400},
+        "places": [{"name": "School", "x": 900, "y": 250}, {"name": "Farm", "x": -600, "y": 40}]
+      }
+      `
+    expect printed_for(given) == [
+      "Dioxins: peak 9.977e-08 µg/m³ in column 131, row 40 (x 810 m, y 0 m)"
+        + ", within the limit of 1e-7",
+      "Cr⁶⁺: peak 0.0002422 µg/m³ in column 131, row 40 (x 810 m, y 0 m), over the limit of 0.0002",
+      "Cadmium: under 1% of the limit in every cell",
+      "1. School (x 900 m, y 250 m)",
+      "  Dioxins: under 1% of the limit",
+      "  Dioxins at worst: 9.7e-08 µg/m³ in a wind from 254°"
+        + ", within the limit of 1e-7 (Incinerator 100%)",
+      "  Cr⁶⁺: under 1% of the limit",
+      "  Cr⁶⁺ at worst: 0.0002354 µg/m³ in a wind from 254°"
+        + ", over the limit of 0.0002 (Incinerator 100%)",
+      "  Cadmium: under 1% of the limit",
+      "  Cadmium at worst: under 1% of the limit",
+      "2. Farm (x -600 m, y 40 m)",
+      "  Dioxins: zero",
+      "  Dioxins at worst: 8.629e-08 µg/m³ in a wind from 94°"
+        + ", within the limit of 1e-7 (Incinerator 100%)",
+      "  Cr⁶⁺: zero",
+      "  Cr⁶⁺ at worst: 0.0002094 µg/m³ in a wind from 94°"
+        + ", over the limit of 0.0002 (Incinerator 100%)",
+      "  Cadmium: zero",
+      "  Cadmium at worst: under 1% of the limit",
+    ]
+  })
+}
+
+test "only a limit below 0.1 changes what a trace is, in a peak or a warning" with scenarios {
+  with_tool(() => {
+    given = `
+      {
+        "wind": {"speed": 2, "from": 270, "stability": "F"},
+        "pollutants": [
+          {"name": "Lead", "limit": 0.1},
+          {"name": "Nickel", "limit": 0.02},
+          {"name": "Arsenic", "limit": 0.006}
+        ],
+        "stacks": [
+          {"name": "Furnace", "x": 0, "y": 0, "height": 90, "rates": [0.0006, 0.0006, 4e-05]}
+        ],
+        "grid": {"cell_size": 10, "downwind": 800, "crosswind": 200}
+      }
+      `
+    expect printed_for(given) == [
+      "Lead: under 0.001 µg/m³ in every cell",
+      "Nickel: under 1% of the limit in every cell"
+        + "; but the grid misses 0.0006932 µg/m³ (x 13000 m, y 0 m), within the limit of 0.02",
+      "Arsenic: under 1% of the limit in every cell",
+    ]
+  })
+}
+
 test "a place with a blank name is refused, and so is a 51st" with scenarios {
   with_tool(() => {
     blank = `{"name": "School", "x": 800, "y": 0}, {"name": "  ", "x": 900, "y": 0}`
