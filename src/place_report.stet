@@ -28,6 +28,11 @@ fn describe(key: Key, stacks: [Stack], found: Exposure, wind: Str = "") -> Text 
   claim (result == "under 0.001 µg/m³")
     == (0 < found.amount < 0.001 and not (key.limit is some(limit) and found.amount > limit))
 
+  // Anything from 1% of the limit up is shown as a number.
+  claim if key.limit is some(limit) and found.amount > 0 and found.amount >= limit / 100 {
+    result.starts_with(report.rounded(key, found.amount))
+  }
+
   claim if key.limit is some(limit) and found.amount > limit { result.contains("over the limit") }
 
   if found.amount == 0 { return "zero" }

@@ -186,6 +186,12 @@ pub fn summary(key: Key, map: AirMap, pollutant: Pollutant, location: Str = "") 
 
   // No amount that matters is played down.
   claim if any cell in map.cells { cell.amount(pollutant) >= 0.001 } { result.starts_with("peak ") }
+  claim if key.limit is some(limit) and any cell in map.cells {
+    cell.amount(pollutant) > 0 and cell.amount(pollutant) >= limit / 100
+  } {
+    result.starts_with("peak ")
+  }
+
   claim if has_cell_over_limit(key, map, pollutant) { result.contains("over the limit") }
 
   peak = map.peak(pollutant) else return "zero in every cell"
