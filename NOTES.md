@@ -1,7 +1,7 @@
 # Notes
 
 ## Open questions about the spec
-- Should a trace that's over its limit be hidden too? A limit can be below 0.001 µg/m³, as a dioxin's is. The ticket on traces gives a trace no verdict or warning, but rule 9 says that air over the limit is always reported. The rule wins: such an amount is shown in full, like a larger one, as a peak, in a warning and at a place.
+None.
 
 ## Rules that must always hold
 1. The map for all stacks is the sum of the maps for each stack alone, pollutant by pollutant.
@@ -12,7 +12,7 @@
 6. No cell is higher than the peak cell that's printed for its pollutant.
 7. Every concentration is a finite number, and none is negative.
 8. The saved picture and the printed peaks are of the same map, which is the given scenario's.
-9. If any cell or any spot is over a pollutant's limit, even if it holds only a trace, its printed line and its heading in the picture both say "over the limit". In the given wind, each place is a spot.
+9. If any cell or any spot is over a pollutant's limit, however small the amount, its printed line and its heading in the picture both say "over the limit". In the given wind, each place is a spot.
 10. A place's amount, and a warning's, is what a cell centered there would read. No spot is higher than the one that "the grid misses".
 11. Turning the wind and the grid by the same angle changes no printed line, except that each worst wind turns by that angle.
 12. None of the 360 winds gives a place more than its "at worst", and running again with that `wind.from` gives it exactly that amount and those shares.
@@ -23,6 +23,7 @@
 17. Showing an amount as a trace changes no cell, band or contour.
 18. A file that's neither empty nor begins with "P6" is never changed.
 19. If any spot off the map is over a limit, that pollutant's line and heading both name the highest such spot.
+20. An amount of 1% of its limit or more is never shown as a trace.
 
 ## Other rules
 - The stacks and the places turn with the grid. All are placed on a site plan, and it's the plan that turns.
@@ -30,8 +31,8 @@
 - The peak is the peak cell. Spots along each plume, which README.md lists, can only add a warning: they change no cell, band, contour or cross.
 - A spot that's just on the outer side of a cell's square is on the map.
 - Of equal spots, on the map or off it, the highest is that of the stack listed first, and then the nearest. The places come after the stacks' spots, in the order listed. A stack has spots for every pollutant, even one that it doesn't emit.
-- A trace is an exact amount above zero and under 0.001 µg/m³. Unless it's over its limit, it's shown as just "under 0.001": at a place with no wind, verdict or shares, and as a peak with no position, verdict, remark about the edge or cross.
-- A highest spot that's a trace causes no warning, unless it's over the limit. A larger one can cause one even after a peak that's a trace.
+- A trace is an exact amount above zero and under 0.001 µg/m³, or under a hundredth of the limit if that's below 0.1. It's shown as just "under 0.001" or "under 1% of the limit": at a place with no wind, verdict or shares, and as a peak with no position, verdict, remark about the edge or cross.
+- A highest spot that's a trace causes no warning. A larger one can cause one even after a peak that's a trace.
 - A warning compares exact amounts. Its amount and its place are shown as a peak's are, and it doesn't change the exit code. Only the given wind can cause one.
 - Of winds that give a place exactly the same amount, the worst is the least turn clockwise from the given one. Its bearing is shown below 360, with no trailing zeros.
 - Shares are whole percents. Each is rounded down, and the points left over go to the largest remainders, one each. The largest percent is listed first, and 0% is left out. Every tie goes to the stack listed first.

@@ -62,7 +62,7 @@ Each map marks the places on it with their numbers, in boxes. A box that has had
 ## When the grid misses the worst air
 A peak is the highest of the cells' centers, so a coarse grid can miss a narrow plume, and a short one a distant peak. So `plume` also works out the air, from all the stacks together, at 311 *spots* straight downwind of each stack, on the grid or off it. They're a meter apart from 10 m, 10 m apart from 100 m, 100 m apart from 1 km, and a kilometer apart from 10 km to 50 km. In the given wind, each listed place is a spot too. Other winds never cause a warning.
 
-If a pollutant's highest spot is more than 1.1 times its peak, or is over its limit when the peak isn't, its line gets a warning, unless that spot is only a trace that isn't over the limit. The picture has the same warning, on a red banner above that map.
+If a pollutant's highest spot is more than 1.1 times its peak, or is over its limit when the peak isn't, its line gets a warning, unless that spot is only a trace. The picture has the same warning, on a red banner above that map.
 
     SO₂: peak 166.9 µg/m³ in column 199, row 60 (x 495 m, y 400 m), within the limit of 196; but the grid misses 467.3 µg/m³ (x 16000 m, y 0 m), over the limit of 196
 
@@ -81,7 +81,9 @@ At a place, a trace is just "under 0.001", in print and in the table, with no wi
 
     SO₂: under 0.001 µg/m³ in every cell; but the grid misses 231.1 µg/m³ (x 13000 m, y 0 m), over the limit of 196
 
-**A trace that's over its limit is shown in full,** just as a larger amount is, whether it's a peak, a spot or at a place. That can only happen with a limit below 0.001. So an amount that's called "under 0.001" is never over its limit.
+**Where a limit is below 0.1, a trace is above zero and under a hundredth of that limit,** and reads "under 1% of the limit". Anything larger is shown in full, whether it's a peak, a spot or at a place. So a trace is always under 1% of its limit.
+
+    Cadmium: under 1% of the limit in every cell
 
 ## What's proved and what's tested
 The rules below are proved for every scenario, unless the run stops at one of the run-time checks at the end. They're about the amounts that the program works out, and don't show that those amounts are right. The computer keeps about 16 digits, so two amounts that are equal on paper can differ in the last one, and then they don't count as a tie. An amount that's too small for it to hold counts as zero.
@@ -98,15 +100,16 @@ The map:
 
 Peaks and warnings:
 - The peak is the highest cell, and the first in reading order if several are equal. Its exact amount is what's compared with the limit.
-- A pollutant is called "zero in every cell" just when it is, and "under 0.001 µg/m³ in every cell" just when its highest cell is a trace that isn't over the limit. In those two cases no cell is chosen for a cross. Otherwise the peak's is.
+- A pollutant is called "zero in every cell" just when it is. It's called "under 0.001 µg/m³ in every cell", or with a limit below 0.1 "under 1% of the limit in every cell", just when its highest cell is a trace. In those cases no cell is chosen for a cross. Otherwise the peak's is.
+- An amount that's 1% of its limit or more is never called a trace, as a peak or at a place.
 - If any cell or spot is over a pollutant's limit, its line says "over the limit". In the given wind, each place is a spot.
 - A spot reads what a cell centered on it would.
-- "The grid misses" is called for just when the highest spot is over the limit and the peak isn't, or when it's more than 1.1 times the peak and is either at least 0.001 or over the limit. It's about the first of the highest spots. That the line then has the warning is only tested.
+- "The grid misses" is called for just when the highest spot is over the limit and the peak isn't, or when it's more than 1.1 times the peak and is more than a trace. It's about the first of the highest spots. That the line then has the warning is only tested.
 - If any spot that's found to be off the map is over the limit, the line gives the amount and position of the first of the highest such spots, and so does the last warning that's worded for the heading. "Off the map it reaches" is called for just then, unless "the grid misses" is about that spot. Finding which spots are off the map is only tested.
 
 Places:
 - No wind that's a whole number of degrees from the given one brings a place more than its "at worst". Of equal winds, the least turn clockwise is chosen. Running again in that wind gives exactly that amount and those shares.
-- If the amount that's found for a place is over the limit, its line says so. That amount is called "zero" just when it is, and "under 0.001 µg/m³" just when it's a trace that isn't over the limit. That it's the same amount as at the place's spot is only tested.
+- If the amount that's found for a place is over the limit, its line says so. That amount is called "zero" just when it is, and "under 0.001 µg/m³" or "under 1% of the limit", whichever suits its limit, just when it's a trace. That it's the same amount as at the place's spot is only tested.
 - The shares of an amount above zero add up to 100. Each is rounded by less than a point, and the spare points go to the largest remainders. The largest is listed first, none is 0%, and ties go to the stack listed first. Working out each stack's share before it's rounded is only tested.
 
 The output:

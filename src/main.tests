@@ -758,7 +758,7 @@ test "a spot that's a trace causes no warning" with scenarios {
 }
 
 // 8 g/s from such a stack gives 129.5 µg/m³ at 610 m, as above, and this is a millionth of that.
-test "a trace that's over its limit is shown in full" with scenarios {
+test "an amount that's over its limit is shown in full, however small" with scenarios {
   with_tool(() => {
     given = `
       {
@@ -778,7 +778,7 @@ test "a trace that's over its limit is shown in full" with scenarios {
       `
     expect printed_for(given) == [
       "a: peak 0.0001295 µg/m³ in column 111, row 20 (x 610 m, y 0 m), over the limit of 0.0001",
-      "b: under 0.001 µg/m³ in every cell"
+      "b: peak 1.295e-05 µg/m³ in column 111, row 20 (x 610 m, y 0 m), within the limit of 0.0001"
         + "; but the grid misses 0.0001295 µg/m³ (x 610 m, y 9000 m), over the limit of 0.0001",
       "c: zero in every cell"
         + "; but the grid misses 0.0001295 µg/m³ (x 610 m, y 9000 m), over the limit of 0.0001",
@@ -786,9 +786,10 @@ test "a trace that's over its limit is shown in full" with scenarios {
       "  a: zero",
       "  a at worst: 0.0001295 µg/m³ in a wind from 0°, over the limit of 0.0001 (Near 100%)",
       "  b: zero",
-      "  b at worst: under 0.001 µg/m³",
+      "  b at worst: 1.904e-05 µg/m³ in a wind from 0°, within the limit of 0.0001"
+        + " (Near 68%, Far 32%)",
       "  c: zero",
-      "  c at worst: under 0.001 µg/m³",
+      "  c at worst: 6.087e-06 µg/m³ in a wind from 0°, within the limit of 0.0001 (Far 100%)",
     ]
   })
 }

@@ -25,8 +25,10 @@ fn describe(key: Key, stacks: [Stack], found: Exposure, wind: Str = "") -> Text 
   }
 
   claim (result == "zero") == (found.amount == 0)
-  claim (result == "under 0.001 µg/m³")
-    == (0 < found.amount < 0.001 and not (key.limit is some(limit) and found.amount > limit))
+
+  spec is_trace = found.amount > 0 and not traces.matters(key, found.amount)
+  claim (result == "under 0.001 µg/m³") == (is_trace and not traces.has_low_limit(key))
+  claim (result == "under 1% of the limit") == (is_trace and traces.has_low_limit(key))
 
   // Anything from 1% of the limit up is shown as a number.
   claim if key.limit is some(limit) and found.amount > 0 and found.amount >= limit / 100 {
@@ -36,7 +38,7 @@ fn describe(key: Key, stacks: [Stack], found: Exposure, wind: Str = "") -> Text 
   claim if key.limit is some(limit) and found.amount > limit { result.contains("over the limit") }
 
   if found.amount == 0 { return "zero" }
-  if traces.is_negligible(key, found.amount) { return "{traces.words} µg/m³" }
+  if traces.is_negligible(key, found.amount) { return traces.words(key, " µg/m³") }
 
   listed = found.shares.map(share => share_text(stacks, share)).join(", ")
   verdict = report.against_limit(key, found.amount)

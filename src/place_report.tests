@@ -22,10 +22,12 @@ test "an amount is rounded and judged as a peak is, and only zero is called zero
   }) == shown
 }
 
-test "a trace has no wind, verdict or shares, unless it's over its limit" {
+test "a trace has no wind, verdict or shares, but 1% of a low limit does" {
   key = Key { name: "a", limit: 0.0002 }
   (amount, shown) = each(
-    (0.0002, "under 0.001 µg/m³"),
+    (0.0000019, "under 1% of the limit"),
+    (0.0000021, "2.1e-06 µg/m³ in a wind from 9°, within the limit of 0.0002 (stack 1 100%)"),
+    (0.0002, "0.0002 µg/m³ in a wind from 9°, within the limit of 0.0002 (stack 1 100%)"),
     (0.0003, "0.0003 µg/m³ in a wind from 9°, over the limit of 0.0002 (stack 1 100%)"),
   )
   found = Exposure { wind_from: 9, amount, shares: shares.split(amount, [amount]) }

@@ -39,7 +39,7 @@ fn plain(text: Str) -> Entry { Entry { label: theme.body.label(text) } }
 
 fn amount_entry(key: Key, amount: F64) -> Entry {
   if amount == 0 { return plain("zero") }
-  if traces.is_negligible(key, amount) { return plain(traces.words) }
+  if traces.is_negligible(key, amount) { return plain(traces.words(key)) }
 
   shown = report.rounded(key, amount)
   if key.limit is some(limit) and amount > limit {

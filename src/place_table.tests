@@ -97,7 +97,7 @@ test "each place has a row with its number, its name, its amounts and its worst 
 }
 
 // The stacks emit a millionth as much as above.
-test "a trace has no wind, unless it's over its limit" {
+test "a trace has no wind, and with a low limit it's under 1% of that" {
   site = Scenario {
     ..riverside,
     pollutants: [
@@ -114,8 +114,8 @@ test "a trace has no wind, unless it's over its limit" {
   places = PlaceTable(site, [1, 2, 3])
   picture = drawn(places)
   for row, expected in [
-    "School||under 0.001|0.0003125 (over)|208°|under 0.001|under 0.001||zero|zero|",
-    "Mill Lane||under 0.001|under 0.001||under 0.001|under 0.001||zero|zero|",
+    "School||under 1% of the limit|0.0003125 (over)|208°|under 0.001|under 0.001||zero|zero|",
+    "Mill Lane||0.0001132|0.0001159|249°|under 0.001|under 0.001||zero|zero|",
     "Care home||zero|0.0002694 (over)|73°|zero|under 0.001||zero|zero|",
   ] {
     expect_row(places, picture, row, words(expected))

@@ -342,9 +342,11 @@ test "each map has its own pollutant's cells, lines and peak, with the axes and 
 }
 
 // The stack is in row 5, and the peak's cell is behind it in column 5, with 0.0003194 µg/m³.
-test "a peak that's a trace has no number and no cross, unless it's over its limit" {
+test "a peak that's a trace has no number and no cross, but 1% of a low limit has both" {
   (limit, summary, is_marked) = each(
     (Level(196), "under 0.001 µg/m³ in every cell", false),
+    (Level(0.032), "under 1% of the limit in every cell", false),
+    (Level(0.031), "peak 0.0003194 µg/m³, within the limit of 0.031", true),
     (Level(0.0003), "peak 0.0003194 µg/m³, over the limit of 0.0003", true),
   )
   key = Key { name: "Pb", thresholds: [0.00001, 0.0001], limit }
@@ -370,9 +372,14 @@ test "a peak that's a trace has no number and no cross, unless it's over its lim
 }
 
 // The stack is beyond the map, and its highest spot has 0.0005872 µg/m³.
-test "a spot that's a trace has no banner, unless it's over its limit" {
+test "a spot that's a trace has no banner, but 1% of a low limit has one" {
   (limit, warnings): (Level, List<Text>) = each(
     (Level(0.15), []),
+    (Level(0.06), []),
+    (
+      Level(0.05),
+      ["but the grid misses 0.0005872 µg/m³ (x 9059 m, y 2000 m), within the limit of 0.05"],
+    ),
     (
       Level(0.0005),
       ["but the grid misses 0.0005872 µg/m³ (x 9059 m, y 2000 m), over the limit of 0.0005"],
@@ -609,7 +616,7 @@ test "the table is under the maps, and knows which places they show" {
 }
 
 // Each threshold is as close to an amount as can be, so that it takes the most digits to show.
-// The amounts are traces, so they need a lower limit to be shown as numbers.
+// The amounts are tiny, so they need a low limit to be shown as numbers.
 test "the picture grows to hold 50 long names and the longest numbers, under the narrowest map" {
   set_time_limit(120s)
   place = Place { name: "Riverside ".repeat(30), x: 500, y: 0 }

@@ -33,8 +33,12 @@ spec fn has_spot_off_map_over_limit(key: Key, map: AirMap, pollutant: Pollutant)
     and any spot in map.spots { spot.is_off_map and spot.air.amount(pollutant) > limit }
 }
 
-spec fn has_only_traces(map: AirMap, pollutant: Pollutant) -> Bool {
-  (every cell in map.cells { cell.amount(pollutant) < 0.001 })
+spec fn has_cell_that_matters(key: Key, map: AirMap, pollutant: Pollutant) -> Bool {
+  any cell in map.cells { traces.matters(key, cell.amount(pollutant)) }
+}
+
+spec fn has_only_traces(key: Key, map: AirMap, pollutant: Pollutant) -> Bool {
+  not has_cell_that_matters(key, map, pollutant)
     and any cell in map.cells { cell.amount(pollutant) > 0 }
 }
 
@@ -78,8 +82,7 @@ fn missed_spot(key: Key, map: AirMap, pollutant: Pollutant) -> Spot? {
   claim if result is some(missed) { identical(map.highest_spot(pollutant), some(missed)) }
   claim (result is not none)
     == ((any spot in map.spots {
-      (spot.air.amount(pollutant) >= 0.001
-          or (key.limit is some(limit) and spot.air.amount(pollutant) > limit))
+      traces.matters(key, spot.air.amount(pollutant))
         and every cell in map.cells { spot.air.amount(pollutant) > 1.1 * cell.amount(pollutant) }
     })
       or (has_spot_over_limit(key, map, pollutant)
@@ -161,9 +164,7 @@ pub fn warnings(key: Key, map: AirMap, pollutant: Pollutant) -> List<Text> {
 // Returns the index of the peak's cell, if there's enough there to be worth pointing out.
 pub fn notable_peak(key: Key, map: AirMap, pollutant: Pollutant) -> Int? {
   claim if result is not none { result == map.peak(pollutant) }
-  claim (result is not none)
-    == (has_cell_over_limit(key, map, pollutant)
-      or any cell in map.cells { cell.amount(pollutant) >= 0.001 })
+  claim (result is not none) == has_cell_that_matters(key, map, pollutant)
 
   peak = try map.peak(pollutant)
   if traces.is_negligible(key, map.cells[peak].amount(pollutant)) { none } else { peak }
@@ -182,7 +183,9 @@ pub fn summary(key: Key, map: AirMap, pollutant: Pollutant, location: Str = "") 
   claim (result == "zero in every cell") == every cell in map.cells { cell.amount(pollutant) == 0 }
 
   claim (result == "under 0.001 µg/m³ in every cell")
-    == (has_only_traces(map, pollutant) and not has_cell_over_limit(key, map, pollutant))
+    == (has_only_traces(key, map, pollutant) and not traces.has_low_limit(key))
+  claim (result == "under 1% of the limit in every cell")
+    == (has_only_traces(key, map, pollutant) and traces.has_low_limit(key))
 
   // No amount that matters is played down.
   claim if any cell in map.cells { cell.amount(pollutant) >= 0.001 } { result.starts_with("peak ") }
@@ -196,7 +199,7 @@ pub fn summary(key: Key, map: AirMap, pollutant: Pollutant, location: Str = "") 
 
   peak = map.peak(pollutant) else return "zero in every cell"
   amount = map.cells[peak].amount(pollutant)
-  if traces.is_negligible(key, amount) { return "{traces.words} µg/m³ in every cell" }
+  if traces.is_negligible(key, amount) { return "{traces.words(key, " µg/m³")} in every cell" }
 
   var line = "peak {rounded(key, amount)} µg/m³{location}{against_limit(key, amount)}"
   if map.grid.is_on_edge(map.grid.cell(peak))

@@ -30,10 +30,11 @@ test "a spot is worth a warning if it's over 1.1 times the peak, or only it is o
   expect [196.0, 196.000001].map(peak => is_worth_a_warning(limited, 200, peak)) == [true, false]
 }
 
-test "a spot that's a trace is only worth a warning if it's over the limit" {
+test "a spot that's under 0.001 is only worth a warning if it's 1% of the limit or more" {
   (spot, peak) = (each(0.0003, 0.00099998), each(0.0, 0.0001))
   expect not is_worth_a_warning(Key { name: "a" }, each(5e-324, spot), peak)
-  expect not is_worth_a_warning(Key { name: "a", limit: Level(spot) }, spot, peak)
+  expect not is_worth_a_warning(Key { name: "a", limit: Level(spot * 101) }, spot, peak)
+  expect is_worth_a_warning(Key { name: "a", limit: Level(spot * each(1.0, 99.0)) }, spot, peak)
   expect is_worth_a_warning(Key { name: "a", limit: each(Level(0.0002), Level(1e-9)) }, spot, peak)
 }
 
@@ -90,8 +91,14 @@ fn model_line(name: Str, amounts: [F64], spots: ModelSpots, limit: Level) -> Tex
   (spot, far) = (spots.highest, spots.off_map)
   highest = amounts.max() else panic("there are cells")
   is_over = amounts.any(amount => amount > limit)
-  matters = spot.amount >= 0.001 or spot.amount > limit
-  is_missed = matters and (spot.amount > highest * 1.1 or (spot.amount > limit and not is_over))
+  (least, trace) = if limit < 0.1 {
+    (limit / 100, "1% of the limit")
+  } else {
+    (0.001, "0.001 µg/m³")
+  }
+
+  is_missed =
+    spot.amount >= least and (spot.amount > highest * 1.1 or (spot.amount > limit and not is_over))
   missed = "; but the grid misses {rounded(Key { name, limit }, spot.amount)} µg/m³"
     + " (x {spot.x} m, y {spot.y} m), {if spot.amount > limit { "over" } else { "within" }}"
     + " the limit of {limit}"
@@ -102,7 +109,7 @@ fn model_line(name: Str, amounts: [F64], spots: ModelSpots, limit: Level) -> Tex
   }
 
   if highest == 0 { return "{name}: zero in every cell{warned}" }
-  if highest < 0.001 and not is_over { return "{name}: under 0.001 µg/m³ in every cell{warned}" }
+  if highest < least { return "{name}: under {trace} in every cell{warned}" }
 
   first = amounts.find(highest) else panic("it's one of them")
   (column, row) = (first % 6, first / 6)
@@ -119,7 +126,7 @@ test "each line gives its own pollutant's first highest cell and spot, against i
   placed: GridStacks,
 ) {
   set_time_limit(120s)
-  (scale, low_limit) = each((1.0, Level(10)), (1e-8, Level(0.0002)))
+  (scale, low_limit) = each((1.0, Level(10)), (1e-8, Level(0.0002)), (1e-8, Level(0.05)))
   site = Scenario {
     wind: Wind { speed: 3, from: 270, stability: :c },
     stacks: placed.map(stack => scaled(stack.stack(), scale)),
@@ -260,7 +267,7 @@ test "a reader who compares the peak that's shown with the limit or the legend i
   )
 
   line = summary(key, map, :first)
-  if peak < 0.001 and peak <= (key.limit else 1) {
+  if peak < 0.001 and (key.limit else 1) >= 0.1 {
     expect line == "under 0.001 µg/m³ in every cell"
     return
   }

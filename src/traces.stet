@@ -1,13 +1,31 @@
 // Amounts that are too small to matter, and so are shown without a number.
+import ./bands { Level }
 import ./scenario { Key }
 
-pub const words = "under 0.001"
+pub spec fn has_low_limit(key: Key) -> Bool { key.limit is some(limit) and limit < 0.1 }
 
-// Goes by the exact amount. A limit can be lower still, and a trace that's over it does matter, so
-// that one is shown as any larger amount is.
+// It's more than a trace.
+pub spec fn matters(key: Key, amount: F64) -> Bool {
+  amount >= 0.001
+    or (key.limit is some(limit) and limit < 0.1 and amount > 0 and amount >= limit / 100)
+}
+
+// Returns the limit, if it's so low that 0.001 µg/m³ would be more than 1% of it.
+fn low_limit(key: Key) -> Level? {
+  limit = try key.limit
+  if limit < 0.1 { limit } else { none }
+}
+
+// Goes by the exact amount.
 pub fn is_negligible(key: Key, amount: F64) -> Bool {
   // Nothing that's 1% of its limit or more is played down, however small it is.
   claim if key.limit is some(limit) and amount >= limit / 100 { not result }
+  claim if key.limit is some(limit) and amount > limit { not result }
 
-  0 < amount < 0.001 and not (key.limit is some(limit) and amount > limit)
+  0 < amount < (low_limit(key).map(limit => limit / 100) else 0.001)
+}
+
+// What's shown in place of a trace. `unit` follows an amount, but not a percent.
+pub fn words(key: Key, unit: Str = "") -> Text {
+  if low_limit(key) is none { "under 0.001{unit}" } else { "under 1% of the limit" }
 }
