@@ -863,6 +863,58 @@ test "only a limit below 0.1 changes what a trace is, in a peak or a warning" wi
   })
 }
 
+test "long names are printed whole" with scenarios {
+  with_tool(() => {
+    given = `
+      {
+        "title": "Within the limit ≠ safe",
+        "wind": {"speed": 5, "from": 270, "stability": "D"},
+        "pollutants": [
+          {"name": "Sulphur dioxide, SO₂ (1-hour mean)", "limit": 350},
+          {"name": "Particulate matter, PM₁₀ (24-hour mean)", "limit": 50},
+          {"name": "Fine particulate matter (PM₂.₅)", "limit": 35}
+        ],
+        "stacks": [{"name": "Boilers", "x": 0, "y": 0, "height": 50, "rates": [20, 6, 3]}],
+        "grid": {"cell_size": 10, "downwind": 2000, "crosswind": 400},
+        "places": [
+          {"name": "St Mary's Primary School, Lower Site (north)", "x": 900, "y": 60},
+          {"name": "St Mary's Primary School, Lower Site (south)", "x": 900, "y": -200}
+        ]
+      }
+      `
+    expect printed_for(given) == [
+      "Sulphur dioxide, SO₂ (1-hour mean): peak 193.7 µg/m³ in column 131, row 40 (x 810 m, y 0 m)"
+        + ", within the limit of 350",
+      "Particulate matter, PM₁₀ (24-hour mean): peak 58.12 µg/m³ in column 131, row 40 (x 810 m, y 0 m)"
+        + ", over the limit of 50",
+      "Fine particulate matter (PM₂.₅): peak 29.06 µg/m³ in column 131, row 40 (x 810 m, y 0 m)"
+        + ", within the limit of 35",
+      "1. St Mary's Primary School, Lower Site (north) (x 900 m, y 60 m)",
+      "  Sulphur dioxide, SO₂ (1-hour mean): 131.1 µg/m³, within the limit of 350 (Boilers 100%)",
+      "  Sulphur dioxide, SO₂ (1-hour mean) at worst: 191.1 µg/m³ in a wind from 266°"
+        + ", within the limit of 350 (Boilers 100%)",
+      "  Particulate matter, PM₁₀ (24-hour mean): 39.33 µg/m³"
+        + ", within the limit of 50 (Boilers 100%)",
+      "  Particulate matter, PM₁₀ (24-hour mean) at worst: 57.34 µg/m³ in a wind from 266°"
+        + ", over the limit of 50 (Boilers 100%)",
+      "  Fine particulate matter (PM₂.₅): 19.66 µg/m³, within the limit of 35 (Boilers 100%)",
+      "  Fine particulate matter (PM₂.₅) at worst: 28.67 µg/m³ in a wind from 266°"
+        + ", within the limit of 35 (Boilers 100%)",
+      "2. St Mary's Primary School, Lower Site (south) (x 900 m, y -200 m)",
+      "  Sulphur dioxide, SO₂ (1-hour mean): 2.855 µg/m³, within the limit of 350 (Boilers 100%)",
+      "  Sulphur dioxide, SO₂ (1-hour mean) at worst: 189.1 µg/m³ in a wind from 283°"
+        + ", within the limit of 350 (Boilers 100%)",
+      "  Particulate matter, PM₁₀ (24-hour mean): 0.8565 µg/m³"
+        + ", within the limit of 50 (Boilers 100%)",
+      "  Particulate matter, PM₁₀ (24-hour mean) at worst: 56.73 µg/m³ in a wind from 283°"
+        + ", over the limit of 50 (Boilers 100%)",
+      "  Fine particulate matter (PM₂.₅): 0.4283 µg/m³, within the limit of 35 (Boilers 100%)",
+      "  Fine particulate matter (PM₂.₅) at worst: 28.37 µg/m³ in a wind from 283°"
+        + ", within the limit of 35 (Boilers 100%)",
+    ]
+  })
+}
+
 test "a place with a blank name is refused, and so is a 51st" with scenarios {
   with_tool(() => {
     blank = `{"name": "School", "x": 800, "y": 0}, {"name": "  ", "x": 900, "y": 0}`

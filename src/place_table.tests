@@ -139,6 +139,20 @@ test "each pollutant's columns are headed by its name and its limit" {
   }
 }
 
+test "two places whose names differ only at the end can be told apart" {
+  names = ["north", "south"].map(side => "St Mary's Primary School, Lower Site ({side})")
+  site = Scenario {
+    ..riverside,
+    stacks: [],
+    places: names.map(name => Place { name, x: 900, y: 60 }),
+  }
+
+  places = PlaceTable(site, [1, 2])
+  for row, name in names {
+    expect_row(places, drawn(places), row, words("{name}|" + "|zero|zero|".repeat(3)))
+  }
+}
+
 test "an amount that only reaches its limit doesn't stand out" {
   key = Key { name: "a", limit: 196 }
   expect [196.0, 196.000001].map(amount => amount_entry(key, amount).is_over) == [false, true]

@@ -250,6 +250,15 @@ test "each map's heading has its own pollutant's name, peak, limit and warning" 
   ])
 }
 
+test "an ordinary name is whole in its heading" {
+  name = "Fine particulate matter (PM₂.₅)"
+  var scenario = copy works
+  scenario.pollutants[0].name = name
+  map = map_of(scenario)
+  (picture, layout) = (draw(scenario, map), lay_out(scenario, map))
+  expect_heading(picture, layout, 0, name, "peak 3194 µg/m³, within the limit of 9000", [])
+}
+
 // Each map is at most 4 cells long, so it's narrower than its heading.
 test "a heading says all that its printed line does, but for where the peak is" (
   nearby: List<NearbyStack>,
