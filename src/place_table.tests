@@ -1,5 +1,6 @@
 import ./air_map { Place, Stack, Wind }
 import ./bands { Level }
+import ./names { DrawnName }
 import ./pixels { expect_only }
 import ./place_report
 import ./textbook { NearbyPlace, NearbyStack }
@@ -122,21 +123,49 @@ test "a trace has no wind, and with a low limit it's under 1% of that" {
   }
 }
 
-test "each pollutant's columns are headed by its name and its limit" {
-  places = PlaceTable(riverside, [])
-  picture = drawn(places)
+// Expects each pollutant's columns to be headed by just these words, whole and at full size.
+fn expect_headings(places: PlaceTable, picture: Image, headings: [(Str, Str)]) {
   var left = number_width + places.groups[0].width()
-  for index, (name, limit) in [("SO₂", "limit of 196"), ("NO₂", "limit of 188"), ("Pb", "")] {
+  for index, (name, limit) in headings {
     right = left + places.groups[index + 1].width()
     area = Area { left: left + 1, top: headings_top, right, bottom: rows_top - row_height }
     expect_only(picture, area, (edit alone) => {
       label = theme.heading.label(name)
+      expect F32(left + 24) + label.width() + theme.body.label(limit).width() < F32(right)
       label.draw(edit alone, vec2(F32(left + 8), 72.5))
       theme.body.label(limit).draw(edit alone, vec2(F32(left + 24) + label.width().ceil(), 74.5))
     })
 
     left = right
   }
+}
+
+test "each pollutant's columns are headed by its name and its limit" {
+  places = PlaceTable(riverside, [])
+  expect_headings(places, drawn(places), [
+    ("SO₂", "limit of 196"),
+    ("NO₂", "limit of 188"),
+    ("Pb", ""),
+  ])
+}
+
+test "names of up to 60 characters are whole, and overlap nothing" (
+  of_place: DrawnName,
+  of_pollutants: [DrawnName; 3],
+) {
+  set_time_limit(120s)
+  (place, names) = (of_place.text(), of_pollutants.map(name => name.text()))
+  var site = Scenario { ..riverside, stacks: [], places: [Place { name: place, x: 0, y: 0 }] }
+  for index, name in names { site.pollutants[index].name = name }
+
+  places = PlaceTable(site, [])
+  picture = drawn(places)
+  expect_row(places, picture, 0, words("{place}|off the map" + "|zero|zero|".repeat(3)))
+  expect_headings(places, picture, [
+    (names[0], "limit of 196"),
+    (names[1], "limit of 188"),
+    (names[2], ""),
+  ])
 }
 
 test "two places whose names differ only at the end can be told apart" {

@@ -3,6 +3,7 @@ import ./air_map { Place, Stack }
 import ./bands { Level }
 import ./grid { Bearing, Cell, CellSize, Grid }
 import ./image { Pixel }
+import ./names { DrawnName }
 import ./pixels { expect_only }
 import ./scenario { Places }
 import ./textbook { NearbyPlace, NearbyStack }
@@ -257,6 +258,46 @@ test "an ordinary name is whole in its heading" {
   map = map_of(scenario)
   (picture, layout) = (draw(scenario, map), lay_out(scenario, map))
   expect_heading(picture, layout, 0, name, "peak 3194 µg/m³, within the limit of 9000", [])
+}
+
+// The shorter grids have the peak on their edge, which makes for the longest words about it. Those
+// may only be lettered smaller beside a name of at most 260 pixels.
+test "a name of up to 60 characters is whole in its heading, and overlaps nothing" (
+  drawn: DrawnName,
+  columns: u8,
+  has_banners: Bool,
+) {
+  set_time_limit(120s)
+  key = Key { name: drawn.text(), limit: if has_banners { 0.5 } else { 1234.5678901234567 } }
+  scenario = Scenario {
+    wind: Wind { speed: 3, from: 270, stability: :d },
+    stacks: [Stack { x: 0, y: 0, height: 10, rates: [1, 0, 0] }],
+    pollutants: [key, Key { name: "b" }, Key { name: "c" }],
+    grid: Grid { cell_size: 10, upwind: 0, downwind: 120 + Int(columns % 8) * 10, crosswind: 10 },
+  }
+
+  map = map_of(scenario)
+  (picture, layout) = (draw(scenario, map), lay_out(scenario, map))
+  (section, name) = (layout.sections[0], theme.heading.label(key.name))
+  expect 84 + name.width() + 2 < F32(picture.width)
+
+  // The words about the peak are beside the name, or else on a line of their own.
+  bottom = section.view.top - 34 * report.warnings(key, map, :first).size
+  summary = report.summary(key, map, :first)
+  indent = if bottom == section.top + 36 { name.width() + 16 } else { 0 }
+  expect indent <= 276 or indent + theme.body.label(summary).width() <= 1000
+
+  area = Area { left: 80, top: section.top, right: picture.width, bottom: bottom - 1 }
+  expect_only(picture, area, (edit alone) => {
+    name.draw(edit alone, vec2(84, F32(section.top + 18)))
+    theme.body.whole_label(summary, room: 1000 - indent)
+      .draw(edit alone, vec2(84 + indent, F32(bottom) - 15.5))
+    section.legend.draw(edit alone, layout.legend_left, section.view.top)
+  })
+
+  // The legend's units are level with the heading's last line.
+  expect 84 + name.width() < F32(layout.legend_left) or section.view.top - section.top >= 56
+  expect indent > 0 or bottom - section.top >= 56
 }
 
 // Each map is at most 4 cells long, so it's narrower than its heading.
