@@ -165,3 +165,7 @@ pub table other_accent(character: Char) -> Str? {
   '\u{300}'..='\u{36f}' => ""
   else                  => none
 }
+
+pub fn is_accent(character: Char) -> Bool {
+  accent_above(character) is not none or other_accent(character) is not none
+}

@@ -105,6 +105,15 @@ pub fn Style.label(self, text: Str, room: F32 = F32.infinity()) -> Label {
   Label { shape: line, style: self }
 }
 
+const longest_whole_name = 60
+
+// A name of up to 60 characters is whole, however wide that makes it, and only a longer one is cut
+// short to `room`. An accent that's typed separately doesn't count.
+pub fn Style.name_label(self, name: Str, room: F32) -> Label {
+  length = name.char_list().count(character => not glyphs.is_accent(character))
+  if length <= longest_whole_name { @label(name) } else { @label(name, room) }
+}
+
 // For text that has to be read to its end. If it's wider than `room` pixels, it's made smaller.
 pub fn Style.whole_label(self, text: Str, room: F32) -> Label {
   label = @label(text)
@@ -119,6 +128,11 @@ pub fn Label.halo(self) -> Label {
 fn Label.scale(self) -> F32 { @style.size / capital_height }
 
 pub fn Label.width(self) -> F32 { @shape.width * @scale() }
+
+// The width, rounded up to whole pixels.
+pub fn Label.pixel_width(self) -> Int {
+  @width().ceil().to_int() else panic("a label has a finite width")
+}
 
 // `start` is the left end of the baseline.
 fn Label.strokes(self, start: Vec2) -> List<Segment> {

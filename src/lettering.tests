@@ -63,6 +63,12 @@ test "text that's too wide is cut short with dots" {
   expect style.label("Boiler", 60).strokes(vec2(0, 0)) == strokes_of("Boiler")
 }
 
+test "a name is only cut short from its 61st character, however its accents are typed" {
+  letter = each("e", "é", "e\u{301}")
+  expect style.name_label(letter.repeat(60), 99).shape == style.label(letter.repeat(60)).shape
+  expect style.name_label(letter.repeat(61), 99).shape == style.label(letter.repeat(61), 99).shape
+}
+
 test "a label never overflows its room" (text: Text, extra: u8) {
   room = 20 + F32(extra)
   expect style.label(text, room).width() <= room + 0.01

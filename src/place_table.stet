@@ -15,6 +15,8 @@ import ./traces
 const row_height = 24
 const padding = 8
 const number_width = 36
+
+// These are for names that are too long to be shown whole.
 const place_name_room: F32 = 240
 const pollutant_name_room: F32 = 260
 
@@ -63,7 +65,7 @@ fn pollutant_group(site: Scenario, pollutant: Pollutant) -> Group {
   given = site.places.map(place => exposure.given(site, place, pollutant))
   worst = site.places.map(place => exposure.worst(site, place, pollutant))
   Group {
-    name: theme.heading.label(key.name, room: pollutant_name_room),
+    name: theme.heading.name_label(key.name, room: pollutant_name_room),
     limit: theme.body.label(key.limit.map(limit => "limit of {limit}") else ""),
     columns: [
       Column("This wind", given.map(found => amount_entry(key, found.amount))),
@@ -75,7 +77,8 @@ fn pollutant_group(site: Scenario, pollutant: Pollutant) -> Group {
 
 // `on_map` has the numbers of the places that the maps show.
 pub fn PlaceTable.new(site: Scenario, on_map: [Int]) -> PlaceTable {
-  names = site.places.map(place => Entry { label: theme.body.label(place.name, place_name_room) })
+  names =
+    site.places.map(place => Entry { label: theme.body.name_label(place.name, place_name_room) })
   remarks = List.filled_by(site.places.size, index => {
     plain(if on_map.has(index + 1) { "" } else { "off the map" })
   })
@@ -89,9 +92,7 @@ pub fn PlaceTable.new(site: Scenario, on_map: [Int]) -> PlaceTable {
   PlaceTable { place_count: site.places.size, groups }
 }
 
-fn padded_width(label: Label) -> Int {
-  (label.width().ceil().to_int() else panic("a label has a finite width")) + 2 * padding
-}
+fn padded_width(label: Label) -> Int { label.pixel_width() + 2 * padding }
 
 // A column is as wide as its longest entry, so that no number is cut or lettered smaller.
 fn Column.width(self) -> Int {

@@ -6,6 +6,7 @@ import ./axes
 import ./compass
 import ./image { Area, Image, pixel }
 import ./legend { Legend }
+import ./lettering { Label }
 import ./marks { PlaceMark, StackMark }
 import ./mix { Pollutant }
 import ./numbers
@@ -19,6 +20,7 @@ import ./view { View }
 const margin = 32
 const header_height = 100
 const heading_height = 36
+const summary_line_height = 24
 const banner_height = 28
 const warning_height = banner_height + 6
 const map_left = 84
@@ -26,10 +28,31 @@ const axis_height = 12
 
 // A narrow map still gets this much room, for the words above it.
 const min_map_room = 1000
+
+// A name that's no wider than this always leaves room for the summary beside it.
 const name_room: F32 = 260
 
-// A heading starts at `top`, and has another line for each warning.
-data Section { pollutant: Pollutant, top: Int, warnings: List<Text>, view: View, legend: Legend }
+// The summary is `indent` to the right of the name's start and `drop` below it. Each warning has
+// another line.
+data Heading { name: Label, summary: Label, indent: F32, drop: Int, warnings: List<Text> }
+
+fn Heading.new(key: Key, map: AirMap, pollutant: Pollutant) -> Heading {
+  name = theme.heading.name_label(key.name, name_room)
+  words = report.summary(key, map, pollutant)
+  beside = name.width() + 16
+  fits_beside =
+    name.width() <= name_room or beside + theme.body.label(words).width() <= F32(min_map_room)
+  (indent, drop): (F32, Int) = if fits_beside { (beside, 0) } else { (0, summary_line_height) }
+  summary = theme.body.whole_label(words, room: F32(min_map_room) - indent)
+  Heading { name, summary, indent, drop, warnings: report.warnings(key, map, pollutant) }
+}
+
+// How far down a warning starts.
+fn Heading.warning_top(self, index: Int) -> Int { heading_height + @drop + index * warning_height }
+fn Heading.height(self) -> Int { @warning_top(@warnings.size) }
+
+// The heading starts at `top`.
+data Section { pollutant: Pollutant, top: Int, heading: Heading, view: View, legend: Legend }
 
 // The map, with any paper that's left blank beside and below it.
 fn Section.room(self) -> Area {
@@ -54,12 +77,15 @@ fn lay_out(scenario: Scenario, map: AirMap) -> Layout {
   for pollutant in Pollutant.all {
     key = scenario.key(pollutant)
     top = layout.height
-    warnings = report.warnings(key, map, pollutant)
-    view = View(scenario.grid, map_left, top + heading_height + warnings.size * warning_height)
+    heading = Heading(key, map, pollutant)
+    view = View(scenario.grid, map_left, top + heading.height())
     legend = Legend(key, has_places: not scenario.places.is_empty())
-    section = Section { pollutant, top, warnings, view, legend }
+    section = Section { pollutant, top, heading, view, legend }
     layout.legend_left = section.room().right + margin
     layout.width = max(layout.width, layout.legend_left + section.legend.width() + margin)
+
+    // A name that's wider than the map has a line to itself, so it can run on above the legend.
+    layout.width = max(layout.width, map_left + heading.name.pixel_width() + margin)
     layout.height = section.room().bottom + margin
     layout.sections.push(section)
   }
@@ -130,17 +156,13 @@ fn draw_warning(edit picture: Image, view: View, top: Int, warning: Str) {
     .draw(edit picture, vec2(F32(banner.left + padding), F32(top + banner_height / 2)))
 }
 
-fn draw_heading(edit picture: Image, section: Section, key: Key, summary: Str) {
+fn draw_heading(edit picture: Image, section: Section) {
+  heading = section.heading
   start = vec2(F32(section.view.left), F32(section.top + heading_height / 2))
-  name = theme.heading.label(key.name, room: name_room)
-  name.draw(edit picture, start)
-
-  indent = name.width() + 16
-  theme.body.whole_label(summary, room: F32(min_map_room) - indent)
-    .draw(edit picture, start + vec2(indent, 2.5))
-  for index, warning in section.warnings {
-    top = section.top + heading_height + index * warning_height
-    draw_warning(edit picture, section.view, top, warning)
+  heading.name.draw(edit picture, start)
+  heading.summary.draw(edit picture, start + vec2(heading.indent, F32(heading.drop) + 2.5))
+  for index, warning in heading.warnings {
+    draw_warning(edit picture, section.view, section.top + heading.warning_top(index), warning)
   }
 }
 
@@ -151,7 +173,7 @@ pub fn draw(scenario: Scenario, map: AirMap) -> Image {
   for section in layout.sections {
     view = section.view
     key = scenario.key(section.pollutant)
-    draw_heading(edit picture, section, key, report.summary(key, map, section.pollutant))
+    draw_heading(edit picture, section)
     axes.draw(edit picture, view)
     peak = report.notable_peak(key, map, section.pollutant)
       .map(index => view.locate(map.grid.center(map.grid.cell(index))))
