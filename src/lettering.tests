@@ -44,6 +44,11 @@ test "the name of a pollutant or a town is spelled as it was given" {
   expect strokes_of("Almería") == strokes_of("Almerı\u{301}a")
 }
 
+test "a struck-through sign isn't drawn as its opposite" {
+  (struck, plain) = each(("≠", "="), ("≮", "<"), ("≯", ">"), ("=\u{338}", "="))
+  expect strokes_of("Within the limit {struck} safe") != strokes_of("Within the limit {plain} safe")
+}
+
 test "every glyph stays within its width and its line" {
   for code in 32..0x2100 {
     label = style.label("{Char.of(u32(code)) else panic("it's below the surrogates")}")
