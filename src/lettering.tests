@@ -49,6 +49,41 @@ test "a struck-through sign isn't drawn as its opposite" {
   expect strokes_of("Within the limit {struck} safe") != strokes_of("Within the limit {plain} safe")
 }
 
+// Unicode's strokes, bars and slashes that are laid over the character before them.
+const overlays =
+  "\u{334}\u{335}\u{336}\u{337}\u{338}\u{20d2}\u{20d3}\u{20e0}\u{20e5}\u{20e6}\u{20eb}"
+
+// It's the box, or else all of the plain character with one more stroke that runs right across it.
+fn expect_struck(struck: Str, plain: Str) {
+  if strokes_of("a{struck}b") == strokes_of("a☃b") { return }
+
+  (with_stroke, without) = (strokes_of(struck), strokes_of(plain))
+  expect with_stroke.size == without.size + 1 and with_stroke[..without.size] == without
+
+  stroke = with_stroke[without.size]
+  expect without.all(part => stroke.from.y > part.from.y > stroke.to.y)
+}
+
+test "any character keeps a stroke that's typed after it, or is the box" {
+  set_time_limit(120s)
+  for plain in characters_from(' ', '~') + "µ°×÷−–₂³ø≤☃".char_list() {
+    for overlay in overlays.chars { expect_struck("{plain}{overlay}", "{plain}") }
+  }
+}
+
+test "any sign that comes with a stroke keeps it, or is the box" {
+  var tried = 0
+  for sign in characters_from(' ', '\u{2fff}') {
+    [plain, overlay] = unicode.nfd("{sign}").char_list() else continue
+    if not overlays.char_list().has(overlay) { continue }
+
+    expect_struck("{sign}", "{plain}")
+    tried += 1
+  }
+
+  expect tried == 45
+}
+
 test "every glyph stays within its width and its line" {
   for code in 32..0x2100 {
     label = style.label("{Char.of(u32(code)) else panic("it's below the surrogates")}")
