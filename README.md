@@ -127,7 +127,7 @@ The proved rules rely on these parts, which aren't proved themselves:
 
 The tests also cover:
 - Each map's pixels, against its cells: the bands' colors, and a line for each threshold and the limit, where the cells cross it and nowhere else. No mark or name covers the limit's line in the finished picture.
-- The legend, compass, axes, marks and lettering, both alone and in the whole picture, where each map has to have its own pollutant's heading, warning, legend and peak. Each letter in the font has a shape of its own, but no test can tell that it looks right.
+- The legend, compass, axes, marks and lettering, both alone and in the whole picture, where each map has to have its own pollutant's heading, warning, legend and peak. Each letter in the font has a shape of its own, and a struck-through sign keeps its stroke or is the box, but no test can tell that they look right.
 - That a pollutant's or a place's name of up to 60 characters is whole in the headings and the table, and overlaps nothing.
 - The places' boxes and names, which cover no other mark even with 50 in one corner of a map, and the table, whose rows have to say what the printed lines do.
 - That an older map is replaced whole or not at all, through a kill, a power loss or a failing disk, and that the map can't go to standard output.

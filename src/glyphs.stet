@@ -5,6 +5,8 @@
 // written `x,y,x radius,y radius,first angle,last angle`, in degrees counterclockwise from the
 // right.
 
+pub const missing = '\u{fffd}'
+
 // A character that the font lacks is an empty box.
 pub table outline(character: Char) -> Str {
   'A'                => "0,0 5.5,14 11,0; 1.8,4.4 9.2,4.4"
@@ -128,6 +130,9 @@ pub table outline(character: Char) -> Str {
   '='                => "0,4 8,4; 0,8.5 8,8.5"
   '<'                => "8,11 0,6.5 8,2"
   '>'                => "0,11 8,6.5 0,2"
+  '≠'                => "0,4 8,4; 0,8.5 8,8.5; 1.8,0.5 6.2,12"
+  '≮'                => "8,11 0,6.5 8,2; 2.5,0 6,13"
+  '≯'                => "0,11 8,6.5 0,2; 2,0 5.5,13"
   '*'                => "3,14 3,8; 0.4,12.5 5.6,9.5; 0.4,9.5 5.6,12.5"
   '#'                => "2,0 4,14; 6,0 8,14; 0,4.5 9.3,4.5; 0.7,9.5 10,9.5"
   '%'                => "2.3,11,2.3,3,0,360; 10,3,2.3,3,0,360; 2.3,0 10,14"
@@ -168,4 +173,10 @@ pub table other_accent(character: Char) -> Str? {
 
 pub fn is_accent(character: Char) -> Bool {
   accent_above(character) is not none or other_accent(character) is not none
+}
+
+// These strike through the character before them, so leaving one off would reverse its meaning.
+pub fn is_stroke(character: Char) -> Bool {
+  character is '\u{334}'..='\u{338}' | '\u{20d2}' | '\u{20d3}' | '\u{20e0}' | '\u{20e5}'
+    | '\u{20e6}' | '\u{20eb}'
 }

@@ -68,6 +68,22 @@ fn Shape.add_character(edit self, character: Char) -> Shape {
   glyph
 }
 
+// Splits each accent from its letter, but joins each stroke to the character that it strikes. That
+// makes a sign such as ≠, or else one that the font lacks.
+fn spell_out(text: Str) -> List<Char> {
+  var characters = List<Char>(), last_letter: Int? = none
+  for character in unicode.nfd(text).chars {
+    if glyphs.is_stroke(character) and last_letter is some(at) {
+      characters[at] = unicode.compose_chars(characters[at], character) else glyphs.missing
+    } else {
+      if not glyphs.is_accent(character) { last_letter = characters.size }
+      characters.push(character)
+    }
+  }
+
+  characters
+}
+
 // A line of text that's ready to be drawn.
 pub type Label { shape: Shape, style: Style }
 
@@ -77,7 +93,7 @@ pub fn Style.label(self, text: Str, room: F32 = F32.infinity()) -> Label {
   dots = Shape.parse(glyphs.outline('…'))
   var line = Shape {}, letter = Shape {}
   var kept_strokes = 0, kept_width: F32 = 0
-  characters = unicode.nfd(text).char_list()
+  characters = spell_out(text)
   for index, character in characters {
     if glyphs.accent_above(character) is some(accent) {
       line.add(Shape.parse(accent), vec2(line.width - letter.width / 2, letter.height()))
@@ -108,9 +124,10 @@ pub fn Style.label(self, text: Str, room: F32 = F32.infinity()) -> Label {
 const longest_whole_name = 60
 
 // A name of up to 60 characters is whole, however wide that makes it, and only a longer one is cut
-// short to `room`. An accent that's typed separately doesn't count.
+// short to `room`. An accent or a stroke that's typed separately doesn't count.
 pub fn Style.name_label(self, name: Str, room: F32) -> Label {
-  length = name.char_list().count(character => not glyphs.is_accent(character))
+  length = name.char_list()
+    .count(character => not glyphs.is_accent(character) and not glyphs.is_stroke(character))
   if length <= longest_whole_name { @label(name) } else { @label(name, room) }
 }
 

@@ -16,7 +16,7 @@ fn characters_from(first: Char, last: Char) -> List<Char> {
 test "every letter, digit and sign has a shape of its own" {
   characters = characters_from('!', '~')
     + characters_from('À', 'ſ').filter(letter => letter != 'Đ')
-    + "ȘșȚț°µ₀₁₂₃₄₅₆₇₈₉₊₋ₓ⁰¹²³⁴⁵⁶⁷⁸⁹⁺⁻☃".char_list()
+    + "ȘșȚț°µ₀₁₂₃₄₅₆₇₈₉₊₋ₓ⁰¹²³⁴⁵⁶⁷⁸⁹⁺⁻≠≮≯☃".char_list()
   shapes = characters.map(character => strokes_of("{character}"))
   var alike = ""
   for index, shape in shapes {
@@ -84,6 +84,13 @@ test "any sign that comes with a stroke keeps it, or is the box" {
   expect tried == 45
 }
 
+test "a stroke is the same however it's typed, and isn't lost behind an accent or another stroke" {
+  expect strokes_of("=\u{338} <\u{338} >\u{338}") == strokes_of("≠ ≮ ≯")
+  expect strokes_of("=\u{301}\u{338}") == strokes_of("≠\u{301}")
+  expect strokes_of("=\u{34f}\u{338}") == strokes_of("≠")
+  expect strokes_of("≠\u{338}") == strokes_of("☃")
+}
+
 test "every glyph stays within its width and its line" {
   for code in 32..0x2100 {
     label = style.label("{Char.of(u32(code)) else panic("it's below the surrogates")}")
@@ -104,7 +111,7 @@ test "text that's too wide is cut short with dots" {
 }
 
 test "a name is only cut short from its 61st character, however its accents are typed" {
-  letter = each("e", "é", "e\u{301}")
+  letter = each("e", "é", "e\u{301}", "=\u{20d2}")
   expect style.name_label(letter.repeat(60), 99).shape == style.label(letter.repeat(60)).shape
   expect style.name_label(letter.repeat(61), 99).shape == style.label(letter.repeat(61), 99).shape
 }
