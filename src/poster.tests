@@ -211,6 +211,7 @@ test "the header has the scenario's title and weather, and counts the stacks off
 }
 
 // Expects just these words above a map, at their full size. Each warning has a line of its own.
+// The marks of `stacks` that stand on the map's top edge may stick out above it.
 fn expect_heading(
   picture: Image,
   layout: Layout,
@@ -218,6 +219,7 @@ fn expect_heading(
   name: Str,
   summary: Str,
   warnings: [Text],
+  stacks: [StackMark] = [],
 ) {
   view = layout.sections[index].view
   top = view.top - 36 - 34 * warnings.size
@@ -235,6 +237,8 @@ fn expect_heading(
       alone.fill(banner, pixel(theme.banner))
       theme.warning.label(words).draw(edit alone, vec2(94, F32(below + 14)))
     }
+
+    for stack in stacks { marks.draw_stack(edit alone, stack.at) }
   })
 }
 
@@ -300,6 +304,27 @@ test "a name of up to 60 characters is whole in its heading, and overlaps nothin
   expect indent > 0 or bottom - section.top >= 56
 }
 
+test "a stack on the map's top edge is marked whole, though that sticks out above the map" {
+  scenario = Scenario {
+    wind: Wind { speed: 1, from: 0, stability: :b },
+    stacks: [Stack { x: 244.2, y: 0, height: 0, rates: [0, 0, 0] }],
+    grid: Grid { cell_size: 100, upwind: 0, downwind: 0, crosswind: 200 },
+  }
+
+  (picture, layout) = (draw(scenario, map_of(scenario)), lay_out(scenario, map_of(scenario)))
+  view = layout.sections[1].view
+  expect picture.get(view.left + 40, view.top - 2) != [255, 255, 255]
+  expect_heading(
+    picture,
+    layout,
+    1,
+    "NO₂",
+    "zero in every cell",
+    [],
+    stacks_in_view(scenario, view),
+  )
+}
+
 // Each map is at most 4 cells long, so it's narrower than its heading.
 test "a heading says all that its printed line does, but for where the peak is" (
   nearby: List<NearbyStack>,
@@ -328,7 +353,8 @@ test "a heading says all that its printed line does, but for where the peak is" 
     parts = marked.split('|').map(part => "{part}")
     (peak, location) = parts[0].cut_text(" in column ")
     verdict = location?.cut(')').1 else ""
-    expect_heading(picture, layout, index, name, "{peak}{verdict}", parts[1..])
+    stacks = stacks_in_view(scenario, layout.sections[index].view)
+    expect_heading(picture, layout, index, name, "{peak}{verdict}", parts[1..], stacks)
   }
 }
 
