@@ -325,6 +325,30 @@ test "a stack on the map's top edge is marked whole, though that sticks out abov
   )
 }
 
+// The map is one row of pixels, so its marks stick out above it.
+test "no mark on the map's top edge covers any of the name above it" (drawn: DrawnName, x: u8) {
+  set_time_limit(120s)
+  name = each("gypsy (SO₂) gypsy", drawn.text())
+  scenario = Scenario {
+    wind: Wind { speed: 3, from: 270, stability: :b },
+    stacks: [Stack { x: F64(x) * 2, y: 2.4, height: 14, rates: [1, 0, 0] }],
+    pollutants: [Key { name }, Key { name: "b" }, Key { name: "c" }],
+    grid: Grid { upwind: 0, downwind: 3000, crosswind: 0 },
+  }
+
+  picture = draw(scenario, map_of(scenario))
+  var alone = Image.blank(picture.width, header_height + 40), covered = 0
+  theme.heading.label(name).draw(edit alone, vec2(84, 118))
+  for row in header_height..alone.height {
+    for column in 0..alone.width {
+      ink = alone.get(column, row)
+      if ink != [255, 255, 255] and picture.get(column, row) != ink { covered += 1 }
+    }
+  }
+
+  expect covered == 0
+}
+
 // Each map is at most 4 cells long, so it's narrower than its heading.
 test "a heading says all that its printed line does, but for where the peak is" (
   nearby: List<NearbyStack>,
