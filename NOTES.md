@@ -53,7 +53,7 @@ None.
 - Nothing covers a limit's line, which is drawn over the stacks, the places, their names and the peak's cross. Those do cover the bands and the other contours.
 - A place on the map is marked by its number in a box. Where that would cover another mark, lie under the limit's line or stick out over the axes or the heading, the box moves to the nearest room, and a line joins it to a dot on the place. It stays put if there's no room nearby.
 - The table of places is always lettered at full size, and the picture widens if it has to. An amount that's over its limit is white on red, and is followed by "(over)". With no places, there's no table, and the legend doesn't mention them.
-- A pollutant's or a place's name of up to 60 characters is whole and at full size in the headings and the table, and the picture widens if it has to. An accent or a stroke that's typed separately isn't counted. If a long name leaves too little room beside it for the words about the peak, they get a line of their own.
+- A pollutant's or a place's name of up to 60 characters is whole and at full size in the headings and the table, and the picture widens if it has to. An accent or a stroke that's typed separately isn't counted. If a long name leaves too little room beside it for the words about the peak, they get a line of their own. A map moves down a little if a mark on its top edge would touch the name.
 - A longer name, a name on a map or a title is cut short if it's too wide. The lines about the weather, a peak and a warning are never cut, but lettered smaller. A stack's or a place's name is left off the map if it would cover another name or a mark, or wouldn't fit. The stacks' names get their room first.
 - The font has ASCII, the letters of most European languages that use the Latin alphabet (Latin-1, Latin Extended-A and Romanian), and the small digits and signs of formulas such as NOₓ and Cr⁶⁺. It leaves off other accents, such as some of Vietnamese's, and draws a box for anything else.
 - "≠", "≮" and "≯" keep their strokes, also when those are typed separately. Any other character that's struck through is the box, even a letter or a digit.

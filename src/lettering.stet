@@ -172,3 +172,9 @@ pub fn Label.draw(self, edit picture: Image, at: Vec2, anchor: Anchor = :start) 
   start = at + vec2(-@width() * anchor.fraction, @style.size / 2)
   @style.pen.draw(edit picture, @strokes(start))
 }
+
+// Whether any ink would come within `reach` of a point, if the label were drawn starting `at`.
+pub fn Label.is_near(self, at: Vec2, point: Vec2, reach: F32) -> Bool {
+  @strokes(at + vec2(0, @style.size / 2))
+    .any(stroke => stroke.distance(point) < reach + @style.pen.reach())
+}

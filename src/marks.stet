@@ -16,6 +16,10 @@ pub data PlaceMark { number: Int, name: Text, at: Vec2 }
 pub data PlaceBox { place: PlaceMark, center: Vec2 }
 
 const stack_radius: F32 = 6
+
+// How far a stack's symbol or the peak's cross reaches from its center, with its white border.
+pub const symbol_reach: F32 = stack_radius + 1.5
+
 const name_room: F32 = 160
 
 // Half the width and half the height of a place's box, which has room for two digits.

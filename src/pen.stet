@@ -10,6 +10,9 @@ pub data Pen { color: Rgb, width: F32 }
 // A wider white pen, to go under this one so that it shows against any band.
 pub fn Pen.halo(self) -> Pen { Pen { color: white, width: @width + 2 } }
 
+// How far from a line it leaves any ink.
+pub fn Pen.reach(self) -> F32 { @width / 2 + 0.5 }
+
 pub fn Segment.distance(self, point: Vec2) -> F32 {
   along = @to - @from
   length_squared = along.length_squared()
@@ -67,7 +70,7 @@ pub fn Pen.draw(self, edit picture: Image, segments: [Segment]) {
 // Each pixel is blended just once, for its nearest segment, so that joints don't show as dark
 // beads.
 pub fn Pen.draw_within(self, edit picture: Image, segments: [Segment], clip: Area) {
-  reach = @width / 2 + 0.5
+  reach = @reach()
   var coverage = Map<(Int, Int), F32>()
   for segment in segments {
     near = segment.surroundings(reach).intersection(clip)

@@ -1,6 +1,6 @@
 // The whole picture: the three pollutants' maps, one above another, each with its legend, and the
 // table of places.
-import shading { vec2 }
+import shading { Vec2, vec2 }
 import ./air_map { AirMap, Wind }
 import ./axes
 import ./compass
@@ -21,6 +21,7 @@ const margin = 32
 const header_height = 100
 const heading_height = 36
 const summary_line_height = 24
+const symbol_gap = 4
 const banner_height = 28
 const warning_height = banner_height + 6
 const map_left = 84
@@ -51,6 +52,8 @@ fn Heading.new(key: Key, map: AirMap, pollutant: Pollutant) -> Heading {
 fn Heading.warning_top(self, index: Int) -> Int { heading_height + @drop + index * warning_height }
 fn Heading.height(self) -> Int { @warning_top(@warnings.size) }
 
+fn name_start(top: Int) -> Vec2 { vec2(F32(map_left), F32(top + heading_height / 2)) }
+
 // The heading starts at `top`.
 data Section { pollutant: Pollutant, top: Int, heading: Heading, view: View, legend: Legend }
 
@@ -78,7 +81,15 @@ fn lay_out(scenario: Scenario, map: AirMap) -> Layout {
     key = scenario.key(pollutant)
     top = layout.height
     heading = Heading(key, map, pollutant)
-    view = View(scenario.grid, map_left, top + heading.height())
+    var view = View(scenario.grid, map_left, top + heading.height())
+
+    // A symbol on the map's top edge sticks out above it, and mustn't touch the name.
+    var symbols = stacks_in_view(scenario, view).map(stack => stack.at)
+    if peak_in_view(key, map, pollutant, view) is some(peak) { symbols.push(peak) }
+    if symbols.any(at => heading.name.is_near(name_start(top), at, marks.symbol_reach)) {
+      view.top += symbol_gap
+    }
+
     legend = Legend(key, has_places: not scenario.places.is_empty())
     section = Section { pollutant, top, heading, view, legend }
     layout.legend_left = section.room().right + margin
@@ -127,6 +138,10 @@ fn places_in_view(scenario: Scenario, view: View) -> List<PlaceMark> {
   shown
 }
 
+fn peak_in_view(key: Key, map: AirMap, pollutant: Pollutant, view: View) -> Vec2? {
+  view.locate(map.grid.center(map.grid.cell(try report.notable_peak(key, map, pollutant))))
+}
+
 fn subtitle(scenario: Scenario, view: View) -> Text {
   var line = "{weather(scenario.wind)}. Ground-level concentrations, in cells of {scenario.grid.cell_size} m."
   unseen = scenario.stacks.size - stacks_in_view(scenario, view).size
@@ -158,7 +173,7 @@ fn draw_warning(edit picture: Image, view: View, top: Int, warning: Str) {
 
 fn draw_heading(edit picture: Image, section: Section) {
   heading = section.heading
-  start = vec2(F32(section.view.left), F32(section.top + heading_height / 2))
+  start = name_start(section.top)
   heading.name.draw(edit picture, start)
   heading.summary.draw(edit picture, start + vec2(heading.indent, F32(heading.drop) + 2.5))
   for index, warning in heading.warnings {
@@ -175,8 +190,7 @@ pub fn draw(scenario: Scenario, map: AirMap) -> Image {
     key = scenario.key(section.pollutant)
     draw_heading(edit picture, section)
     axes.draw(edit picture, view)
-    peak = report.notable_peak(key, map, section.pollutant)
-      .map(index => view.locate(map.grid.center(map.grid.cell(index))))
+    peak = peak_in_view(key, map, section.pollutant, view)
     (stacks, places) = (stacks_in_view(scenario, view), places_in_view(scenario, view))
     panel.draw_map(edit picture, view, map, section.pollutant, key, (edit under, limit_line) => {
       boxes = marks.arrange(view, section.room(), stacks, peak, places, limit_line)
