@@ -17,8 +17,9 @@ cat > site.json <<END
 END
 "$PROGRAM" site.json map.ppm > out
 
-# The peak was worked out separately.
+# The peak and the first spot off the map were worked out separately.
 expected='a: peak 968.7 µg/m³ in column 2814, row 2000 (x 814 m, y 0 m), over the limit of 150'
+expected="$expected; off the map it reaches 486.1 µg/m³ (x 2100 m, y 0 m), over the limit of 150"
 [ "$(head -n 1 out)" = "$expected" ] || { cat out; exit 1; }
 
 # The school is on the peak.

@@ -49,7 +49,7 @@ expect_text err "isn't a PPM"
 cmp site.json other.json
 
 # A device is written to, and a folder or a pipe is refused without being read.
-expect_exit 0 "$PROGRAM" site.json /dev/zero
+expect_exit 0 "$PROGRAM" site.json /dev/null
 mkdir folder
 mkfifo pipe
 for map in folder pipe; do
