@@ -55,12 +55,14 @@ The model is the steady Gaussian plume over flat, open country, with Briggs's sp
 ## Places
 A place's amount is what a cell centered on it would read, on the grid or off it. Unless it's zero or shown as a [trace](#traces), it's split among the stacks in whole percents that add up to 100, with the largest first and any of 0% left out.
 
-"At worst" is the most that the place gets in 360 winds: the given one, turned clockwise by 0 to 359 whole degrees. **It tries no other speed or stability class,** so other weather can bring more, and so can a wind between two of those directions. To see the map in the worst wind, run again with its bearing as `wind.from`, and leave `grid.rotation` as it is.
+"At worst" is the most that the place gets in 360 winds: the given one, turned clockwise by 0 to 359 whole degrees. To see the map in the worst wind, run again with its bearing as `wind.from`, and leave `grid.rotation` as it is.
 
 Each map marks the places on it with their numbers, in boxes. A box that has had to move aside points to a dot on its place. The table under the maps lists every place, and shows an amount that's over its limit in white on red, followed by "(over)".
 
 ## When the grid misses the worst air
 A peak is the highest of the cells' centers, so a coarse grid can miss a narrow plume, and a short one a distant peak. So `plume` also works out the air, from all the stacks together, at 311 *spots* straight downwind of each stack, on the grid or off it. They're a meter apart from 10 m, 10 m apart from 100 m, 100 m apart from 1 km, and a kilometer apart from 10 km to 50 km. In the given wind, each listed place is a spot too. Other winds never cause a warning.
+
+A peak on the grid's edge comes with a remark that it may be higher outside, unless one of the warnings below takes its place.
 
 If a pollutant's highest spot is more than 1.1 times its peak, or is over its limit when the peak isn't, its line gets a warning, unless that spot is only a trace. The picture has the same warning, on a red banner above that map.
 
@@ -71,8 +73,6 @@ A spot is *off the map* if it's outside every cell's square. If the highest of t
     SO₂: peak 556.4 µg/m³ in column 199, row 60 (x 495 m, y 400 m), over the limit of 196; off the map it reaches 472.3 µg/m³ (x 16000 m, y 0 m), over the limit of 196
 
 That's left out if "the grid misses" already names that spot, and comes after it if it names another. Each warning has its own banner.
-
-The spots are only a sample too. They can miss higher air between two plumes, between two spots, less than 10 m from a stack or beyond 50 km. So a line that never says "over the limit" means that no cell's center and no spot is over it, and not that the air is within it everywhere.
 
 ## Traces
 A *trace* is above zero and under 0.001 µg/m³, going by the exact amount, so 0.00099998 is one. It's too small to matter, and is shown without a number. Zero is still "zero".
@@ -85,8 +85,16 @@ At a place, a trace is just "under 0.001", in print and in the table, with no wi
 
     Cadmium: under 1% of the limit in every cell
 
+## What it can't tell you
+- **Cells, spots and winds are samples.** There can be worse air between two plumes, between two spots, less than 10 m from a stack, beyond 50 km or in a wind between two of the 360. So a line that never says "over the limit" means that no cell's center and no spot is over it, and not that the air is within it everywhere.
+- **"At worst" tries no other speed or stability class,** so other weather can bring much more.
+- **On a coarse grid, the limit's line can take in a place that's clean,** since it's drawn between the cells' centers. Trust the table, whose amounts are worked out at each place.
+- The computer keeps about 16 digits. So a tie between mirror images, as in a row of identical stacks, can fall either way, and an amount that's too small to hold is "zero".
+- Among close places, the boxes' pointers can cross, or run under other boxes.
+- A character that the font lacks, such as a Greek letter or ≤, is drawn as an empty box.
+
 ## What's proved and what's tested
-The rules below are proved for every scenario, unless the run stops at one of the run-time checks at the end. They're about the amounts that the program works out, and don't show that those amounts are right. The computer keeps about 16 digits, so two amounts that are equal on paper can differ in the last one, and then they don't count as a tie. An amount that's too small for it to hold counts as zero.
+The rules below are proved for every scenario, unless the run stops at one of the run-time checks at the end. They're about the amounts that the program works out, and don't show that those amounts are right.
 
 ### Proved
 The map:
