@@ -43,6 +43,19 @@ test "a scenario that's missing or wrong is refused" with scenarios {
   })
 }
 
+test "a grid with a misspelled field or too many cells is refused" with scenarios {
+  (grid, named): (Str, Str) = each(
+    (`{"cell_size": 50, "rotaton": 20}`, "rotaton"),
+    (`{"cell_size": 2, "downwind": 4001}`, "cell_size"),
+  )
+
+  with_tool(SiteFile { ..kiln, grid }, () => {
+    run = run_command("site.json map.ppm")
+    expect run.exit_code == 2 and run.stdout == "" and run.stderr.contains(named)
+    expect read_file_bytes("map.ppm") is none
+  })
+}
+
 test "a place with a blank name is refused, and so is a 51st" with scenarios {
   with_tool(kiln, () => {
     blank: List<Text> = [`{"name": "School", "x": 800, "y": 0}`, `{"name": "  ", "x": 900, "y": 0}`]

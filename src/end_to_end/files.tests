@@ -14,6 +14,11 @@ const small_site = SiteFile {
   grid: kiln.grid.replace("300", "0"),
 }
 
+fn picture_of(given: SiteFile) -> List<u8> {
+  site = scenario.parse(given.text())
+  poster.draw(site, air_map.compute(site.stacks, site.wind, site.grid, site.places)).to_ppm()
+}
+
 test "the file has three bytes for each pixel that its header declares" with scenarios {
   with_tool(kiln, () => {
     expect run_command("site.json map.ppm").exit_code == 0
@@ -27,8 +32,7 @@ test "the file has three bytes for each pixel that its header declares" with sce
 
 test "the scenario's picture replaces an older and longer file" with scenarios {
   with_tool(kiln, () => {
-    given = scenario.parse(kiln.text())
-    picture = poster.draw(given, air_map.compute(given.stacks, given.wind, given.grid)).to_ppm()
+    picture = picture_of(kiln)
     write_file("map.ppm", concat(["P6", List.filled(picture.size, u8(0))]))
     expect run_command("site.json map.ppm").exit_code == 0
     is_that_picture = read_file_bytes("map.ppm") == picture
@@ -50,6 +54,37 @@ test "a file is replaced just when it's empty or begins with P6" (rest: List<u8>
         expect run.exit_code == 2 and run.stdout == "" and after == before
       }
     }
+  })
+}
+
+test "an empty file is replaced, even by the picture of no stacks on one cell" with scenarios {
+  given = SiteFile {
+    wind: `{"speed": 3, "from": 0, "stability": "C"}`,
+    stacks: [],
+    grid: `{"upwind": 0, "downwind": 0, "crosswind": 0}`,
+    places: [`{"name": "School", "x": 0, "y": 0}`],
+  }
+
+  with_tool(given, () => {
+    write_file("map.ppm", "")
+    expect run_command("site.json map.ppm") == CommandResult {
+      stdout: """
+        SO₂: zero in every cell
+        NO₂: zero in every cell
+        PM₁₀: zero in every cell
+        1. School (x 0 m, y 0 m)
+          SO₂: zero
+          SO₂ at worst: zero
+          NO₂: zero
+          NO₂ at worst: zero
+          PM₁₀: zero
+          PM₁₀ at worst: zero
+
+        """,
+    }
+
+    is_that_picture = read_file_bytes("map.ppm") == picture_of(given)
+    expect is_that_picture
   })
 }
 
@@ -100,5 +135,7 @@ test "a map that can't be saved is reported" with scenarios {
       exit_code: 3,
       stderr: "plume: the map wasn't saved: \"none/map.ppm\": no such file or folder\n",
     }
+
+    expect read_file_bytes("none/map.ppm") is none
   })
 }

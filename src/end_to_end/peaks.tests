@@ -42,3 +42,22 @@ test "a peak that's close to its limit gets enough digits to bear out the verdic
     "c: zero in every cell",
   ])
 }
+
+test "a peak that's just under a threshold gets enough digits to stay in its band" with scenarios {
+  given = SiteFile {
+    wind: `{"speed": 2.5, "from": 45, "stability": "B"}`,
+    pollutants: [
+      `{"name": "SO₂", "thresholds": [50, 100, 200]}`,
+      `{"name": "NO₂", "thresholds": [50, 100, 200]}`,
+      `{"name": "PM₁₀", "thresholds": [1000]}`,
+    ],
+    stacks: [`{"x": 0, "y": 0, "height": 40, "rates": [4.5031, 4.5044, 22.5183]}`],
+    grid: `{"cell_size": 10, "downwind": 1500, "crosswind": 400}`,
+  }
+
+  expect_printed(given, [
+    "SO₂: peak 199.97 µg/m³ in column 74, row 40 (x -170 m, y -170 m)",
+    "NO₂: peak 200 µg/m³ in column 74, row 40 (x -170 m, y -170 m)",
+    "PM₁₀: peak 999.98 µg/m³ in column 74, row 40 (x -170 m, y -170 m)",
+  ])
+}

@@ -137,6 +137,32 @@ test "a worst wind from the north is 0°, and a place's amount bears out its ver
   ])
 }
 
+test "each pollutant has its own shares and worst wind, on a grid of uneven reaches"
+    with scenarios {
+  given = SiteFile {
+    wind: `{"speed": 1.5, "from": 135, "stability": "A"}`,
+    stacks: [
+      `{"name": "Kiln", "x": -120, "y": 35, "height": 60, "rates": [14, 6, 0.8]}`,
+      `{"name": "Dryer", "x": -60, "y": -90, "height": 25, "rates": [0, 1.5, 1.1]}`,
+    ],
+    grid: `{"x": -100, "cell_size": 8, "upwind": 203, "downwind": 1201, "crosswind": 395}`,
+    places: [`{"name": "Allotments", "x": -390, "y": 260}`],
+  }
+
+  expect_printed(given, [
+    "SO₂: peak 556.6 µg/m³ in column 57, row 51 (x -270 m, y 181 m)",
+    "NO₂: peak 336.5 µg/m³ in column 26, row 46 (x -123 m, y -23 m)",
+    "PM₁₀: peak 246.8 µg/m³ in column 26, row 46 (x -123 m, y -23 m)",
+    "1. Allotments (x -390 m, y 260 m)",
+    "  SO₂: 355.5 µg/m³ (Kiln 100%)",
+    "  SO₂ at worst: 386.3 µg/m³ in a wind from 130° (Kiln 100%)",
+    "  NO₂: 183 µg/m³ (Kiln 83%, Dryer 17%)",
+    "  NO₂ at worst: 192.9 µg/m³ in a wind from 131° (Kiln 85%, Dryer 15%)",
+    "  PM₁₀: 42.81 µg/m³ (Dryer 53%, Kiln 47%)",
+    "  PM₁₀ at worst: 43.18 µg/m³ in a wind from 133° (Kiln 50%, Dryer 50%)",
+  ])
+}
+
 test "long names are printed whole" with scenarios {
   given = SiteFile {
     title: `"Within the limit ≠ safe"`,

@@ -100,6 +100,31 @@ test "it warns of a spot that's barely higher only if that takes it over the lim
   ])
 }
 
+// The farm is over both limits, but only NO₂ is still over at the first spot beyond it.
+test "a place on the outer side of the last cell is on the map" with scenarios {
+  given = SiteFile {
+    wind: `{"speed": 4, "from": 270, "stability": "D"}`,
+    pollutants: two_limits,
+    stacks: [`{"name": "Kiln", "x": 0, "y": 0, "height": 30, "rates": [10.6, 12, 1]}`],
+    grid: `{"cell_size": 100, "downwind": 1000, "crosswind": 300}`,
+    places: [`{"name": "Farm", "x": 1050, "y": 0}`],
+  }
+
+  expect_printed(given, [
+    "SO₂: peak 405.9 µg/m³ in column 9, row 3 (x 400 m, y 0 m), over the limit of 196",
+    "NO₂: peak 459.5 µg/m³ in column 9, row 3 (x 400 m, y 0 m), over the limit of 188"
+      + "; off the map it reaches 214.5 µg/m³ (x 1100 m, y 0 m), over the limit of 188",
+    "PM₁₀: peak 38.29 µg/m³ in column 9, row 3 (x 400 m, y 0 m)",
+    "1. Farm (x 1050 m, y 0 m)",
+    "  SO₂: 200.8 µg/m³, over the limit of 196 (Kiln 100%)",
+    "  SO₂ at worst: 200.8 µg/m³ in a wind from 270°, over the limit of 196 (Kiln 100%)",
+    "  NO₂: 227.3 µg/m³, over the limit of 188 (Kiln 100%)",
+    "  NO₂ at worst: 227.3 µg/m³ in a wind from 270°, over the limit of 188 (Kiln 100%)",
+    "  PM₁₀: 18.94 µg/m³ (Kiln 100%)",
+    "  PM₁₀ at worst: 18.94 µg/m³ in a wind from 270° (Kiln 100%)",
+  ])
+}
+
 test "a warning gives the stacks' total, and its place on a turned plan" with scenarios {
   given = SiteFile {
     wind: `{"speed": 2.5, "from": 290, "stability": "E"}`,
