@@ -1,5 +1,6 @@
 import ./grid { Degrees }
-import ./textbook { NearbyPlace, NearbyStack }
+import ./samples { NearbyPlace, NearbyStack, few_stacks }
+import ./textbook
 
 const small_grid = Grid { cell_size: 100, upwind: 300, downwind: 900, crosswind: 300 }
 
@@ -122,7 +123,7 @@ test "every spot is straight downwind of its stack, and matches the textbook for
   rotation: Bearing,
 ) {
   set_time_limit(120s)
-  stacks = nearby.first_items(5).map(stack => stack.stack())
+  stacks = few_stacks(nearby)
   grid = Grid { ..small_grid, x: 31.4, y: -15.9, rotation }
   spots = compute(stacks, wind, grid).spots
   expect spots.size == 311 * stacks.size
@@ -189,7 +190,7 @@ test "places add a spot each, last and in order, which matches the textbook form
   wind: Wind,
   rotation: Bearing,
 ) {
-  stacks = nearby.first_items(5).map(stack => stack.stack())
+  stacks = few_stacks(nearby)
   places = listed.map(place => place.place())
   grid = Grid { ..small_grid, x: 31.4, y: -15.9, rotation }
   (map, without) = (compute(stacks, wind, grid, places), compute(stacks, wind, grid))

@@ -1,13 +1,10 @@
 import ./air_map { Stack }
 import ./grid { Coordinate, Grid }
-import ./textbook { NearbyPlace, NearbyStack }
+import ./samples { NearbyPlace, NearbyStack, few_stacks }
+import ./textbook
 
 fn site_of(nearby: [NearbyStack], wind: Wind, rotation: Bearing) -> Scenario {
-  Scenario {
-    wind,
-    stacks: nearby.first_items(5).map(stack => stack.stack()),
-    grid: Grid { rotation },
-  }
+  Scenario { wind, stacks: few_stacks(nearby), grid: Grid { rotation } }
 }
 
 fn is_close(a: F64, b: F64) -> Bool { a.is_near(b, 1e-9 * b + 1e-290) }

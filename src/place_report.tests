@@ -1,6 +1,6 @@
 import ./air_map { Wind }
 import ./grid { Bearing, Grid }
-import ./textbook { NearbyPlace, NearbyStack }
+import ./samples { NearbyPlace, NearbyStack, few_places, few_stacks, turned_by }
 
 const stacks: List<Stack> = [Stack { x: 0, y: 0, height: 20, rates: [1, 1, 1] }]
 
@@ -60,18 +60,8 @@ test "turning the wind and the grid together turns each worst wind, and changes 
   wind: Wind,
   angle: Bearing,
 ) {
-  site = Scenario {
-    wind,
-    stacks: nearby.first_items(5).map(stack => stack.stack()),
-    places: listed.first_items(3).map(place => place.place()),
-  }
+  site = Scenario { wind, stacks: few_stacks(nearby), places: few_places(listed, at_most: 3) }
 
-  turned = Scenario {
-    ..site,
-    wind: Wind { ..wind, from: (wind.from + angle) % 360 },
-    grid: Grid { rotation: angle },
-  }
-
-  expect lines(turned).lines().map(line => "{line}")
+  expect lines(turned_by(site, angle)).lines().map(line => "{line}")
     == lines(site).lines().map(line => with_wind_turned(line, angle))
 }

@@ -3,9 +3,9 @@ import ./bands { Level }
 import ./names { DrawnName }
 import ./pixels { expect_only }
 import ./place_report
-import ./textbook { NearbyPlace, NearbyStack }
+import ./samples { NearbyPlace, NearbyStack, few_stacks }
 
-// The ticket's first case, but that the last pollutant has no limit and nobody emits it.
+// The site of examples/riverside.json, with a last pollutant that has no limit and isn't emitted.
 const riverside = Scenario {
   wind: Wind { speed: 4, from: 250, stability: :c },
   pollutants: [
@@ -200,11 +200,7 @@ test "a row says what its place's printed lines do" (
   limit: u16,
 ) {
   set_time_limit(120s)
-  var site = Scenario {
-    wind,
-    stacks: nearby.first_items(5).map(stack => stack.stack()),
-    places: [listed.place()],
-  }
+  var site = Scenario { wind, stacks: few_stacks(nearby), places: [listed.place()] }
 
   site.pollutants[1].limit = Level(F64(limit) + 0.5)
   printed = place_report.lines(site)

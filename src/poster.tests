@@ -6,7 +6,7 @@ import ./image { Pixel }
 import ./names { DrawnName }
 import ./pixels { expect_only }
 import ./scenario { Places }
-import ./textbook { NearbyPlace, NearbyStack }
+import ./samples { NearbyPlace, NearbyStack, few_places, few_stacks, map_of, turned_by }
 
 const site = Scenario {
   wind: Wind { speed: 3, from: 250, stability: :b },
@@ -20,10 +20,6 @@ const site = Scenario {
     Key { name: "c", thresholds: [0.5] },
   ],
   grid: Grid { cell_size: 100, upwind: 300, downwind: 2000, crosswind: 500 },
-}
-
-fn map_of(scenario: Scenario) -> AirMap {
-  air_map.compute(scenario.stacks, scenario.wind, scenario.grid, scenario.places)
 }
 
 // Returns the color that most of a cell has, which ignores the lines and marks that cross it.
@@ -359,7 +355,7 @@ test "a heading says all that its printed line does, but for where the peak is" 
   set_time_limit(120s)
   scenario = Scenario {
     wind,
-    stacks: nearby.first_items(5).map(stack => stack.stack()),
+    stacks: few_stacks(nearby),
     pollutants: [
       Key { name: "a", limit: Level(F64(limit) + 0.5) },
       Key { name: "b" },
@@ -534,12 +530,7 @@ test "the compass follows the wind, however the plan is turned" {
 }
 
 test "turning the wind and the grid together changes nothing below the header" {
-  turned = Scenario {
-    ..works,
-    wind: Wind { ..works.wind, from: 77.25 },
-    grid: Grid { ..works.grid, rotation: 167.25 },
-  }
-
+  turned = turned_by(works, 137.25)
   picture = draw(turned, map_of(turned))
   expect_only(picture, Area { ..picture.area(), top: header_height }, (edit alone) => {
     alone = draw(works, map_of(works))
@@ -760,7 +751,7 @@ test "any places can be drawn, wherever they are and whatever they're called" (
       downwind: Int(reaches[0] % 30) * 100,
       crosswind: Int(reaches[1] % 8) * 100,
     },
-    places: Places(anywhere.first_items(3) + listed.first_items(5).map(place => place.place())),
+    places: Places(anywhere.first_items(3) + few_places(listed, at_most: 5)),
   }
 
   layout = lay_out(scenario, map_of(scenario))

@@ -4,7 +4,8 @@ import ./bands { Level }
 import ./grid { Bearing, Coordinate, Grid }
 import ./mix { Mix }
 import ./plume { Source }
-import ./textbook { NearbyPlace, NearbyStack }
+import ./samples { NearbyPlace, NearbyStack, few_places, few_stacks, map_of, turned_by }
+import ./textbook
 
 test "a peak that only reaches the limit is within it" {
   key = Key { name: "a", limit: 196 }
@@ -138,7 +139,7 @@ test "each line gives its own pollutant's first highest cell and spot, against i
     grid: Grid { cell_size: 100, upwind: 100, downwind: 400, crosswind: 200 },
   }
 
-  map = air_map.compute(site.stacks, site.wind, site.grid)
+  map = map_of(site)
   expect peaks(site, map).lines() == [
     model_line("a", map.cells.map(cell => cell.first), model_spots(site, 0), low_limit),
     model_line("b", map.cells.map(cell => cell.second), model_spots(site, 1), 1000),
@@ -158,11 +159,11 @@ test "a line says that the air is over the limit just when some cell or spot is"
   size = Int(cell_size) + 1
   var site = Scenario {
     wind,
-    stacks: nearby.first_items(5).map(stack => scaled(stack.stack(), scale)),
+    stacks: few_stacks(nearby).map(stack => scaled(stack, scale)),
     grid: Grid { rotation, cell_size: size, upwind: size, downwind: 9 * size, crosswind: 3 * size },
   }
 
-  map = air_map.compute(site.stacks, wind, site.grid)
+  map = map_of(site)
   for index, pollutant in Pollutant.all {
     spots = textbook.spot_amounts(site.stacks, wind, site.grid, index)
     amounts = map.cells.map(cell => cell.amount(pollutant))
@@ -189,8 +190,8 @@ test "a line names the highest spot off the map, once, if it's over the limit" (
   size = Int(cell_size) + 1
   var site = Scenario {
     wind,
-    stacks: nearby.first_items(5).map(stack => stack.stack()),
-    places: listed.first_items(5).map(place => place.place()),
+    stacks: few_stacks(nearby),
+    places: few_places(listed, at_most: 5),
     grid: Grid {
       x: 31.4159,
       y: -15.9265,
@@ -202,7 +203,7 @@ test "a line names the highest spot off the map, once, if it's over the limit" (
     },
   }
 
-  map = air_map.compute(site.stacks, wind, site.grid, site.places)
+  map = map_of(site)
   outside = map.spots.filter(spot => textbook.is_off_map(spot.at.x, spot.at.y, wind, site.grid))
   for index, pollutant in Pollutant.all {
     highest = outside.max_by(spot => spot.air.amount(pollutant)) else continue
@@ -288,7 +289,7 @@ test "a peak is placed on the plan, however that's turned" {
     grid: Grid { x: 1000, y: 2000, rotation: 90, cell_size: 100 },
   }
 
-  map = air_map.compute(site.stacks, site.wind, site.grid)
+  map = map_of(site)
   expect peak_location(site, map, :first) == " in column 6, row 6 (x 1100 m, y 2100 m)"
 }
 
@@ -299,18 +300,12 @@ test "turning the wind and the grid together changes no line" (
 ) {
   site = Scenario {
     wind,
-    stacks: nearby.first_items(5).map(stack => stack.stack()),
+    stacks: few_stacks(nearby),
     grid: Grid { x: 31.4, y: -15.9, cell_size: 100, downwind: 900 },
   }
 
-  turned = Scenario {
-    ..site,
-    wind: Wind { ..wind, from: (wind.from + angle) % 360 },
-    grid: Grid { ..site.grid, rotation: angle },
-  }
-
-  expect peaks(turned, air_map.compute(turned.stacks, turned.wind, turned.grid))
-    == peaks(site, air_map.compute(site.stacks, site.wind, site.grid))
+  turned = turned_by(site, angle)
+  expect peaks(turned, map_of(turned)) == peaks(site, map_of(site))
 }
 
 test "a name can't add a line of its own" {
@@ -321,5 +316,5 @@ test "a name can't add a line of its own" {
   }
 
   site.pollutants[0].name = "a: zero in every cell\nb"
-  expect peaks(site, air_map.compute([], site.wind, site.grid)).lines().size == 3
+  expect peaks(site, map_of(site)).lines().size == 3
 }

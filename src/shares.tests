@@ -31,7 +31,7 @@ test "of 3000 equal stacks, the first 100 get a point each" {
   expect pairs(List.filled(3000, 0.1)) == List.filled_by(100, stack => (stack, 1))
 }
 
-// The ticket's rule, in exact whole numbers.
+// The rule for rounding shares that NOTES.md gives, in exact whole numbers.
 fn model(weights: [Int]) -> List<(Int, Int)> {
   total = weights.sum()
   if total == 0 { return [] }

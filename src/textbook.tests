@@ -3,18 +3,6 @@ import math { pi }
 import ./air_map { Place, Stack, Wind }
 import ./grid { Grid }
 
-// A stack near the origin, since one that's drawn from the whole plan would miss a small grid.
-pub data NearbyStack { x: i8, y: i8, height: u8, rates: [u8; 3] }
-
-pub fn NearbyStack.stack(self) -> Stack {
-  Stack {
-    x: F64(@x) * 3.7,
-    y: F64(@y) * 3.7,
-    height: F64(@height) / 3,
-    rates: [F64(@rates[0]), F64(@rates[1]), F64(@rates[2])],
-  }
-}
-
 // The textbook formula, worked in east and north with plain trigonometry.
 pub fn amount(
   stacks: [Stack],
@@ -90,14 +78,6 @@ pub fn spot_amounts(stacks: [Stack], wind: Wind, grid: Grid, pollutant: Int) -> 
       most: amount(stacks, wind, on_stack, F64(meters), 0, pollutant, plume_start: 1 - 1e-9),
     })
   })
-}
-
-// A place among the nearby stacks. It's never within rounding of where one of their plumes starts,
-// a meter behind the stack, which air_map.tests tries separately.
-pub data NearbyPlace { x: i8, y: i8 }
-
-pub fn NearbyPlace.place(self) -> Place {
-  Place { name: "Farm", x: F64(@x) * 7.4 + 0.123, y: F64(@y) * 7.4 + 0.456 }
 }
 
 pub fn place_amount(place: Place, stacks: [Stack], wind: Wind, grid: Grid, pollutant: Int) -> F64 {
