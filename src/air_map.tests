@@ -1,12 +1,10 @@
 import ./grid { Degrees }
 import ./samples { NearbyPlace, NearbyStack, few_stacks }
-import ./textbook
+import ./textbook { agrees_to_nine_digits, agrees_to_nine_places }
 
 const small_grid = Grid { cell_size: 100, upwind: 300, downwind: 900, crosswind: 300 }
 
 fn turned(bearing: Bearing, angle: Bearing) -> Bearing { (bearing + angle) % 360 }
-
-fn is_close(a: F64, b: F64) -> Bool { a.is_near(b, 1e-9 * (1 + b.abs())) }
 
 test "every cell matches the textbook formula" (
   nearby: List<NearbyStack>,
@@ -22,7 +20,7 @@ test "every cell matches the textbook formula" (
     left = F64(300 - index / 13 * 100)
     for pollutant in Pollutant.all {
       expected = textbook.amount(stacks, wind, grid, ahead, left, Int(pollutant))
-      expect is_close(cell.amount(pollutant), expected)
+      expect agrees_to_nine_places(cell.amount(pollutant), expected)
     }
   }
 }
@@ -132,14 +130,14 @@ test "every spot is straight downwind of its stack, and matches the textbook for
   distances = textbook.spot_distances()
   for index, spot in spots {
     (stack, meters) = (stacks[index / 311], F64(distances[index % 311]))
-    expect is_close(spot.at.x, stack.x + meters * toward.sin())
-    expect is_close(spot.at.y, stack.y + meters * toward.cos())
+    expect agrees_to_nine_places(spot.at.x, stack.x + meters * toward.sin())
+    expect agrees_to_nine_places(spot.at.y, stack.y + meters * toward.cos())
   }
 
   for pollutant in Pollutant.all {
     for index, expected in textbook.spot_amounts(stacks, wind, grid, Int(pollutant)) {
       found = spots[index].air.amount(pollutant)
-      expect is_close(found, found.clamp(expected.least, expected.most))
+      expect agrees_to_nine_places(found, found.clamp(expected.least, expected.most))
     }
   }
 }
@@ -201,7 +199,7 @@ test "places add a spot each, last and in order, which matches the textbook form
   for index, place in places {
     for pollutant in Pollutant.all {
       expected = textbook.place_amount(place, stacks, wind, grid, Int(pollutant))
-      expect is_close(added[index].air.amount(pollutant), expected)
+      expect agrees_to_nine_digits(added[index].air.amount(pollutant), expected)
     }
   }
 }

@@ -1,13 +1,11 @@
 import ./air_map { Stack }
 import ./grid { Coordinate, Grid }
 import ./samples { NearbyPlace, NearbyStack, few_stacks }
-import ./textbook
+import ./textbook { agrees_to_nine_digits }
 
 fn site_of(nearby: [NearbyStack], wind: Wind, rotation: Bearing) -> Scenario {
   Scenario { wind, stacks: few_stacks(nearby), grid: Grid { rotation } }
 }
-
-fn is_close(a: F64, b: F64) -> Bool { a.is_near(b, 1e-9 * b + 1e-290) }
 
 test "the worst amount is the textbook's highest of 360, and comes in the wind that's named" (
   nearby: List<NearbyStack>,
@@ -24,8 +22,8 @@ test "the worst amount is the textbook's highest of 360, and comes in the wind t
     from = Bearing(wind.from % 1 + Degrees(degrees))
     expected =
       textbook.place_amount(place, site.stacks, Wind { ..wind, from }, site.grid, Int(pollutant))
-    expect expected < found.amount or is_close(found.amount, expected)
-    if from == found.wind_from { expect is_close(found.amount, expected) }
+    expect expected < found.amount or agrees_to_nine_digits(found.amount, expected)
+    if from == found.wind_from { expect agrees_to_nine_digits(found.amount, expected) }
   }
 }
 

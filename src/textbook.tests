@@ -37,6 +37,19 @@ pub fn amount(
   total * 1e6
 }
 
+// The program and this model round differently, so they agree to nine digits, except near the
+// smallest float. That holds however small an amount is, as it must to tell which wind is worst.
+pub fn agrees_to_nine_digits(found: F64, expected: F64) -> Bool {
+  found.is_near(expected, 1e-9 * expected + 1e-290)
+}
+
+// This also lets a number be off by a billionth. A coordinate near 0 needs that, and so can a cell
+// or a spot on the fringe of a plume. Their distance from a stack can be the small difference of
+// two large ones, and the fringe magnifies its rounding.
+pub fn agrees_to_nine_places(found: F64, expected: F64) -> Bool {
+  found.is_near(expected, 1e-9 * (1 + expected.abs()))
+}
+
 // Whether a point of the plan is outside every cell's square.
 pub fn is_off_map(x: F64, y: F64, wind: Wind, grid: Grid) -> Bool {
   toward = (F64(wind.from) + 180 - F64(grid.rotation)).to_radians()
