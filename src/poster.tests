@@ -22,6 +22,16 @@ const site = Scenario {
   grid: Grid { cell_size: 100, upwind: 300, downwind: 2000, crosswind: 500 },
 }
 
+// A scenario's picture, with the map that it's of and where its parts went.
+data Poster { map: AirMap, layout: Layout, picture: Image }
+
+fn Poster.new(scenario: Scenario) -> Poster {
+  map = map_of(scenario)
+  Poster { map, layout: lay_out(scenario, map), picture: draw(scenario, map) }
+}
+
+fn Poster.view(self, index: Int) -> View { @layout.sections[index].view }
+
 // Returns the color that most of a cell has, which ignores the lines and marks that cross it.
 fn main_color(picture: Image, view: View, column: Int, row: Int) -> Pixel {
   var counts = Map<Pixel, Int>()
@@ -38,34 +48,32 @@ fn main_color(picture: Image, view: View, column: Int, row: Int) -> Pixel {
 }
 
 test "each cell of each pollutant's map has the color of its band" {
-  map = map_of(site)
-  picture = draw(site, map)
-  for index, section in lay_out(site, map).sections {
+  poster = Poster(site)
+  for index, section in poster.layout.sections {
     view = section.view
     thresholds = site.pollutants[index].thresholds
-    for at, cell in map.cells {
+    for at, cell in poster.map.cells {
       amount = [cell.first, cell.second, cell.third][index]
       band = thresholds.count(threshold => threshold <= amount)
-      expect main_color(picture, view, at % 24, at / 24) == pixel(bands.color(thresholds, band))
+      expect main_color(poster.picture, view, at % 24, at / 24)
+        == pixel(bands.color(thresholds, band))
     }
   }
 }
 
 test "a line is drawn between two cells of different bands" {
-  map = map_of(site)
-  picture = draw(site, map)
-  view = lay_out(site, map).sections[2].view
+  poster = Poster(site)
+  view = poster.view(2)
   thresholds = site.pollutants[2].thresholds
   fills = [pixel(bands.color(thresholds, 0)), pixel(bands.color(thresholds, 1))]
   x = view.left + 20 * view.zoom + view.zoom / 2
   var crossings = 0
   for row in 0..10 {
-    if (map.cells[row * 24 + 20].third < 0.5) == (map.cells[(row + 1) * 24 + 20].third < 0.5) {
-      continue
-    }
+    (above, below) = (poster.map.cells[row * 24 + 20], poster.map.cells[(row + 1) * 24 + 20])
+    if (above.third < 0.5) == (below.third < 0.5) { continue }
 
     center = view.top + row * view.zoom + view.zoom / 2
-    between = List.filled_by(view.zoom + 1, down => picture.get(x, center + down))
+    between = List.filled_by(view.zoom + 1, down => poster.picture.get(x, center + down))
     expect 1 <= between.count(color => not fills.has(color)) <= 3
     crossings += 1
   }
@@ -88,11 +96,9 @@ test "a limit's line is drawn only on its own map, and only if it's reached" {
   (limit, is_reached) = each((30.0, true), (1e6, false))
   var scenario = copy site
   scenario.pollutants[1].limit = Level.of(limit)
-  map = map_of(scenario)
-  picture = draw(scenario, map)
+  poster = Poster(scenario)
   blue = pixel(theme.limit.color)
-  expect lay_out(scenario, map).sections
-      .map(section => count_pixels(picture, section.view, blue) > 0)
+  expect poster.layout.sections.map(section => count_pixels(poster.picture, section.view, blue) > 0)
     == [false, is_reached, false]
 }
 
@@ -112,22 +118,22 @@ test "a stack is marked where it stands, and one that's off the map is mentioned
   }
 
   // In a south wind, the first is one cell downwind of the pin, and three to its right.
-  view = lay_out(scenario, map_of(scenario)).sections[0].view
+  poster = Poster(scenario)
+  view = poster.view(0)
   area = view.cell_area(Cell { column: 3 + 1, row: 5 + 3 })
-  picture = draw(scenario, map_of(scenario))
-  expect picture.get(area.left + view.zoom / 2, area.top + view.zoom / 2)
+  expect poster.picture.get(area.left + view.zoom / 2, area.top + view.zoom / 2)
     == pixel(theme.arrow.color)
   expect subtitle(scenario, view).ends_with("in cells of 100 m. Includes 1 stack off the map.")
   expect subtitle(site, view).ends_with("in cells of 100 m.")
 }
 
 test "the peak's cell has a cross" {
-  map = map_of(site)
-  picture = draw(site, map)
-  for section in lay_out(site, map).sections {
+  poster = Poster(site)
+  for section in poster.layout.sections {
     view = section.view
-    area = view.cell_area(site.grid.cell(map.peak(section.pollutant) else panic("each is emitted")))
-    expect picture.get(area.left + view.zoom / 2 + 3, area.top + view.zoom / 2)
+    peak = poster.map.peak(section.pollutant) else panic("each is emitted")
+    area = view.cell_area(site.grid.cell(peak))
+    expect poster.picture.get(area.left + view.zoom / 2 + 3, area.top + view.zoom / 2)
       == pixel(theme.arrow.color)
   }
 }
@@ -150,17 +156,16 @@ test "any scenario can be drawn, with no part overlapping the next" (
   }
 
   scenario = Scenario { title, wind, stacks, pollutants, grid }
-  map = map_of(scenario)
-  picture = draw(scenario, map)
-  layout = lay_out(scenario, map)
+  poster = Poster(scenario)
   var bottom = header_height
-  for section in layout.sections {
-    expect section.view.top > section.top >= bottom and section.view.right() < layout.legend_left
-    expect layout.legend_left + section.legend.width() < picture.width
+  for section in poster.layout.sections {
+    expect section.view.top > section.top >= bottom
+      and section.view.right() < poster.layout.legend_left
+    expect poster.layout.legend_left + section.legend.width() < poster.picture.width
     bottom = max(section.view.bottom(), section.view.top + section.legend.height())
   }
 
-  expect bottom < picture.height
+  expect bottom < poster.picture.height
 }
 
 // The tests from here on look at how the parts are put together. In this scenario, no two
@@ -192,7 +197,7 @@ const works = Scenario {
 }
 
 test "the header has the scenario's title and weather, and counts the stacks off the map" {
-  picture = draw(works, map_of(works))
+  picture = Poster(works).picture
   expect_only(
     picture,
     Area { left: 0, top: 0, right: 1010, bottom: header_height },
@@ -208,28 +213,27 @@ test "the header has the scenario's title and weather, and counts the stacks off
 
 // Expects just these words above a map, at their full size. Each warning has a line of its own.
 // The marks of `stacks` that stand on the map's top edge may stick out above it.
-fn expect_heading(
-  picture: Image,
-  layout: Layout,
+fn Poster.expect_heading(
+  self,
   index: Int,
   name: Str,
   summary: Str,
   warnings: [Text],
   stacks: [StackMark] = [],
 ) {
-  view = layout.sections[index].view
+  view = @view(index)
   top = view.top - 36 - 34 * warnings.size
-  expect top == layout.sections[index].top
+  expect top == @layout.sections[index].top
 
-  area = Area { left: 80, top, right: layout.legend_left - 2, bottom: view.top - 1 }
-  expect_only(picture, area, (edit alone) => {
+  area = Area { left: 80, top, right: @layout.legend_left - 2, bottom: view.top - 1 }
+  expect_only(@picture, area, (edit alone) => {
     label = theme.heading.label(name)
     start = vec2(84, F32(top + 18))
     label.draw(edit alone, start)
     theme.body.label(summary).draw(edit alone, start + vec2(label.width() + 16, 2.5))
     for line, words in warnings {
       below = top + 36 + 34 * line
-      banner = Area { left: 84, top: below, right: layout.legend_left - 32, bottom: below + 28 }
+      banner = Area { left: 84, top: below, right: @layout.legend_left - 32, bottom: below + 28 }
       alone.fill(banner, pixel(theme.banner))
       theme.warning.label(words).draw(edit alone, vec2(94, F32(below + 14)))
     }
@@ -239,14 +243,13 @@ fn expect_heading(
 }
 
 test "each map's heading has its own pollutant's name, peak, limit and warning" {
-  map = map_of(works)
-  (picture, layout) = (draw(works, map), lay_out(works, map))
-  expect_heading(picture, layout, 0, "CO", "peak 3194 µg/m³, within the limit of 9000", [])
-  expect_heading(picture, layout, 1, "H₂S", "peak 7849 µg/m³, over the limit of 30", [
+  poster = Poster(works)
+  poster.expect_heading(0, "CO", "peak 3194 µg/m³, within the limit of 9000", [])
+  poster.expect_heading(1, "H₂S", "peak 7849 µg/m³, over the limit of 30", [
     "but the grid misses 11744 µg/m³ (x 1559 m, y 2300 m), over the limit of 30",
     "off the map it reaches 589.8 µg/m³ (x 9059 m, y 2000 m), over the limit of 30",
   ])
-  expect_heading(picture, layout, 2, "Pb", "zero in every cell", [
+  poster.expect_heading(2, "Pb", "zero in every cell", [
     "but the grid misses 587.2 µg/m³ (x 9059 m, y 2000 m)",
   ])
 }
@@ -255,9 +258,7 @@ test "an ordinary name is whole in its heading" {
   name = "Fine particulate matter (PM₂.₅)"
   var scenario = copy works
   scenario.pollutants[0].name = name
-  map = map_of(scenario)
-  (picture, layout) = (draw(scenario, map), lay_out(scenario, map))
-  expect_heading(picture, layout, 0, name, "peak 3194 µg/m³, within the limit of 9000", [])
+  Poster(scenario).expect_heading(0, name, "peak 3194 µg/m³, within the limit of 9000", [])
 }
 
 // The shorter grids have the peak on their edge, which makes for the longest words about it. Those
@@ -276,27 +277,26 @@ test "a name of up to 60 characters is whole in its heading, and overlaps nothin
     grid: Grid { cell_size: 10, upwind: 0, downwind: 120 + Int(columns % 8) * 10, crosswind: 10 },
   }
 
-  map = map_of(scenario)
-  (picture, layout) = (draw(scenario, map), lay_out(scenario, map))
-  (section, name) = (layout.sections[0], theme.heading.label(key.name))
-  expect 84 + name.width() + 2 < F32(picture.width)
+  poster = Poster(scenario)
+  (section, name) = (poster.layout.sections[0], theme.heading.label(key.name))
+  expect 84 + name.width() + 2 < F32(poster.picture.width)
 
   // The words about the peak are beside the name, or else on a line of their own.
-  bottom = section.view.top - 34 * report.warnings(key, map, :first).size
-  summary = report.summary(key, map, :first)
+  bottom = section.view.top - 34 * report.warnings(key, poster.map, :first).size
+  summary = report.summary(key, poster.map, :first)
   indent = if bottom == section.top + 36 { name.width() + 16 } else { 0 }
   expect indent <= 276 or indent + theme.body.label(summary).width() <= 1000
 
-  area = Area { left: 80, top: section.top, right: picture.width, bottom: bottom - 1 }
-  expect_only(picture, area, (edit alone) => {
+  area = Area { left: 80, top: section.top, right: poster.picture.width, bottom: bottom - 1 }
+  expect_only(poster.picture, area, (edit alone) => {
     name.draw(edit alone, vec2(84, F32(section.top + 18)))
     theme.body.whole_label(summary, room: 1000 - indent)
       .draw(edit alone, vec2(84 + indent, F32(bottom) - 15.5))
-    section.legend.draw(edit alone, layout.legend_left, section.view.top)
+    section.legend.draw(edit alone, poster.layout.legend_left, section.view.top)
   })
 
   // The legend's units are level with the heading's last line.
-  expect 84 + name.width() < F32(layout.legend_left) or section.view.top - section.top >= 56
+  expect 84 + name.width() < F32(poster.layout.legend_left) or section.view.top - section.top >= 56
   expect indent > 0 or bottom - section.top >= 56
 }
 
@@ -307,18 +307,10 @@ test "a stack on the map's top edge is marked whole, though that sticks out abov
     grid: Grid { cell_size: 100, upwind: 0, downwind: 0, crosswind: 200 },
   }
 
-  (picture, layout) = (draw(scenario, map_of(scenario)), lay_out(scenario, map_of(scenario)))
-  view = layout.sections[1].view
-  expect picture.get(view.left + 40, view.top - 2) != [255, 255, 255]
-  expect_heading(
-    picture,
-    layout,
-    1,
-    "NO₂",
-    "zero in every cell",
-    [],
-    stacks_in_view(scenario, view),
-  )
+  poster = Poster(scenario)
+  view = poster.view(1)
+  expect poster.picture.get(view.left + 40, view.top - 2) != [255, 255, 255]
+  poster.expect_heading(1, "NO₂", "zero in every cell", [], stacks_in_view(scenario, view))
 }
 
 // The map is one row of pixels, so its marks stick out above it.
@@ -332,7 +324,7 @@ test "no mark on the map's top edge covers any of the name above it" (drawn: Dra
     grid: Grid { upwind: 0, downwind: 3000, crosswind: 0 },
   }
 
-  picture = draw(scenario, map_of(scenario))
+  picture = Poster(scenario).picture
   var alone = Image.blank(picture.width, header_height + 40), covered = 0
   theme.heading.label(name).draw(edit alone, vec2(84, 118))
   for row in header_height..alone.height {
@@ -364,17 +356,16 @@ test "a heading says all that its printed line does, but for where the peak is" 
     grid: Grid { cell_size: 100, upwind: 0, downwind: Int(columns % 4) * 100, crosswind: 200 },
   }
 
-  map = map_of(scenario)
-  (picture, layout) = (draw(scenario, map), lay_out(scenario, map))
-  printed = report.peaks(scenario, map)
+  poster = Poster(scenario)
+  printed = report.peaks(scenario, poster.map)
   for index, line in printed.lines() {
     (name, some(said)) = line.cut_text(": ") else panic("a line starts with a name")
     marked = said.replace("; but ", "|but ").replace("; off ", "|off ")
     parts = marked.split('|').map(part => "{part}")
     (peak, location) = parts[0].cut_text(" in column ")
     verdict = location?.cut(')').1 else ""
-    stacks = stacks_in_view(scenario, layout.sections[index].view)
-    expect_heading(picture, layout, index, name, "{peak}{verdict}", parts[1..], stacks)
+    stacks = stacks_in_view(scenario, poster.view(index))
+    poster.expect_heading(index, name, "{peak}{verdict}", parts[1..], stacks)
   }
 }
 
@@ -387,29 +378,31 @@ test "the longest warning is whole, and larger than the other words, over the na
     grid: Grid { upwind: 0, downwind: 0 },
   }
 
-  map = map_of(scenario)
-  [words] = report.warnings(key, map, :first) else panic("the stack is off the map")
+  poster = Poster(scenario)
+  [words] = report.warnings(key, poster.map, :first) else panic("the stack is off the map")
   expect words.ends_with("y -100000007 m), over the limit of 0.0000012345678901234567")
   label = theme.warning.whole_label(words, room: 980)
   expect label.width() > theme.body.label(words).width()
 
-  top = lay_out(scenario, map).sections[0].view.top - 34
+  top = poster.view(0).top - 34
   banner = Area { left: 84, top, right: 1084, bottom: top + 28 }
-  expect_only(draw(scenario, map), banner, (edit alone) => {
+  expect_only(poster.picture, banner, (edit alone) => {
     alone.fill(banner, pixel(theme.banner))
     label.draw(edit alone, vec2(94, F32(top + 14)))
   })
 }
 
-test "each map has its own pollutant's legend beside it" {
-  picture = draw(works, map_of(works))
-  layout = lay_out(works, map_of(works))
-  left = layout.legend_left
-  for index, key in works.pollutants {
-    view = layout.sections[index].view
-    area = Area { left: left - 2, top: view.top - 30, right: picture.width, bottom: view.bottom() }
-    expect_only(picture, area, (edit alone) => Legend(key).draw(edit alone, left, view.top))
+fn Poster.expect_legends(self, legends: [Legend]) {
+  left = @layout.legend_left
+  for index, legend in legends {
+    view = @view(index)
+    area = Area { left: left - 2, top: view.top - 30, right: @picture.width, bottom: view.bottom() }
+    expect_only(@picture, area, (edit alone) => legend.draw(edit alone, left, view.top))
   }
+}
+
+test "each map has its own pollutant's legend beside it" {
+  Poster(works).expect_legends(works.pollutants.map(key => Legend(key)))
 }
 
 fn middle_of(view: View, column: Int, row: Int) -> Vec2 {
@@ -417,10 +410,9 @@ fn middle_of(view: View, column: Int, row: Int) -> Vec2 {
 }
 
 test "each map has its own pollutant's cells, lines and peak, with the axes and the named stacks" {
-  map = map_of(works)
-  picture = draw(works, map)
+  poster = Poster(works)
   for index, pollutant in Pollutant.all {
-    view = lay_out(works, map).sections[index].view
+    view = poster.view(index)
     stacks = [
       StackMark { name: "Kiln", at: middle_of(view, 3, 5) },
       StackMark { name: "Dryer", at: middle_of(view, 8, 2) },
@@ -428,11 +420,16 @@ test "each map has its own pollutant's cells, lines and peak, with the axes and 
 
     peak = [some(middle_of(view, 5, 5)), some(middle_of(view, 9, 2)), none][index]
     area = Area { left: 0, top: view.top - 1, right: view.right() + 30, bottom: view.bottom() + 30 }
-    expect_only(picture, area, (edit alone) => {
+    expect_only(poster.picture, area, (edit alone) => {
       axes.draw(edit alone, view)
-      panel.draw_map(edit alone, view, map, pollutant, works.pollutants[index], (edit under, _) => {
-        marks.draw(edit under, view, stacks, peak)
-      })
+      panel.draw_map(
+        edit alone,
+        view,
+        poster.map,
+        pollutant,
+        works.pollutants[index],
+        (edit under, _) => { marks.draw(edit under, view, stacks, peak) },
+      )
     })
   }
 }
@@ -452,15 +449,14 @@ test "a peak that's a trace has no number and no cross, but 1% of a low limit ha
   }
 
   scenario.pollutants[0] = key
-  map = map_of(scenario)
-  (picture, layout) = (draw(scenario, map), lay_out(scenario, map))
-  expect_heading(picture, layout, 0, "Pb", summary, [])
+  poster = Poster(scenario)
+  poster.expect_heading(0, "Pb", summary, [])
 
   // The bands and the contours are drawn either way.
-  view = layout.sections[0].view
-  expect main_color(picture, view, 6, 5) == pixel(bands.color(key.thresholds, 2))
-  expect_only(picture, view.area(), (edit alone) => {
-    panel.draw_map(edit alone, view, map, :first, key, (edit under, _) => {
+  view = poster.view(0)
+  expect main_color(poster.picture, view, 6, 5) == pixel(bands.color(key.thresholds, 2))
+  expect_only(poster.picture, view.area(), (edit alone) => {
+    panel.draw_map(edit alone, view, poster.map, :first, key, (edit under, _) => {
       peak = if is_marked { some(middle_of(view, 5, 5)) } else { none }
       marks.draw(edit under, view, [StackMark { name: "", at: middle_of(view, 3, 5) }], peak)
     })
@@ -483,15 +479,7 @@ test "a spot that's a trace has no banner, but 1% of a low limit has one" {
   )
   var scenario = Scenario { ..works, stacks: [Stack { ..works.stacks[2], rates: [0, 0, 1e-6] }] }
   scenario.pollutants[2].limit = limit
-  map = map_of(scenario)
-  expect_heading(
-    draw(scenario, map),
-    lay_out(scenario, map),
-    2,
-    "Pb",
-    "zero in every cell",
-    warnings,
-  )
+  Poster(scenario).expect_heading(2, "Pb", "zero in every cell", warnings)
 }
 
 // Which way from `center` the ink lies, of that which is between these two distances from it.
@@ -520,7 +508,7 @@ test "the compass follows the wind, however the plan is turned" {
   )
 
   scenario = Scenario { ..works, wind: Wind { ..works.wind, from } }
-  picture = draw(scenario, map_of(scenario))
+  picture = Poster(scenario).picture
   center = vec2(F32(picture.width - 68), 54)
   needle_head = way_to_ink(picture, center, 0, 20)
   letter_n = way_to_ink(picture, center, 25, 44)
@@ -531,9 +519,9 @@ test "the compass follows the wind, however the plan is turned" {
 
 test "turning the wind and the grid together changes nothing below the header" {
   turned = turned_by(works, 137.25)
-  picture = draw(turned, map_of(turned))
+  picture = Poster(turned).picture
   expect_only(picture, Area { ..picture.area(), top: header_height }, (edit alone) => {
-    alone = draw(works, map_of(works))
+    alone = Poster(works).picture
   })
 }
 
@@ -557,15 +545,15 @@ test "a long title or name is cut short, but not a warning or the count of stack
   scenario.grid = Grid { ..works.grid, downwind: 200 }
   (scenario.stacks[0].rates[0], scenario.stacks[2].rates[0]) = (1, 0)
   scenario.pollutants[0] = Key { name: long, limit: 196.49999999999997 }
-  map = map_of(scenario)
-  expect report.summary(scenario.pollutants[0], map, :first).ends_with("may be higher outside")
+  poster = Poster(scenario)
+  expect report.summary(scenario.pollutants[0], poster.map, :first)
+    .ends_with("may be higher outside")
 
-  picture = draw(scenario, map)
-  heading_y = lay_out(scenario, map).sections[0].view.top - 18
-  expect is_cut_short(picture, 46, 1010)
-  expect is_cut_short(picture, heading_y + 3, map_left + 265)
-  expect not is_cut_short(picture, 73, 1010)
-  expect not is_cut_short(picture, heading_y + 3, map_left + min_map_room + 5)
+  heading_y = poster.view(0).top - 18
+  expect is_cut_short(poster.picture, 46, 1010)
+  expect is_cut_short(poster.picture, heading_y + 3, map_left + 265)
+  expect not is_cut_short(poster.picture, 73, 1010)
+  expect not is_cut_short(poster.picture, heading_y + 3, map_left + min_map_room + 5)
 }
 
 // A vent's own symbol is wider than the patch that it takes over the limit.
@@ -579,12 +567,11 @@ test "a small patch that's over the limit isn't hidden by its stack or the peak'
     grid: Grid { crosswind: 200 },
   }
 
-  map = map_of(scenario)
-  expect map.cells[40 * 1001 + 102].first > 150
+  poster = Poster(scenario)
+  expect poster.map.cells[40 * 1001 + 102].first > 150
 
-  view = lay_out(scenario, map).sections[0].view
-  picture = draw(scenario, map)
-  behind_vent = List.filled_by(8, x => picture.get(view.left + 100 + x, view.top + 40))
+  view = poster.view(0)
+  behind_vent = List.filled_by(8, x => poster.picture.get(view.left + 100 + x, view.top + 40))
   expect behind_vent.has(pixel(theme.limit.color))
 }
 
@@ -609,20 +596,19 @@ test "in the finished picture, the limit's line shows wherever the cells cross t
     grid: Grid { cell_size: 10, upwind: 500, downwind: 2000, crosswind: 150 },
   }
 
-  map = map_of(scenario)
-  picture = draw(scenario, map)
-  view = lay_out(scenario, map).sections[0].view
+  poster = Poster(scenario)
+  view = poster.view(0)
   (columns, rows) = (251, 31)
-  for index, here in map.cells {
+  for index, here in poster.map.cells {
     (column, row) = (index % columns, index / columns)
     for (right, down) in [(1, 0), (0, 1)] {
       if column + right == columns or row + down == rows { continue }
-      there = map.cells[index + down * columns + right]
+      there = poster.map.cells[index + down * columns + right]
       if (here.first > level) == (there.first > level) { continue }
 
       along = F32((level - here.first) / (there.first - here.first))
       at = middle_of(view, column, row).mix(middle_of(view, column + right, row + down), along)
-      expect picture.get(Int(at.x), Int(at.y)) == pixel(theme.limit.color)
+      expect poster.picture.get(Int(at.x), Int(at.y)) == pixel(theme.limit.color)
     }
   }
 }
@@ -638,12 +624,12 @@ const town = Scenario {
 }
 
 test "each map marks and names the places that are on it, and nothing else changes" {
-  picture = draw(town, map_of(town))
-  for section in lay_out(town, map_of(town)).sections {
+  poster = Poster(town)
+  for section in poster.layout.sections {
     view = section.view
     area = Area { left: 0, top: section.top, right: view.right() + 30, bottom: view.bottom() + 30 }
-    expect_only(picture, area, (edit alone) => {
-      alone = draw(works, map_of(works))
+    expect_only(poster.picture, area, (edit alone) => {
+      alone = Poster(works).picture
       for (number, name, at) in [
         (2, "School", middle_of(view, 18, 2)),
         (3, "Farm", middle_of(view, 13, 9)),
@@ -659,18 +645,7 @@ test "each map marks and names the places that are on it, and nothing else chang
 }
 
 test "each legend explains the places' boxes" {
-  picture = draw(town, map_of(town))
-  layout = lay_out(town, map_of(town))
-  left = layout.legend_left
-  for index, key in town.pollutants {
-    view = layout.sections[index].view
-    area = Area { left: left - 2, top: view.top - 30, right: picture.width, bottom: view.bottom() }
-    expect_only(
-      picture,
-      area,
-      (edit alone) => Legend(key, has_places: true).draw(edit alone, left, view.top),
-    )
-  }
+  Poster(town).expect_legends(town.pollutants.map(key => Legend(key, has_places: true)))
 }
 
 test "the limit's line stays whole, and doesn't cross the number of a place that it runs through" {
@@ -680,13 +655,14 @@ test "the limit's line stays whole, and doesn't cross the number of a place that
   scenario.pollutants[0].limit = Level(place.air(bare.stacks, bare.wind, bare.grid).first)
   without = Scenario { ..scenario, places: [] }
 
-  view = lay_out(scenario, map_of(scenario)).sections[0].view
-  (picture, plain) = (draw(scenario, map_of(scenario)), draw(without, map_of(without)))
+  poster = Poster(scenario)
+  view = poster.view(0)
+  plain = Poster(without).picture
   blue = pixel(theme.limit.color)
-  expect count_pixels(picture, view, blue) == count_pixels(plain, view, blue)
+  expect count_pixels(poster.picture, view, blue) == count_pixels(plain, view, blue)
 
   at = places_in_view(scenario, view)[0].at
-  expect picture.get(Int(at.x), Int(at.y)) == blue
+  expect poster.picture.get(Int(at.x), Int(at.y)) == blue
 
   box = Area {
     left: Int(at.x) - 9,
@@ -695,12 +671,12 @@ test "the limit's line stays whole, and doesn't cross the number of a place that
     bottom: Int(at.y) - 13,
   }
 
-  expect_only(picture, box, (edit alone) => marks.draw_box(edit alone, at - vec2(0, 20), 1))
+  expect_only(poster.picture, box, (edit alone) => marks.draw_box(edit alone, at - vec2(0, 20), 1))
 }
 
 test "the table is under the maps, and knows which places they show" {
-  picture = draw(town, map_of(town))
-  top = lay_out(works, map_of(works)).height
+  picture = Poster(town).picture
+  top = Poster(works).picture.height
   expect_only(picture, Area { ..picture.area(), top }, (edit alone) => {
     PlaceTable(town, [2, 3]).draw(edit alone, 84, top)
   })
@@ -724,13 +700,13 @@ test "the picture grows to hold 50 long names and the longest numbers, under the
     key.limit = Level(1e-20)
   }
 
-  (picture, layout) = (draw(scenario, map_of(scenario)), lay_out(scenario, map_of(scenario)))
-  places = PlaceTable(scenario, [])
+  poster = Poster(scenario)
+  (places, top) = (PlaceTable(scenario, []), poster.layout.places_top)
   expect places.width() > 1500
-  expect picture.width == 84 + places.width() + 32
-  expect picture.height == layout.places_top + places.height() + 32
-  expect_only(picture, Area { ..picture.area(), top: layout.places_top }, (edit alone) => {
-    places.draw(edit alone, 84, layout.places_top)
+  expect poster.picture.width == 84 + places.width() + 32
+  expect poster.picture.height == top + places.height() + 32
+  expect_only(poster.picture, Area { ..poster.picture.area(), top }, (edit alone) => {
+    places.draw(edit alone, 84, top)
   })
 }
 
@@ -754,12 +730,11 @@ test "any places can be drawn, wherever they are and whatever they're called" (
     places: Places(anywhere.first_items(3) + few_places(listed, at_most: 5)),
   }
 
-  layout = lay_out(scenario, map_of(scenario))
-  picture = draw(scenario, map_of(scenario))
-  expect (layout.places is none) == scenario.places.is_empty()
-  if layout.places is some(places) {
-    expect layout.places_top > layout.sections[2].room().bottom
-    expect 84 + places.width() < picture.width
-      and layout.places_top + places.height() < picture.height
+  poster = Poster(scenario)
+  expect (poster.layout.places is none) == scenario.places.is_empty()
+  if poster.layout.places is some(places) {
+    expect poster.layout.places_top > poster.layout.sections[2].room().bottom
+    expect 84 + places.width() < poster.picture.width
+      and poster.layout.places_top + places.height() < poster.picture.height
   }
 }
