@@ -1,28 +1,10 @@
 // The concentration from all the stacks, in each cell of a grid, at spots along each plume and at
 // the places that people ask about.
-import json { Json }
 import vectors { vec2 }
-import ./grid { Bearing, Coordinate, Frame, Grid, PlanPoint }
+import ./grid { Bearing, Frame, Grid, PlanPoint }
 import ./mix { Mix, Pollutant, clean }
-import ./plume { Height, Source, Speed, Stability, WindPoint, is_on_site }
-
-pub type Rate = F64 where 0 <= it <= 1e9, "must be from 0 to 1000000000 grams a second"
-
-// A chimney on the site plan, with an emission rate for each pollutant.
-pub data Stack is Json {
-  name: Text = "",
-  x: Coordinate,
-  y: Coordinate,
-  height: Height,
-  rates: [Rate; 3],
-}
-
-pub type PlaceName = Text where not it.is_blank(), "can't be blank"
-
-// Somewhere on the site plan that people ask about, such as a school.
-pub data Place is Json { name: PlaceName, x: Coordinate, y: Coordinate }
-
-pub data Wind is Json { speed: Speed, from: Bearing, stability: Stability }
+import ./plume { Source, Speed, Stability, WindPoint, is_on_site }
+import ./scenario { Place, Stack, Wind }
 
 // A point straight downwind of a stack or at a listed place, on the grid or off it, and the air
 // there.
@@ -40,12 +22,9 @@ pub type AirMap {
   claim every cell in @cells { cell.is_within(1e50) }
   claim every spot in @spots { spot.air.is_within(1e50) }
 
-pub fn Stack.position(self, frame: Frame) -> WindPoint { frame.from_plan(vec2(@x, @y)) }
-pub fn Place.position(self, frame: Frame) -> WindPoint { frame.from_plan(vec2(@x, @y)) }
-
-fn Stack.source(self, frame: Frame) -> Source {
-  rates = Mix { first: @rates[0], second: @rates[1], third: @rates[2] }
-  Source { at: @position(frame), height: @height, rates }
+fn source(stack: Stack, frame: Frame) -> Source {
+  rates = Mix { first: stack.rates[0], second: stack.rates[1], third: stack.rates[2] }
+  Source { at: stack.position(frame), height: stack.height, rates }
 }
 
 // Negative zero is the one float that's changed by being added to zero.
@@ -68,7 +47,7 @@ spec fn total_at(
 
   last = stacks.last() else return clean
   total_at(stacks[..stacks.size - 1], frame, at, speed, stability)
-    + last.source(frame).concentration(at, speed, stability)
+    + source(last, frame).concentration(at, speed, stability)
 }
 
 fn concentration(
@@ -85,7 +64,7 @@ fn concentration(
   for count, stack in stacks {
     invariant if is_on_site(at) { total.is_within(F64(count) * 2e32) }
 
-    total += stack.source(frame).concentration(at, speed, stability)
+    total += source(stack, frame).concentration(at, speed, stability)
   }
 
   total
@@ -107,7 +86,7 @@ fn spot_distance(step: Int) -> Int {
 fn spot_behind(stack: Stack, meters: Int, stacks: [Stack], wind: Wind, grid: Grid) -> Spot {
   claim if 0 <= meters <= 50_000 { result.air.is_within(1e50) }
 
-  frame = Grid { ..grid, x: stack.x, y: stack.y }.frame(wind.from)
+  frame = grid.pinned_to(stack.x, stack.y).frame(wind.from)
   at = vec2(F64(meters), 0)
   Spot {
     at: frame.to_plan(at),
@@ -118,19 +97,16 @@ fn spot_behind(stack: Stack, meters: Int, stacks: [Stack], wind: Wind, grid: Gri
 }
 
 // This measures from the place, so that where the grid is pinned can't change what the place gets.
-fn Place.frame(self, wind: Wind, grid: Grid) -> Frame {
-  Grid { ..grid, x: @x, y: @y }.frame(wind.from)
-}
-
-pub fn Place.air(self, stacks: [Stack], wind: Wind, grid: Grid) -> Mix {
+pub fn air_at(place: Place, stacks: [Stack], wind: Wind, grid: Grid) -> Mix {
   claim result.is_within(1e50)
 
-  concentration(stacks, @frame(wind, grid), vec2(0, 0), wind.speed, wind.stability)
+  frame = grid.pinned_to(place.x, place.y).frame(wind.from)
+  concentration(stacks, frame, vec2(0, 0), wind.speed, wind.stability)
 }
 
-fn Place.spot(self, stacks: [Stack], wind: Wind, grid: Grid) -> Spot {
-  is_off_map = not grid.covers(@position(grid.frame(wind.from)))
-  Spot { at: vec2(@x, @y), air: @air(stacks, wind, grid), is_off_map }
+fn spot_at(place: Place, stacks: [Stack], wind: Wind, grid: Grid) -> Spot {
+  is_off_map = not grid.covers(place.position(grid.frame(wind.from)))
+  Spot { at: vec2(place.x, place.y), air: air_at(place, stacks, wind, grid), is_off_map }
 }
 
 pub fn compute(stacks: [Stack], wind: Wind, grid: Grid, places: [Place] = []) -> AirMap {
@@ -152,7 +128,7 @@ pub fn compute(stacks: [Stack], wind: Wind, grid: Grid, places: [Place] = []) ->
   claim every index in 0..places.size {
     identical(
       result.spots[stacks.size * spots_per_stack + index],
-      places[index].spot(stacks, wind, grid),
+      spot_at(places[index], stacks, wind, grid),
     )
   }
 
@@ -179,7 +155,7 @@ pub fn compute(stacks: [Stack], wind: Wind, grid: Grid, places: [Place] = []) ->
     spot_behind(stacks[index / spots_per_stack], meters, stacks, wind, grid)
   })
 
-  AirMap { grid, cells, spots: spots + places.map(place => place.spot(stacks, wind, grid)) }
+  AirMap { grid, cells, spots: spots + places.map(place => spot_at(place, stacks, wind, grid)) }
 }
 
 // Returns the index of the first cell with the most of a pollutant, or none if no cell has any.
@@ -275,7 +251,7 @@ pub proof fn maps_add_up(stacks: [Stack], wind: Wind, grid: Grid, index: Int) {
   frame = grid.frame(wind.from)
   at = grid.center(grid.cell(index))
   before = total_at(stacks[..last], frame, at, wind.speed, wind.stability)
-  added = stacks[last].source(frame).concentration(at, wind.speed, wind.stability)
+  added = source(stacks[last], frame).concentration(at, wind.speed, wind.stability)
   prove identical(total_at(stacks, frame, at, wind.speed, wind.stability), before + added)
   prove identical(total_at(stacks[last..], frame, at, wind.speed, wind.stability), clean + added)
   adding_clean_air_changes_nothing(before, added)
@@ -359,7 +335,7 @@ pub proof fn a_place_reads_as_a_cell_would(
   require 0 <= cell < probe.cell_count(), probe.cell(cell) == probe.pin()
 
   claim if compute(stacks, wind, probe) returns probed {
-    identical(place.air(stacks, wind, grid), probed.cells[cell])
+    identical(air_at(place, stacks, wind, grid), probed.cells[cell])
   }
 }
 

@@ -1,4 +1,4 @@
-import ./grid { Degrees }
+import ./grid { Coordinate, Degrees }
 import ./samples { NearbyPlace, NearbyStack, few_stacks }
 import ./textbook { agrees_to_nine_digits, agrees_to_nine_places }
 
@@ -209,7 +209,7 @@ test "a place reads what its cell does, even where a plume starts" {
   wind = Wind { speed: 3, from: 270, stability: :b }
   for index, cell in compute(stacks, wind, small_grid).cells {
     place = Place { name: "Farm", x: F64(index % 13 * 100 - 300), y: F64(300 - index / 13 * 100) }
-    expect place.air(stacks, wind, small_grid) == cell
+    expect air_at(place, stacks, wind, small_grid) == cell
   }
 }
 

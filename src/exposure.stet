@@ -1,15 +1,15 @@
 // What reaches a place in the given wind and in the worst one, and from which stacks.
-import ./air_map { Place, Wind }
+import ./air_map
 import ./grid { Bearing, Degrees, Grid }
 import ./mix { Pollutant }
-import ./scenario { Scenario }
+import ./scenario { Place, Scenario, Wind }
 import ./shares { Share }
 
 // How much of one pollutant reaches a place in one wind. An amount of zero has no shares.
 pub data Exposure { wind_from: Bearing, amount: F64, shares: List<Share> }
 
 fn amount(site: Scenario, place: Place, pollutant: Pollutant, from: Bearing) -> F64 {
-  place.air(site.stacks, Wind { ..site.wind, from }, site.grid).amount(pollutant)
+  air_map.air_at(place, site.stacks, Wind { ..site.wind, from }, site.grid).amount(pollutant)
 }
 
 fn in_wind(site: Scenario, place: Place, pollutant: Pollutant, from: Bearing) -> Exposure {
@@ -17,7 +17,8 @@ fn in_wind(site: Scenario, place: Place, pollutant: Pollutant, from: Bearing) ->
 
   wind = Wind { ..site.wind, from }
   total = amount(site, place, pollutant, from)
-  parts = site.stacks.map(stack => place.air([stack], wind, site.grid).amount(pollutant))
+  parts =
+    site.stacks.map(stack => air_map.air_at(place, [stack], wind, site.grid).amount(pollutant))
   Exposure { wind_from: from, amount: total, shares: shares.split(total, parts) }
 }
 

@@ -1,6 +1,6 @@
-import ./air_map { Stack }
 import ./grid { Coordinate, Grid }
 import ./samples { NearbyPlace, NearbyStack, few_stacks }
+import ./scenario { Stack }
 import ./textbook { agrees_to_nine_digits }
 
 fn site_of(nearby: [NearbyStack], wind: Wind, rotation: Bearing) -> Scenario {

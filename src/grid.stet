@@ -42,6 +42,9 @@ pub fn Grid.pin(self) -> Cell {
   Cell { column: @upwind.ceil_div(@cell_size), row: @crosswind.ceil_div(@cell_size) }
 }
 
+// The same grid, moved to another point of the plan. Its frame then measures from that point.
+pub fn Grid.pinned_to(self, x: Coordinate, y: Coordinate) -> Grid { Grid { ..self, x, y } }
+
 pub fn Grid.columns(self) -> Int { @pin().column + 1 + @downwind.ceil_div(@cell_size) }
 pub fn Grid.rows(self) -> Int { 2 * @pin().row + 1 }
 pub fn Grid.cell_count(self) -> Int { @columns() * @rows() }

@@ -1,9 +1,9 @@
 // These tests read a drawn map's pixels, and compare them with the cells that it was drawn from.
-import ./air_map { Stack, Wind }
 import ./bands { Level }
 import ./grid { Grid }
 import ./image { Pixel }
 import ./plume { Stability }
+import ./scenario { Stack, Wind }
 
 const columns = 12
 const rows = 7

@@ -1,12 +1,11 @@
 // The lines that are printed about each place.
 import printf
 import vectors { vec2 }
-import ./air_map { Place, Stack }
 import ./exposure { Exposure }
 import ./mix { Pollutant }
 import ./numbers
 import ./report
-import ./scenario { Key, Scenario }
+import ./scenario { Key, Place, Scenario, Stack }
 import ./shares { Share }
 import ./traces
 

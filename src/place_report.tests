@@ -1,6 +1,6 @@
-import ./air_map { Wind }
 import ./grid { Bearing, Grid }
 import ./samples { NearbyPlace, NearbyStack, few_places, few_stacks, turned_by }
+import ./scenario { Wind }
 
 const stacks: List<Stack> = [Stack { x: 0, y: 0, height: 20, rates: [1, 1, 1] }]
 

@@ -1,9 +1,9 @@
-import ./air_map { Place, Stack, Wind }
 import ./bands { Level }
 import ./names { DrawnName }
 import ./pixels { expect_only }
 import ./place_report
 import ./samples { NearbyPlace, NearbyStack, few_stacks }
+import ./scenario { Place, Stack, Wind }
 
 // The site of examples/riverside.json, with a last pollutant that has no limit and isn't emitted.
 const riverside = Scenario {

@@ -1,7 +1,7 @@
 // The whole picture: the three pollutants' maps, one above another, each with its legend, and the
 // table of places.
 import shading { Vec2, vec2 }
-import ./air_map { AirMap, Wind }
+import ./air_map { AirMap }
 import ./axes
 import ./compass
 import ./image { Area, Image, pixel }
@@ -13,7 +13,7 @@ import ./numbers
 import ./panel
 import ./place_table { PlaceTable }
 import ./report
-import ./scenario { Key, Scenario }
+import ./scenario { Key, Scenario, Wind }
 import ./theme
 import ./view { View }
 

@@ -1,12 +1,11 @@
 import shading { Vec2 }
-import ./air_map { Place, Stack }
 import ./bands { Level }
 import ./grid { Bearing, Cell, CellSize, Grid }
 import ./image { Pixel }
 import ./names { DrawnName }
 import ./pixels { expect_only }
-import ./scenario { Places }
 import ./samples { NearbyPlace, NearbyStack, few_places, few_stacks, map_of, turned_by }
+import ./scenario { Place, Places, Stack }
 
 const site = Scenario {
   wind: Wind { speed: 3, from: 250, stability: :b },
@@ -652,7 +651,8 @@ test "the limit's line stays whole, and doesn't cross the number of a place that
   bare = Scenario { ..works, grid: Grid { ..works.grid, cell_size: 10 } }
   place = Place { name: "School", x: 2500, y: 2150 }
   var scenario = Scenario { ..bare, places: [place] }
-  scenario.pollutants[0].limit = Level(place.air(bare.stacks, bare.wind, bare.grid).first)
+  scenario.pollutants[0].limit =
+    Level(air_map.air_at(place, bare.stacks, bare.wind, bare.grid).first)
   without = Scenario { ..scenario, places: [] }
 
   poster = Poster(scenario)
@@ -694,7 +694,7 @@ test "the picture grows to hold 50 long names and the longest numbers, under the
     places: List.filled(50, place),
   }
 
-  amount = place.air(scenario.stacks, scenario.wind, scenario.grid).first
+  amount = air_map.air_at(place, scenario.stacks, scenario.wind, scenario.grid).first
   for edit key in scenario.pollutants {
     key.thresholds = [Level(amount.nextafter(0)), Level(amount), Level(amount.nextafter(1))]
     key.limit = Level(1e-20)

@@ -1,13 +1,13 @@
 // What's said about each pollutant's peak, and any worse air that the grid misses, in print and in
 // the picture.
 import printf
-import ./air_map { AirMap, Spot, Wind }
+import ./air_map { AirMap, Spot }
 import ./bands
 import ./exposure
 import ./grid { Bearing, Grid, PlanPoint }
 import ./mix { Pollutant }
 import ./numbers
-import ./scenario { Key, Scenario }
+import ./scenario { Key, Scenario, Wind }
 import ./traces
 
 spec fn is_highest(amount: F64, map: AirMap, pollutant: Pollutant) -> Bool {

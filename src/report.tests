@@ -1,10 +1,10 @@
 import vectors { vec2 }
-import ./air_map { Rate, Stack, Wind }
 import ./bands { Level }
 import ./grid { Bearing, Coordinate, Grid }
 import ./mix { Mix }
 import ./plume { Source }
 import ./samples { NearbyPlace, NearbyStack, few_places, few_stacks, map_of, turned_by }
+import ./scenario { Rate, Stack, Wind }
 import ./textbook
 
 test "a peak that only reaches the limit is within it" {

@@ -1,7 +1,7 @@
 // Sites for the tests that take generated inputs, and what tests often do with a site.
-import ./air_map { AirMap, Place, Stack, Wind }
+import ./air_map { AirMap }
 import ./grid { Bearing, Grid }
-import ./scenario { Scenario }
+import ./scenario { Place, Scenario, Stack, Wind }
 
 // A stack near the origin, since one that's drawn from the whole plan would miss a small grid.
 pub data NearbyStack { x: i8, y: i8, height: u8, rates: [u8; 3] }

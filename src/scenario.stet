@@ -1,9 +1,32 @@
 // The file that describes a site and its weather.
 import json { Json }
-import ./air_map { Place, Stack, Wind }
+import vectors { vec2 }
 import ./bands { Level, Thresholds }
-import ./grid { Grid }
+import ./grid { Bearing, Coordinate, Frame, Grid }
 import ./mix { Pollutant }
+import ./plume { Height, Speed, Stability, WindPoint }
+
+pub data Wind is Json { speed: Speed, from: Bearing, stability: Stability }
+
+pub type Rate = F64 where 0 <= it <= 1e9, "must be from 0 to 1000000000 grams a second"
+
+// A chimney on the site plan, with an emission rate for each pollutant.
+pub data Stack is Json {
+  name: Text = "",
+  x: Coordinate,
+  y: Coordinate,
+  height: Height,
+  rates: [Rate; 3],
+}
+
+pub fn Stack.position(self, frame: Frame) -> WindPoint { frame.from_plan(vec2(@x, @y)) }
+
+pub type PlaceName = Text where not it.is_blank(), "can't be blank"
+
+// Somewhere on the site plan that people ask about, such as a school.
+pub data Place is Json { name: PlaceName, x: Coordinate, y: Coordinate }
+
+pub fn Place.position(self, frame: Frame) -> WindPoint { frame.from_plan(vec2(@x, @y)) }
 
 // How a pollutant is shown.
 pub data Key is Json {

@@ -1,7 +1,7 @@
 // A slow, plain model of the air, which shares no code with the program.
 import math { pi }
-import ./air_map { Place, Stack, Wind }
 import ./grid { Grid }
+import ./scenario { Place, Stack, Wind }
 
 // The textbook formula, worked in east and north with plain trigonometry.
 pub fn amount(
