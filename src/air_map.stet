@@ -3,10 +3,10 @@
 part air_map/searches, air_map/lemmas
 
 import vectors { vec2 }
-import ./grid { Bearing, Frame, Grid, PlanPoint }
+import ./grid { Frame, Grid, PlanPoint }
 import ./mix { Mix, Pollutant, clean }
 import ./plume { Source, Speed, Stability, WindPoint, is_on_site }
-import ./scenario { Place, Stack, Wind }
+import ./scenario { Place, Stack, Wind, are_turned_together }
 
 // A point straight downwind of a stack or at a listed place, on the grid or off it, and the air
 // there.

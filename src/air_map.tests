@@ -1,4 +1,4 @@
-import ./grid { Coordinate, Degrees }
+import ./grid { Bearing, Coordinate, Degrees }
 import ./samples { NearbyPlace, NearbyStack, few_stacks }
 import ./textbook { agrees_to_nine_digits, agrees_to_nine_places }
 

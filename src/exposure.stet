@@ -2,7 +2,7 @@
 import ./air_map
 import ./grid { Bearing, Degrees, Grid }
 import ./mix { Pollutant }
-import ./scenario { Place, Scenario, Wind }
+import ./scenario { Place, Scenario, Wind, are_turned_together }
 import ./shares { Share }
 
 // How much of one pollutant reaches a place in one wind. An amount of zero has no shares.
@@ -112,12 +112,15 @@ pub proof fn the_worst_wind_repeats_it(site: Scenario, place: Place, pollutant: 
   }
 }
 
-// The two sites are the same, except that `other` has its plan turned by `angle`.
-spec fn is_turned(site: Scenario, other: Scenario, angle: Degrees) -> Bool {
+// `other` in a wind from `other_from` is `site` in a wind from `from`, turned as a whole.
+spec fn is_turned(site: Scenario, from: Bearing, other: Scenario, other_from: Bearing) -> Bool {
   identical(other.stacks, site.stacks)
-    and identical(other.wind, Wind { ..site.wind, from: other.wind.from })
-    and identical(other.grid, Grid { ..site.grid, rotation: other.grid.rotation })
-    and (other.grid.rotation - site.grid.rotation - angle) % 360 == 0
+    and are_turned_together(
+      Wind { ..site.wind, from },
+      site.grid,
+      Wind { ..other.wind, from: other_from },
+      other.grid,
+    )
 }
 
 proof fn turning_keeps_an_amount(
@@ -128,7 +131,7 @@ proof fn turning_keeps_an_amount(
   from: Bearing,
   other_from: Bearing,
 ) {
-  require is_turned(site, other, other_from - from)
+  require is_turned(site, from, other, other_from)
 
   claim if amount(site, place, pollutant, from) returns before
       and amount(other, place, pollutant, other_from) returns after {
@@ -144,7 +147,7 @@ proof fn turning_keeps_an_exposure(
   from: Bearing,
   other_from: Bearing,
 ) {
-  require is_turned(site, other, other_from - from)
+  require is_turned(site, from, other, other_from)
 
   claim if in_wind(site, place, pollutant, from) returns before
       and in_wind(other, place, pollutant, other_from) returns after {
@@ -158,7 +161,7 @@ proof fn turning_keeps_the_worst_turn(
   place: Place,
   pollutant: Pollutant,
 ) {
-  require is_turned(site, other, other.wind.from - site.wind.from)
+  require is_turned(site, site.wind.from, other, other.wind.from)
 
   claim if worst_turn(site, place, pollutant) returns before
       and worst_turn(other, place, pollutant) returns after {
@@ -177,17 +180,12 @@ pub proof fn turning_only_turns_the_wind(
   site: Scenario,
   place: Place,
   pollutant: Pollutant,
-  from: Bearing,
-  rotation: Bearing,
+  new_wind: Wind,
+  new_grid: Grid,
 ) {
-  require ((from - site.wind.from) - (rotation - site.grid.rotation)) % 360 == 0
+  require are_turned_together(site.wind, site.grid, new_wind, new_grid)
 
-  spec other = Scenario {
-    ..site,
-    wind: Wind { ..site.wind, from },
-    grid: Grid { ..site.grid, rotation },
-  }
-
+  spec other = Scenario { ..site, wind: new_wind, grid: new_grid }
   claim if given(site, place, pollutant) returns before
       and given(other, place, pollutant) returns after {
     identical(after.amount, before.amount) and after.shares == before.shares
@@ -197,7 +195,7 @@ pub proof fn turning_only_turns_the_wind(
       and worst(other, place, pollutant) returns after {
     identical(after.amount, before.amount)
       and after.shares == before.shares
-      and ((after.wind_from - before.wind_from) - (from - site.wind.from)) % 360 == 0
+      and ((after.wind_from - before.wind_from) - (new_wind.from - site.wind.from)) % 360 == 0
   }
 
   turning_keeps_the_worst_turn(site, other, place, pollutant)
@@ -208,6 +206,6 @@ pub proof fn turning_only_turns_the_wind(
     place,
     pollutant,
     turned(site.wind.from, turn),
-    turned(from, turn),
+    turned(new_wind.from, turn),
   )
 }

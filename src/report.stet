@@ -4,10 +4,10 @@ import printf
 import ./air_map { AirMap, Spot }
 import ./bands
 import ./exposure
-import ./grid { Bearing, Grid, PlanPoint }
+import ./grid { Grid, PlanPoint }
 import ./mix { Pollutant }
 import ./numbers
-import ./scenario { Key, Scenario, Wind }
+import ./scenario { Key, Scenario, Wind, are_turned_together }
 import ./traces
 
 spec fn is_highest(amount: F64, map: AirMap, pollutant: Pollutant) -> Bool {
@@ -263,18 +263,13 @@ pub proof fn no_line_reassures_while_a_place_is_over(
 
 pub proof fn turning_changes_no_line(
   site: Scenario,
-  from: Bearing,
-  rotation: Bearing,
+  new_wind: Wind,
+  new_grid: Grid,
   pollutant: Pollutant,
 ) {
-  require ((from - site.wind.from) - (rotation - site.grid.rotation)) % 360 == 0
+  require are_turned_together(site.wind, site.grid, new_wind, new_grid)
 
-  spec turned = Scenario {
-    ..site,
-    wind: Wind { ..site.wind, from },
-    grid: Grid { ..site.grid, rotation },
-  }
-
+  spec turned = Scenario { ..site, wind: new_wind, grid: new_grid }
   claim if air_map.compute(site.stacks, site.wind, site.grid, site.places) returns map
       and air_map.compute(
         turned.stacks, turned.wind, turned.grid, turned.places,
@@ -291,7 +286,7 @@ pub proof fn turning_changes_no_line(
     }
   } by {
     air_map.turning_changes_no_spot(
-      site.stacks, site.wind, site.grid, site.places, from, rotation, index,
+      site.stacks, site.wind, site.grid, site.places, new_wind, new_grid, index,
     )
   }
 

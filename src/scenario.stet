@@ -50,6 +50,13 @@ pub data Scenario is Json {
 
 pub fn Scenario.key(self, pollutant: Pollutant) -> read Key { @pollutants[Int(pollutant)] }
 
+// The new wind and grid are the old ones, both turned by the same angle.
+pub spec fn are_turned_together(wind: Wind, grid: Grid, new_wind: Wind, new_grid: Grid) -> Bool {
+  identical(new_wind, Wind { ..wind, from: new_wind.from })
+    and identical(new_grid, Grid { ..grid, rotation: new_grid.rotation })
+    and ((new_wind.from - wind.from) - (new_grid.rotation - grid.rotation)) % 360 == 0
+}
+
 // A misspelled name is refused, since ignoring it would give a plausible map of the wrong thing.
 pub fn parse(source: [u8]) -> Scenario {
   json.decode_strict<Scenario>(source, accepts_non_finite: false)

@@ -33,15 +33,15 @@ pub proof fn turning_changes_nothing(
   wind: Wind,
   grid: Grid,
   places: [Place],
-  from: Bearing,
-  rotation: Bearing,
+  new_wind: Wind,
+  new_grid: Grid,
   index: Int,
 ) {
-  require ((from - wind.from) - (rotation - grid.rotation)) % 360 == 0
+  require are_turned_together(wind, grid, new_wind, new_grid)
   require 0 <= index < grid.cell_count()
 
   claim if compute(stacks, wind, grid, places) returns map
-      and compute(stacks, Wind { ..wind, from }, Grid { ..grid, rotation }, places) returns turned {
+      and compute(stacks, new_wind, new_grid, places) returns turned {
     identical(turned.cells[index], map.cells[index])
   }
 }
@@ -51,15 +51,15 @@ pub proof fn turning_changes_no_spot(
   wind: Wind,
   grid: Grid,
   places: [Place],
-  from: Bearing,
-  rotation: Bearing,
+  new_wind: Wind,
+  new_grid: Grid,
   index: Int,
 ) {
-  require ((from - wind.from) - (rotation - grid.rotation)) % 360 == 0
+  require are_turned_together(wind, grid, new_wind, new_grid)
   require 0 <= index < stacks.size * spots_per_stack + places.size
 
   claim if compute(stacks, wind, grid, places) returns map
-      and compute(stacks, Wind { ..wind, from }, Grid { ..grid, rotation }, places) returns turned {
+      and compute(stacks, new_wind, new_grid, places) returns turned {
     identical(turned.spots[index], map.spots[index])
   }
 }
