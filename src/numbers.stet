@@ -1,6 +1,6 @@
 // Numbers as they're shown to people.
 import printf
-import ./grid { Bearing }
+import ./grid { Bearing, PlanPoint }
 
 // That many significant digits, or all of the whole part if that's longer.
 pub fn concentration(amount: F64, digits: Int) -> Text {
@@ -9,10 +9,12 @@ pub fn concentration(amount: F64, digits: Int) -> Text {
 }
 
 // To the nearest meter.
-pub fn meters(length: F64) -> Text {
+fn meters(length: F64) -> Text {
   whole = length.round().to_int() else panic("coordinates and reaches have ranges")
   "{whole} m"
 }
+
+pub fn position(at: PlanPoint) -> Text { "(x {meters(at.x)}, y {meters(at.y)})" }
 
 pub fn bearing(degrees: Bearing) -> Text { "{degrees.text().without_trailing_zeros()}°" }
 

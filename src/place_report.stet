@@ -1,10 +1,10 @@
 // The lines that are printed about each place.
 import printf
 import vectors { vec2 }
+import ./amounts
 import ./exposure { Exposure }
 import ./mix { Pollutant }
 import ./numbers
-import ./report
 import ./scenario { Key, Place, Scenario, Stack }
 import ./shares { Share }
 import ./traces
@@ -19,7 +19,7 @@ fn share_text(stacks: [Stack], share: Share) -> Text {
 fn describe(key: Key, stacks: [Stack], found: Exposure, wind: Str = "") -> Text {
   // The amount that's shown, and the one that's compared with the limit, is the one that was found.
   claim before numbers.concentration(shown, _) { identical(shown, found.amount) }
-  claim before report.against_limit(used, compared) {
+  claim before amounts.against_limit(used, compared) {
     identical(used, key) and identical(compared, found.amount)
   }
 
@@ -31,7 +31,7 @@ fn describe(key: Key, stacks: [Stack], found: Exposure, wind: Str = "") -> Text 
 
   // Anything from 1% of the limit up is shown as a number.
   claim if key.limit is some(limit) and found.amount > 0 and found.amount >= limit / 100 {
-    result.starts_with(report.rounded(key, found.amount))
+    result.starts_with(amounts.rounded(key, found.amount))
   }
 
   claim if key.limit is some(limit) and found.amount > limit { result.contains("over the limit") }
@@ -40,8 +40,8 @@ fn describe(key: Key, stacks: [Stack], found: Exposure, wind: Str = "") -> Text 
   if traces.is_negligible(key, found.amount) { return traces.words(key, " µg/m³") }
 
   listed = found.shares.map(share => share_text(stacks, share)).join(", ")
-  verdict = report.against_limit(key, found.amount)
-  "{report.rounded(key, found.amount)} µg/m³{wind}{verdict} ({listed})"
+  verdict = amounts.against_limit(key, found.amount)
+  "{amounts.rounded(key, found.amount)} µg/m³{wind}{verdict} ({listed})"
 }
 
 fn given_line(site: Scenario, place: Place, pollutant: Pollutant) -> Text {
@@ -73,7 +73,7 @@ pub fn lines(site: Scenario) -> Text {
   var printed = ""
   for index, place in site.places {
     name = printf.replace_control_chars(place.name)
-    printed += "{index + 1}. {name} {report.position(vec2(place.x, place.y))}\n"
+    printed += "{index + 1}. {name} {numbers.position(vec2(place.x, place.y))}\n"
     for pollutant in Pollutant.all {
       printed += "{given_line(site, place, pollutant)}\n{worst_line(site, place, pollutant)}\n"
     }

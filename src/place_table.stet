@@ -1,5 +1,6 @@
 // The table under the maps, with a row for each place.
 import shading { vec2 }
+import ./amounts
 import ./exposure { Exposure }
 import ./image { Area, Image, pixel }
 import ./lettering { Label }
@@ -7,7 +8,6 @@ import ./marks
 import ./mix { Pollutant }
 import ./numbers
 import ./pen { polyline }
-import ./report
 import ./scenario { Key, Scenario }
 import ./theme
 import ./traces
@@ -43,8 +43,8 @@ fn amount_entry(key: Key, amount: F64) -> Entry {
   if amount == 0 { return plain("zero") }
   if traces.is_negligible(key, amount) { return plain(traces.words(key)) }
 
-  shown = report.rounded(key, amount)
-  if key.limit is some(limit) and amount > limit {
+  shown = amounts.rounded(key, amount)
+  if key.is_over_limit(amount) {
     return Entry { label: theme.over_limit.label("{shown} (over)"), is_over: true }
   }
 

@@ -2,9 +2,9 @@
 // the picture.
 import printf
 import ./air_map { AirMap, Spot }
-import ./bands
+import ./amounts
 import ./exposure
-import ./grid { Grid, PlanPoint }
+import ./grid { Grid }
 import ./mix { Pollutant }
 import ./numbers
 import ./scenario { Key, Scenario, Wind, are_turned_together }
@@ -42,39 +42,12 @@ spec fn has_only_traces(key: Key, map: AirMap, pollutant: Pollutant) -> Bool {
     and any cell in map.cells { cell.amount(pollutant) > 0 }
 }
 
-// Four significant digits, or as many more as it takes to stay in the peak's band and on its side
-// of the limit.
-pub fn rounded(key: Key, peak: F64) -> Text {
-  for digits in 4..=17 {
-    text = numbers.concentration(peak, digits)
-    shown = text.to_float() else panic("a concentration is finite")
-    is_same_band = bands.band(key.thresholds, shown) == bands.band(key.thresholds, peak)
-    is_same_side = key.limit.map(limit => (shown > limit) == (peak > limit)) else true
-    if is_same_band and is_same_side { return text }
-  }
-
-  panic("17 digits give any float exactly")
-}
-
-// Compares the exact peak, and not the rounded one that's shown.
-pub fn against_limit(key: Key, peak: F64) -> Text {
-  claim if key.limit is some(limit) {
-    result.starts_with(", over") == (peak > limit)
-      and result.starts_with(", within") == (not (peak > limit))
-  }
-
-  claim if key.limit is some(limit) and peak > limit { result.contains("over the limit") }
-
-  limit = key.limit else return ""
-  if peak > limit { ", over the limit of {limit}" } else { ", within the limit of {limit}" }
-}
-
 // A spot that's more than this many times the peak cell is worth a warning, even within the limit.
 const tolerated_ratio = 1.1
 
 fn is_worth_a_warning(key: Key, spot: F64, peak: F64) -> Bool {
   if traces.is_negligible(key, spot) { return false }
-  spot > tolerated_ratio * peak or (key.limit is some(limit) and peak <= limit < spot)
+  spot > tolerated_ratio * peak or (key.is_over_limit(spot) and not key.is_over_limit(peak))
 }
 
 // Returns the highest spot, if the cells understate it.
@@ -93,27 +66,25 @@ fn missed_spot(key: Key, map: AirMap, pollutant: Pollutant) -> Spot? {
   if is_worth_a_warning(key, spot.air.amount(pollutant), peak) { spot } else { none }
 }
 
-pub fn position(at: PlanPoint) -> Text { "(x {numbers.meters(at.x)}, y {numbers.meters(at.y)})" }
-
 // How a warning names a spot.
 fn spot_words(key: Key, spot: Spot, pollutant: Pollutant) -> Text {
-  claim result.contains(rounded(key, spot.air.amount(pollutant)))
-    and result.contains(position(spot.at))
+  claim result.contains(amounts.rounded(key, spot.air.amount(pollutant)))
+    and result.contains(numbers.position(spot.at))
 
   amount = spot.air.amount(pollutant)
-  "{rounded(key, amount)} µg/m³ {position(spot.at)}{against_limit(key, amount)}"
+  "{amounts.rounded(key, amount)} µg/m³ {numbers.position(spot.at)}{amounts.against_limit(key, amount)}"
 }
 
 // The warning of worse air than the cells show, on the map or off it.
 fn missed_warning(key: Key, map: AirMap, pollutant: Pollutant) -> Text? {
   claim (result is none) == (missed_spot(key, map, pollutant) is none)
-  claim before position(at) {
+  claim before numbers.position(at) {
     map.highest_spot(pollutant) is some(highest) and identical(at, highest.at)
   }
 
   // The amount that's shown, and the one that's compared with the limit, is the highest spot's.
   claim before numbers.concentration(shown, _) { is_highest_spot(shown, map, pollutant) }
-  claim before against_limit(used, compared) {
+  claim before amounts.against_limit(used, compared) {
     identical(used, key) and is_highest_spot(compared, map, pollutant)
   }
 
@@ -138,7 +109,7 @@ fn spot_beyond(key: Key, map: AirMap, pollutant: Pollutant) -> Spot? {
   if missed_spot(key, map, pollutant) is some(missed) and missed.is_off_map { return none }
 
   spot = try map.highest_spot_off_map(pollutant)
-  if key.limit is some(limit) and spot.air.amount(pollutant) > limit { spot } else { none }
+  if key.is_over_limit(spot.air.amount(pollutant)) { spot } else { none }
 }
 
 fn off_map_warning(key: Key, map: AirMap, pollutant: Pollutant) -> Text? {
@@ -175,7 +146,7 @@ pub fn notable_peak(key: Key, map: AirMap, pollutant: Pollutant) -> Int? {
 pub fn summary(key: Key, map: AirMap, pollutant: Pollutant, location: Str = "") -> Text {
   // The amount that's shown, and the one that's compared with the limit, is the map's highest.
   claim before numbers.concentration(shown, _) { is_highest(shown, map, pollutant) }
-  claim before against_limit(used, compared) {
+  claim before amounts.against_limit(used, compared) {
     identical(used, key) and is_highest(compared, map, pollutant)
   }
 
@@ -201,7 +172,8 @@ pub fn summary(key: Key, map: AirMap, pollutant: Pollutant, location: Str = "") 
   amount = map.cells[peak].amount(pollutant)
   if traces.is_negligible(key, amount) { return "{traces.words(key, " µg/m³")} in every cell" }
 
-  var line = "peak {rounded(key, amount)} µg/m³{location}{against_limit(key, amount)}"
+  var line =
+    "peak {amounts.rounded(key, amount)} µg/m³{location}{amounts.against_limit(key, amount)}"
   if map.grid.is_on_edge(map.grid.cell(peak))
       and missed_spot(key, map, pollutant) is none
       and spot_beyond(key, map, pollutant) is none {
@@ -214,7 +186,7 @@ pub fn summary(key: Key, map: AirMap, pollutant: Pollutant, location: Str = "") 
 fn peak_location(scenario: Scenario, map: AirMap, pollutant: Pollutant) -> Text {
   cell = map.grid.cell(map.peak(pollutant) else return "")
   on_plan = map.grid.frame(scenario.wind.from).to_plan(map.grid.center(cell))
-  " in column {cell.column}, row {cell.row} {position(on_plan)}"
+  " in column {cell.column}, row {cell.row} {numbers.position(on_plan)}"
 }
 
 fn printed_line(scenario: Scenario, map: AirMap, pollutant: Pollutant) -> Text {

@@ -7,19 +7,6 @@ import ./samples { NearbyPlace, NearbyStack, few_places, few_stacks, map_of, tur
 import ./scenario { Rate, Stack, Wind }
 import ./textbook
 
-test "a peak that only reaches the limit is within it" {
-  key = Key { name: "a", limit: 196 }
-  expect against_limit(key, 196) == ", within the limit of 196"
-  expect against_limit(key, 196.001) == ", over the limit of 196"
-  expect against_limit(Key { name: "a" }, 196) == ""
-}
-
-test "a peak has four digits, unless that would put it past its limit or in another band" {
-  key = Key { name: "a", thresholds: [200], limit: 196 }
-  expect [123.456, 195.996, 196.0004, 199.96, 200.04].map(peak => rounded(key, peak))
-    == ["123.5", "196", "196.0004", "199.96", "200"]
-}
-
 test "a spot is worth a warning if it's over 1.1 times the peak, or only it is over the limit" {
   plain = Key { name: "a" }
   expect [9.0, 10.0, 11.0, 11.000001].map(spot => is_worth_a_warning(plain, spot, 10))
@@ -88,10 +75,10 @@ fn model_spots(site: Scenario, pollutant: Int) -> ModelSpots {
 }
 
 // The line for one pollutant, in a west wind over that grid.
-fn model_line(name: Str, amounts: [F64], spots: ModelSpots, limit: Level) -> Text {
+fn model_line(name: Str, in_cells: [F64], spots: ModelSpots, limit: Level) -> Text {
   (spot, far) = (spots.highest, spots.off_map)
-  highest = amounts.max() else panic("there are cells")
-  is_over = amounts.any(amount => amount > limit)
+  highest = in_cells.max() else panic("there are cells")
+  is_over = in_cells.any(amount => amount > limit)
   (least, trace) = if limit < 0.1 {
     (limit / 100, "1% of the limit")
   } else {
@@ -100,21 +87,21 @@ fn model_line(name: Str, amounts: [F64], spots: ModelSpots, limit: Level) -> Tex
 
   is_missed =
     spot.amount >= least and (spot.amount > highest * 1.1 or (spot.amount > limit and not is_over))
-  missed = "; but the grid misses {rounded(Key { name, limit }, spot.amount)} µg/m³"
+  missed = "; but the grid misses {amounts.rounded(Key { name, limit }, spot.amount)} µg/m³"
     + " (x {spot.x} m, y {spot.y} m), {if spot.amount > limit { "over" } else { "within" }}"
     + " the limit of {limit}"
   var warned: Text = if is_missed { missed } else { "" }
   if far.amount > limit and not (is_missed and far == spot) {
-    warned += "; off the map it reaches {rounded(Key { name, limit }, far.amount)} µg/m³"
+    warned += "; off the map it reaches {amounts.rounded(Key { name, limit }, far.amount)} µg/m³"
       + " (x {far.x} m, y {far.y} m), over the limit of {limit}"
   }
 
   if highest == 0 { return "{name}: zero in every cell{warned}" }
   if highest < least { return "{name}: under {trace} in every cell{warned}" }
 
-  first = amounts.find(highest) else panic("it's one of them")
+  first = in_cells.find(highest) else panic("it's one of them")
   (column, row) = (first % 6, first / 6)
-  shown = rounded(Key { name, limit }, highest)
+  shown = amounts.rounded(Key { name, limit }, highest)
   verdict = if is_over { "over" } else { "within" }
   is_inside = 1 <= column <= 4 and 1 <= row <= 3
   edge = if is_inside { "" } else { "; that's on the grid's edge, so it may be higher outside" }
@@ -166,9 +153,9 @@ test "a line says that the air is over the limit just when some cell or spot is"
   map = map_of(site)
   for index, pollutant in Pollutant.all {
     spots = textbook.spot_amounts(site.stacks, wind, site.grid, index)
-    amounts = map.cells.map(cell => cell.amount(pollutant))
+    sampled = map.cells.map(cell => cell.amount(pollutant))
       + spots.map(spot => if is_over { spot.least } else { spot.most })
-    worst = amounts.max() else panic("there are cells")
+    worst = sampled.max() else panic("there are cells")
     if worst == 0 { continue }
 
     site.pollutants[index].limit = Level(worst * if is_over { 0.999999 } else { 1.000001 })
@@ -212,8 +199,8 @@ test "a line names the highest spot off the map, once, if it's over the limit" (
     site.pollutants[index].limit = limit
     line = "{peaks(site, map).lines()[index]}"
     if is_over {
-      shown = rounded(site.pollutants[index], amount)
-      named = " {shown} µg/m³ {position(highest.at)}, over the limit of {limit}"
+      shown = amounts.rounded(site.pollutants[index], amount)
+      named = " {shown} µg/m³ {numbers.position(highest.at)}, over the limit of {limit}"
       expect line.ends_with("; off the map it reaches{named}")
         or line.ends_with("; but the grid misses{named}")
       expect not line.contains("misses{named}; off") and not line.contains("edge")

@@ -35,6 +35,9 @@ pub data Key is Json {
   limit: Level? = none,  // such as a legal standard, which gets a bold line of its own
 }
 
+// An amount that only reaches the limit is within it.
+pub fn Key.is_over_limit(self, amount: F64) -> Bool { @limit is some(limit) and amount > limit }
+
 const max_places = 50
 
 pub type Places = List<Place> where it.size <= max_places, "can list at most 50"
