@@ -2,6 +2,27 @@
 import ./bands
 import ./numbers
 import ./scenario { Key }
+import ./traces
+
+type Form = zero | trace | number
+
+fn form(key: Key, amount: F64) -> Form {
+  if amount == 0 { :zero } else if traces.is_trace(key, amount) { :trace } else { :number }
+}
+
+// Only an amount that's shown as a number gets a position, a wind, a verdict, shares or a warning.
+pub fn is_shown_as_number(key: Key, amount: F64) -> Bool { form(key, amount) is :number }
+
+fn words(key: Key, amount: F64, unit: Str) -> Text {
+  match form(key, amount) {
+    :zero => "zero"
+    :trace => traces.words(key, unit)
+    :number => "{rounded(key, amount)}{unit}"
+  }
+}
+
+pub fn with_unit(key: Key, amount: F64) -> Text { words(key, amount, " µg/m³") }
+pub fn without_unit(key: Key, amount: F64) -> Text { words(key, amount, "") }
 
 // Four significant digits, or as many more as it takes to stay in the amount's band and on its side
 // of the limit.

@@ -1,3 +1,19 @@
+import ./bands { Level }
+
+test "an amount is zero, a trace or a number, and only a number of µg/m³ has the unit" {
+  (limit, amount, printed, in_table, is_number): (Level, F64, Str, Str, Bool) = each(
+    (196, 0, "zero", "zero", false),
+    (196, 0.0009, "under 0.001 µg/m³", "under 0.001", false),
+    (196, 0.001, "0.001 µg/m³", "0.001", true),
+    (0.05, 0.0004, "under 1% of the limit", "under 1% of the limit", false),
+    (0.05, 0.0009, "0.0009 µg/m³", "0.0009", true),
+  )
+
+  key = Key { name: "a", limit }
+  expect with_unit(key, amount) == printed and without_unit(key, amount) == in_table
+  expect is_shown_as_number(key, amount) == is_number
+}
+
 test "an amount that only reaches the limit is within it" {
   key = Key { name: "a", limit: 196 }
   expect against_limit(key, 196) == ", within the limit of 196"

@@ -36,12 +36,11 @@ fn describe(key: Key, stacks: [Stack], found: Exposure, wind: Str = "") -> Text 
 
   claim if key.limit is some(limit) and found.amount > limit { result.contains("over the limit") }
 
-  if found.amount == 0 { return "zero" }
-  if traces.is_negligible(key, found.amount) { return traces.words(key, " µg/m³") }
+  amount = amounts.with_unit(key, found.amount)
+  if not amounts.is_shown_as_number(key, found.amount) { return amount }
 
   listed = found.shares.map(share => share_text(stacks, share)).join(", ")
-  verdict = amounts.against_limit(key, found.amount)
-  "{amounts.rounded(key, found.amount)} µg/m³{wind}{verdict} ({listed})"
+  "{amount}{wind}{amounts.against_limit(key, found.amount)} ({listed})"
 }
 
 fn given_line(site: Scenario, place: Place, pollutant: Pollutant) -> Text {

@@ -10,7 +10,6 @@ import ./numbers
 import ./pen { polyline }
 import ./scenario { Key, Scenario }
 import ./theme
-import ./traces
 
 const row_height = 24
 const padding = 8
@@ -40,10 +39,7 @@ pub type PlaceTable { place_count: Int, groups: List<Group> }
 fn plain(text: Str) -> Entry { Entry { label: theme.body.label(text) } }
 
 fn amount_entry(key: Key, amount: F64) -> Entry {
-  if amount == 0 { return plain("zero") }
-  if traces.is_negligible(key, amount) { return plain(traces.words(key)) }
-
-  shown = amounts.rounded(key, amount)
+  shown = amounts.without_unit(key, amount)
   if key.is_over_limit(amount) {
     return Entry { label: theme.over_limit.label("{shown} (over)"), is_over: true }
   }
@@ -52,7 +48,7 @@ fn amount_entry(key: Key, amount: F64) -> Entry {
 }
 
 fn wind_entry(key: Key, worst: Exposure) -> Entry {
-  if worst.amount == 0 or traces.is_negligible(key, worst.amount) { return plain("") }
+  if not amounts.is_shown_as_number(key, worst.amount) { return plain("") }
   plain(numbers.bearing(worst.wind_from))
 }
 

@@ -46,7 +46,7 @@ spec fn has_only_traces(key: Key, map: AirMap, pollutant: Pollutant) -> Bool {
 const tolerated_ratio = 1.1
 
 fn is_worth_a_warning(key: Key, spot: F64, peak: F64) -> Bool {
-  if traces.is_negligible(key, spot) { return false }
+  if not amounts.is_shown_as_number(key, spot) { return false }
   spot > tolerated_ratio * peak or (key.is_over_limit(spot) and not key.is_over_limit(peak))
 }
 
@@ -138,7 +138,7 @@ pub fn notable_peak(key: Key, map: AirMap, pollutant: Pollutant) -> Int? {
   claim (result is not none) == has_cell_that_matters(key, map, pollutant)
 
   peak = try map.peak(pollutant)
-  if traces.is_negligible(key, map.cells[peak].amount(pollutant)) { none } else { peak }
+  if amounts.is_shown_as_number(key, map.cells[peak].amount(pollutant)) { peak } else { none }
 }
 
 // What the cells show. `location` says where the peak is. The picture leaves it out, since it marks
@@ -170,10 +170,10 @@ pub fn summary(key: Key, map: AirMap, pollutant: Pollutant, location: Str = "") 
 
   peak = map.peak(pollutant) else return "zero in every cell"
   amount = map.cells[peak].amount(pollutant)
-  if traces.is_negligible(key, amount) { return "{traces.words(key, " µg/m³")} in every cell" }
+  words = amounts.with_unit(key, amount)
+  if not amounts.is_shown_as_number(key, amount) { return "{words} in every cell" }
 
-  var line =
-    "peak {amounts.rounded(key, amount)} µg/m³{location}{amounts.against_limit(key, amount)}"
+  var line = "peak {words}{location}{amounts.against_limit(key, amount)}"
   if map.grid.is_on_edge(map.grid.cell(peak))
       and missed_spot(key, map, pollutant) is none
       and spot_beyond(key, map, pollutant) is none {

@@ -16,16 +16,15 @@ fn low_limit(key: Key) -> Level? {
   if limit < 0.1 { limit } else { none }
 }
 
-// Goes by the exact amount.
-pub fn is_negligible(key: Key, amount: F64) -> Bool {
+// Goes by the exact amount. Zero isn't a trace.
+pub fn is_trace(key: Key, amount: F64) -> Bool {
   // Nothing that's 1% of its limit or more is played down, however small it is.
   claim if key.limit is some(limit) and amount >= limit / 100 { not result }
-  claim if key.limit is some(limit) and amount > limit { not result }
 
   0 < amount < (low_limit(key).map(limit => limit / 100) else 0.001)
 }
 
 // What's shown in place of a trace. `unit` follows an amount, but not a percent.
-pub fn words(key: Key, unit: Str = "") -> Text {
+pub fn words(key: Key, unit: Str) -> Text {
   if low_limit(key) is none { "under 0.001{unit}" } else { "under 1% of the limit" }
 }
