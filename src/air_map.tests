@@ -86,21 +86,21 @@ test "the far corners of the plan and of the widest grid can be computed" {
   for cell in map.cells { expect cell.first.is_finite() and (far > 0 or cell == clean) }
 }
 
-test "each pollutant has its own peak, and one that nobody emits has none" {
+test "each pollutant has its own peak, and one that nobody emits has a peak of zero" {
   stacks = [
     Stack { x: 0, y: 200, height: 0, rates: [5, 1, 0] },
     Stack { x: 400, y: -100, height: 0, rates: [1, 5, 0] },
   ]
   map = compute(stacks, Wind { speed: 3, from: 270, stability: :d }, small_grid)
-  expect map.peak(:first) == 1 * 13 + 4
-  expect map.peak(:second) == 4 * 13 + 8
-  expect map.peak(:third) is none
+  expect map.peak(:first).index == 1 * 13 + 4
+  expect map.peak(:second).index == 4 * 13 + 8
+  expect map.peak(:third).amount == 0
 }
 
 test "of two equal peaks, the first is chosen" {
   stacks = [Stack { x: 0, y: 50, height: 10, rates: [1, 1, 1] }]
   map = compute(stacks, Wind { speed: 3, from: 270, stability: :a }, small_grid)
-  peak = map.peak(:first) else panic("the plume crosses the grid")
+  peak = map.peak(:first).index
   expect small_grid.cell(peak).row == 2
   expect map.cells[peak + 13] == map.cells[peak]
 }
@@ -111,7 +111,7 @@ test "the peak is where theory puts it" {
   grid = Grid { cell_size: 2, upwind: 0, downwind: 1000, crosswind: 20 }
   stacks = [Stack { x: 0, y: 0, height: 100, rates: [1, 1, 1] }]
   map = compute(stacks, Wind { speed: 3, from: 270, stability: :a }, grid)
-  peak = map.peak(:first) else panic("the plume crosses the grid")
+  peak = map.peak(:first).index
   expect (grid.center(grid.cell(peak)) - vec2(354.0, 0.0)).length() <= 2
 }
 

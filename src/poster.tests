@@ -130,7 +130,7 @@ test "the peak's cell has a cross" {
   poster = Poster(site)
   for section in poster.layout.sections {
     view = section.view
-    peak = poster.map.peak(section.pollutant) else panic("each is emitted")
+    peak = poster.map.peak(section.pollutant).index
     area = view.cell_area(site.grid.cell(peak))
     expect poster.picture.get(area.left + view.zoom / 2 + 3, area.top + view.zoom / 2)
       == pixel(theme.arrow.color)

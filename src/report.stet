@@ -62,8 +62,8 @@ fn missed_spot(key: Key, map: AirMap, pollutant: Pollutant) -> Spot? {
         and not has_cell_over_limit(key, map, pollutant)))
 
   spot = try map.highest_spot(pollutant)
-  peak = map.peak(pollutant).map(index => map.cells[index].amount(pollutant)) else 0
-  if is_worth_a_warning(key, spot.air.amount(pollutant), peak) { spot } else { none }
+  peak = map.peak(pollutant)
+  if is_worth_a_warning(key, spot.air.amount(pollutant), peak.amount) { spot } else { none }
 }
 
 // How a warning names a spot.
@@ -134,11 +134,11 @@ pub fn warnings(key: Key, map: AirMap, pollutant: Pollutant) -> List<Text> {
 
 // Returns the index of the peak's cell, if there's enough there to be worth pointing out.
 pub fn notable_peak(key: Key, map: AirMap, pollutant: Pollutant) -> Int? {
-  claim if result is not none { result == map.peak(pollutant) }
+  claim if result is not none { result == map.peak(pollutant).index }
   claim (result is not none) == has_cell_that_matters(key, map, pollutant)
 
-  peak = try map.peak(pollutant)
-  if amounts.is_shown_as_number(key, map.cells[peak].amount(pollutant)) { peak } else { none }
+  peak = map.peak(pollutant)
+  if amounts.is_shown_as_number(key, peak.amount) { peak.index } else { none }
 }
 
 // What the cells show. `location` says where the peak is. The picture leaves it out, since it marks
@@ -168,13 +168,12 @@ pub fn summary(key: Key, map: AirMap, pollutant: Pollutant, location: Str = "") 
 
   claim if has_cell_over_limit(key, map, pollutant) { result.contains("over the limit") }
 
-  peak = map.peak(pollutant) else return "zero in every cell"
-  amount = map.cells[peak].amount(pollutant)
-  words = amounts.with_unit(key, amount)
-  if not amounts.is_shown_as_number(key, amount) { return "{words} in every cell" }
+  peak = map.peak(pollutant)
+  amount = amounts.with_unit(key, peak.amount)
+  if not amounts.is_shown_as_number(key, peak.amount) { return "{amount} in every cell" }
 
-  var line = "peak {words}{location}{amounts.against_limit(key, amount)}"
-  if map.grid.is_on_edge(map.grid.cell(peak))
+  var line = "peak {amount}{location}{amounts.against_limit(key, peak.amount)}"
+  if map.grid.is_on_edge(map.grid.cell(peak.index))
       and missed_spot(key, map, pollutant) is none
       and spot_beyond(key, map, pollutant) is none {
     line += "; that's on the grid's edge, so it may be higher outside"
@@ -184,7 +183,7 @@ pub fn summary(key: Key, map: AirMap, pollutant: Pollutant, location: Str = "") 
 }
 
 fn peak_location(scenario: Scenario, map: AirMap, pollutant: Pollutant) -> Text {
-  cell = map.grid.cell(map.peak(pollutant) else return "")
+  cell = map.grid.cell(map.peak(pollutant).index)
   on_plan = map.grid.frame(scenario.wind.from).to_plan(map.grid.center(cell))
   " in column {cell.column}, row {cell.row} {numbers.position(on_plan)}"
 }

@@ -1,34 +1,25 @@
 // Finds where a map has the most of a pollutant.
 part of air_map
 
-// Returns the index of the first cell with the most of a pollutant, or none if no cell has any.
-pub fn AirMap.peak(self, pollutant: Pollutant) -> Int? {
-  claim (result is none) == every cell in @cells { cell.amount(pollutant) == 0 }
-  claim if result is some(peak) {
-    0 <= peak < @cells.size and @cells[peak].amount(pollutant) > 0
-  }
+// The cell with the most of a pollutant, and how much that is.
+pub data Peak { index: Int, amount: F64 }
 
-  claim if result is some(peak) {
-    every cell in @cells { cell.amount(pollutant) <= @cells[peak].amount(pollutant) }
-  }
+pub fn AirMap.peak(self, pollutant: Pollutant) -> Peak {
+  claim 0 <= result.index < @cells.size
+    and identical(result.amount, @cells[result.index].amount(pollutant))
+  claim (result.amount == 0) == every cell in @cells { cell.amount(pollutant) == 0 }
+  claim every cell in @cells { cell.amount(pollutant) <= result.amount }
 
   // Of equal peaks, it's the first.
-  claim if result is some(peak) {
-    every cell in @cells[..peak] { cell.amount(pollutant) < @cells[peak].amount(pollutant) }
-  }
+  claim every cell in @cells[..result.index] { cell.amount(pollutant) < result.amount }
 
-  var peak: Int? = none, highest = 0.0
+  var peak = Peak { index: 0, amount: @cells[0].amount(pollutant) }
   for index, cell in @cells {
-    invariant if peak is some(at) {
-      0 <= at < index and highest > 0 and identical(highest, @cells[at].amount(pollutant))
-    } else {
-      highest == 0
-    }
+    invariant 0 <= peak.index < @cells.size
+      and identical(peak.amount, @cells[peak.index].amount(pollutant))
 
-    if cell.amount(pollutant) > highest {
-      peak = index
-      highest = cell.amount(pollutant)
-    }
+    amount = cell.amount(pollutant)
+    if amount > peak.amount { peak = Peak { index, amount } }
   }
 
   peak
