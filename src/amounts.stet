@@ -7,6 +7,10 @@ import ./traces
 type Form = zero | trace | number
 
 fn form(key: Key, amount: F64) -> Form {
+  // A verdict of "over the limit" needs a number to go with it.
+  claim if key.limit is some(limit) and amount > limit { result is :number }
+
+  prove if key.limit is some(limit) { limit / 100 <= limit }
   if amount == 0 { :zero } else if traces.is_trace(key, amount) { :trace } else { :number }
 }
 
