@@ -12,7 +12,7 @@ import ./mix { Pollutant }
 import ./numbers
 import ./panel
 import ./place_table { PlaceTable }
-import ./report
+import ./report { Findings }
 import ./scenario { Key, Scenario, Wind }
 import ./theme
 import ./view { View }
@@ -39,13 +39,13 @@ data Heading { name: Label, summary: Label, indent: F32, drop: Int, warnings: Li
 
 fn Heading.new(key: Key, map: AirMap, pollutant: Pollutant) -> Heading {
   name = theme.heading.name_label(key.name, name_room)
-  words = report.summary(key, map, pollutant)
+  Findings { summary: words, warnings } = report.findings(key, map, pollutant)
   beside = name.width() + 16
   fits_beside =
     name.width() <= name_room or beside + theme.body.label(words).width() <= F32(min_map_room)
   (indent, drop): (F32, Int) = if fits_beside { (beside, 0) } else { (0, summary_line_height) }
   summary = theme.body.whole_label(words, room: F32(min_map_room) - indent)
-  Heading { name, summary, indent, drop, warnings: report.warnings(key, map, pollutant) }
+  Heading { name, summary, indent, drop, warnings }
 }
 
 // How far down a warning starts.

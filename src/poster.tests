@@ -281,8 +281,8 @@ test "a name of up to 60 characters is whole in its heading, and overlaps nothin
   expect 84 + name.width() + 2 < F32(poster.picture.width)
 
   // The words about the peak are beside the name, or else on a line of their own.
-  bottom = section.view.top - 34 * report.warnings(key, poster.map, :first).size
-  summary = report.summary(key, poster.map, :first)
+  Findings { summary, warnings } = report.findings(key, poster.map, :first)
+  bottom = section.view.top - 34 * warnings.size
   indent = if bottom == section.top + 36 { name.width() + 16 } else { 0 }
   expect indent <= 276 or indent + theme.body.label(summary).width() <= 1000
 
@@ -378,7 +378,7 @@ test "the longest warning is whole, and larger than the other words, over the na
   }
 
   poster = Poster(scenario)
-  [words] = report.warnings(key, poster.map, :first) else panic("the stack is off the map")
+  [words] = report.findings(key, poster.map, :first).warnings else panic("the stack is off the map")
   expect words.ends_with("y -100000007 m), over the limit of 0.0000012345678901234567")
   label = theme.warning.whole_label(words, room: 980)
   expect label.width() > theme.body.label(words).width()
@@ -545,7 +545,7 @@ test "a long title or name is cut short, but not a warning or the count of stack
   (scenario.stacks[0].rates[0], scenario.stacks[2].rates[0]) = (1, 0)
   scenario.pollutants[0] = Key { name: long, limit: 196.49999999999997 }
   poster = Poster(scenario)
-  expect report.summary(scenario.pollutants[0], poster.map, :first)
+  expect report.findings(scenario.pollutants[0], poster.map, :first).summary
     .ends_with("may be higher outside")
 
   heading_y = poster.view(0).top - 18

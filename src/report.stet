@@ -117,14 +117,8 @@ fn off_map_warning(key: Key, map: AirMap, pollutant: Pollutant) -> Text? {
   "off the map it reaches {spot_words(key, spot, pollutant)}"
 }
 
-// What has to follow the summary in a heading, if there's air that the map doesn't show.
-pub fn warnings(key: Key, map: AirMap, pollutant: Pollutant) -> List<Text> {
-  claim if has_spot_off_map_over_limit(key, map, pollutant) {
-    map.highest_spot_off_map(pollutant) is some(highest)
-      and result.last() is some(last)
-      and last.contains(spot_words(key, highest, pollutant))
-  }
-
+// All the warnings of air that the map doesn't show, in the order that they're given.
+fn warnings(key: Key, map: AirMap, pollutant: Pollutant) -> List<Text> {
   var found = List<Text>()
   if missed_warning(key, map, pollutant) is some(missed) { found.push(missed) }
   if off_map_warning(key, map, pollutant) is some(beyond) { found.push(beyond) }
@@ -141,9 +135,8 @@ pub fn notable_peak(key: Key, map: AirMap, pollutant: Pollutant) -> Int? {
   if amounts.is_shown_as_number(key, peak.amount) { peak.index } else { none }
 }
 
-// What the cells show. `location` says where the peak is. The picture leaves it out, since it marks
-// the place.
-pub fn summary(key: Key, map: AirMap, pollutant: Pollutant, location: Str = "") -> Text {
+// What the cells show. A warning takes the place of the remark about the grid's edge.
+fn summary(key: Key, map: AirMap, pollutant: Pollutant, location: Str, has_warning: Bool) -> Text {
   // The amount that's shown, and the one that's compared with the limit, is the map's highest.
   claim before numbers.concentration(shown, _) { is_highest(shown, map, pollutant) }
   claim before amounts.against_limit(used, compared) {
@@ -173,12 +166,37 @@ pub fn summary(key: Key, map: AirMap, pollutant: Pollutant, location: Str = "") 
   if not amounts.is_shown_as_number(key, peak.amount) { return "{amount} in every cell" }
 
   var line = "peak {amount}{location}{amounts.against_limit(key, peak.amount)}"
-  if map.grid.is_on_edge(map.grid.cell(peak.index))
-      and missed_spot(key, map, pollutant) is none
-      and spot_beyond(key, map, pollutant) is none {
+  if map.grid.is_on_edge(map.grid.cell(peak.index)) and not has_warning {
     line += "; that's on the grid's edge, so it may be higher outside"
   }
 
+  line
+}
+
+// All that's said about a pollutant, both in its printed line and in its heading.
+pub data Findings { summary: Text, warnings: List<Text> }
+
+// `location` says where the peak is. The picture leaves it out, since it has a cross there.
+pub fn findings(key: Key, map: AirMap, pollutant: Pollutant, location: Str = "") -> Findings {
+  claim if has_spot_off_map_over_limit(key, map, pollutant) {
+    map.highest_spot_off_map(pollutant) is some(highest)
+      and result.warnings.last() is some(last)
+      and last.contains(spot_words(key, highest, pollutant))
+  }
+
+  warned = warnings(key, map, pollutant)
+  Findings {
+    summary: summary(key, map, pollutant, location, has_warning: not warned.is_empty()),
+    warnings: warned,
+  }
+}
+
+fn Findings.in_one_line(self) -> Text {
+  claim result.starts_with(@summary)
+  claim every warning in @warnings { result.contains(warning) }
+
+  var line = copy @summary
+  for warning in @warnings { line += "; {warning}" }
   line
 }
 
@@ -201,12 +219,8 @@ fn printed_line(scenario: Scenario, map: AirMap, pollutant: Pollutant) -> Text {
   }
 
   key = scenario.key(pollutant)
-  location = peak_location(scenario, map, pollutant)
-  var line = "{printf.replace_control_chars(key.name)}: {summary(key, map, pollutant, location)}"
-  if missed_warning(key, map, pollutant) is some(missed) { line += "; {missed}" }
-  if off_map_warning(key, map, pollutant) is some(beyond) { line += "; {beyond}" }
-
-  line
+  found = findings(key, map, pollutant, peak_location(scenario, map, pollutant))
+  "{printf.replace_control_chars(key.name)}: {found.in_one_line()}"
 }
 
 pub fn peaks(scenario: Scenario, map: AirMap) -> Text {

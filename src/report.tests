@@ -254,7 +254,7 @@ test "a reader who compares the peak that's shown with the limit or the legend i
     Key { name: "a", thresholds: [level], limit: level },
   )
 
-  line = summary(key, map, :first)
+  line = findings(key, map, :first).summary
   if peak < 0.001 and (key.limit else 1) >= 0.1 {
     expect line == "under 0.001 µg/m³ in every cell"
     return
