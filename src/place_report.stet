@@ -16,7 +16,7 @@ fn share_text(stacks: [Stack], share: Share) -> Text {
 }
 
 // What follows the colon. `wind` names the wind, unless it's the given one.
-fn describe(key: Key, stacks: [Stack], found: Exposure, wind: Str = "") -> Text {
+fn describe(key: Key, stacks: [Stack], found: Exposure, wind: Str) -> Text {
   // The amount that's shown, and the one that's compared with the limit, is the one that was found.
   claim before numbers.concentration(shown, _) { identical(shown, found.amount) }
   claim before amounts.against_limit(used, compared) {
@@ -43,29 +43,34 @@ fn describe(key: Key, stacks: [Stack], found: Exposure, wind: Str = "") -> Text 
   "{amount}{wind}{amounts.against_limit(key, found.amount)} ({listed})"
 }
 
-fn given_line(site: Scenario, place: Place, pollutant: Pollutant) -> Text {
-  claim if exposure.given(site, place, pollutant) returns found
+type WhichWind = given | worst
+
+fn line(site: Scenario, place: Place, pollutant: Pollutant, which: WhichWind) -> Text {
+  claim if which is :given
+      and exposure.given(site, place, pollutant) returns found
       and site.key(pollutant).limit is some(limit)
       and found.amount > limit {
     result.contains("over the limit")
   }
 
-  key = site.key(pollutant)
-  given = exposure.given(site, place, pollutant)
-  "  {printf.replace_control_chars(key.name)}: {describe(key, site.stacks, given)}"
-}
-
-fn worst_line(site: Scenario, place: Place, pollutant: Pollutant) -> Text {
-  claim if exposure.worst(site, place, pollutant) returns found
+  claim if which is :worst
+      and exposure.worst(site, place, pollutant) returns found
       and site.key(pollutant).limit is some(limit)
       and found.amount > limit {
     result.contains("over the limit")
   }
 
+  (found, after_name, wind): (Exposure, Str, Text) = match which {
+    :given => (exposure.given(site, place, pollutant), "", "")
+    :worst => {
+      worst = exposure.worst(site, place, pollutant)
+      (worst, " at worst", " in a wind from {numbers.bearing(worst.wind_from)}")
+    }
+  }
+
   key = site.key(pollutant)
-  worst = exposure.worst(site, place, pollutant)
-  wind = " in a wind from {numbers.bearing(worst.wind_from)}"
-  "  {printf.replace_control_chars(key.name)} at worst: {describe(key, site.stacks, worst, wind)}"
+  name = printf.replace_control_chars(key.name)
+  "  {name}{after_name}: {describe(key, site.stacks, found, wind)}"
 }
 
 pub fn lines(site: Scenario) -> Text {
@@ -74,7 +79,7 @@ pub fn lines(site: Scenario) -> Text {
     name = printf.replace_control_chars(place.name)
     printed += "{index + 1}. {name} {numbers.position(vec2(place.x, place.y))}\n"
     for pollutant in Pollutant.all {
-      printed += "{given_line(site, place, pollutant)}\n{worst_line(site, place, pollutant)}\n"
+      for which in WhichWind.all { printed += "{line(site, place, pollutant, which)}\n" }
     }
   }
 

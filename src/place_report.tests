@@ -15,11 +15,8 @@ test "an amount is rounded and judged as a peak is, and only zero is called zero
     (196.0004, "196.0004 µg/m³, over the limit of 196 (stack 1 100%)"),
     (199.96, "199.96 µg/m³, over the limit of 196 (stack 1 100%)"),
   )
-  expect describe(key, stacks, Exposure {
-    wind_from: 0,
-    amount,
-    shares: shares.split(amount, [amount]),
-  }) == shown
+  found = Exposure { wind_from: 0, amount, shares: shares.split(amount, [amount]) }
+  expect describe(key, stacks, found, "") == shown
 }
 
 test "a trace has no wind, verdict or shares, but 1% of a low limit does" {
@@ -46,8 +43,8 @@ test "no name can add a line of its own" {
 }
 
 // Turns the wind that a line names, if it names one.
-fn with_wind_turned(line: Str, angle: Bearing) -> Text {
-  (before, some(rest)) = line.cut_text(" from ") else return line
+fn with_wind_turned(printed: Str, angle: Bearing) -> Text {
+  (before, some(rest)) = printed.cut_text(" from ") else return printed
   (bearing, some(after)) = rest.cut_text("°") else panic("a bearing is in degrees")
   degrees = bearing.to_float() else panic("a bearing is a number")
   hundredths = ((degrees + F64(angle)) * 100).round().floor_mod(36_000)
@@ -62,6 +59,6 @@ test "turning the wind and the grid together turns each worst wind, and changes 
 ) {
   site = Scenario { wind, stacks: few_stacks(nearby), places: few_places(listed, at_most: 3) }
 
-  expect lines(turned_by(site, angle)).lines().map(line => "{line}")
-    == lines(site).lines().map(line => with_wind_turned(line, angle))
+  expect lines(turned_by(site, angle)).lines().map(printed => "{printed}")
+    == lines(site).lines().map(printed => with_wind_turned(printed, angle))
 }
