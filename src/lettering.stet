@@ -131,8 +131,8 @@ pub fn Style.name_label(self, name: Str, room: F32) -> Label {
   if length <= longest_whole_name { @label(name) } else { @label(name, room) }
 }
 
-// For text that has to be read to its end. If it's wider than `room` pixels, it's made smaller.
-pub fn Style.whole_label(self, text: Str, room: F32) -> Label {
+// Text that's wider than `room` pixels is lettered smaller, so that it can be read to its end.
+pub fn Style.shrunk_label(self, text: Str, room: F32) -> Label {
   label = @label(text)
   if label.width() <= room { return label }
   Label { ..label, style: Style { ..self, size: @size * room / label.width() } }

@@ -121,14 +121,14 @@ test "a label never overflows its room" (text: Text, extra: u8) {
   expect style.label(text, room).width() <= room + 0.01
 }
 
-test "a whole label keeps every stroke, and is only made smaller if it has to be" (
+test "a shrunk label keeps every stroke, and is only made smaller if it has to be" (
   text: Text,
   extra: u8,
 ) {
   room = 20 + F32(extra)
-  whole = style.whole_label(text, room)
-  expect whole.shape == style.label(text).shape
-  expect (whole.width() - min(room, style.label(text).width())).abs() <= 0.01
+  shrunk = style.shrunk_label(text, room)
+  expect shrunk.shape == style.label(text).shape
+  expect (shrunk.width() - min(room, style.label(text).width())).abs() <= 0.01
 }
 
 test "a label is drawn around its anchor" {

@@ -6,7 +6,7 @@ import ./pen { Pen, Segment, circle, outline, polyline }
 import ./theme
 import ./view { View }
 
-// A stack that's on the map, at its place in the picture.
+// A stack that's on the map, and where it is in the picture.
 pub data StackMark { name: Text, at: Vec2 }
 
 // A place that's on the map. It's numbered as it is in print.
@@ -66,33 +66,33 @@ fn draw_pointers(edit picture: Image, boxes: [PlaceBox]) {
 }
 
 // The room that a symbol or a name takes up. `reach` is half its width and half its height.
-data Spot { center: Vec2, reach: Vec2 }
+data Footprint { center: Vec2, reach: Vec2 }
 
-fn Spot.overlaps(self, other: Spot) -> Bool {
+fn Footprint.overlaps(self, other: Footprint) -> Bool {
   gap = (@center - other.center).abs() - @reach - other.reach
   gap.x < 0 and gap.y < 0
 }
 
 // Returns the first side of a symbol that has room for its name. Upwind is the likeliest to be
 // clear.
-fn find_spot(view: View, symbol: Spot, name: Label, taken: [Spot]) -> Spot? {
+fn room_for_name(view: View, symbol: Footprint, name: Label, taken: [Footprint]) -> Footprint? {
   reach = vec2(name.width() / 2 + 2, 8)
   step = reach + (symbol.reach + vec2(1, 1))
   for side in [vec2(-1, 0), vec2(0, -1), vec2(0, 1), vec2(1, 0)] {
-    spot = Spot { center: symbol.center + step * side, reach }
-    is_on_map = view.shows(spot.center - reach) and view.shows(spot.center + reach)
-    if is_on_map and not taken.any(other => other.overlaps(spot)) { return spot }
+    footprint = Footprint { center: symbol.center + step * side, reach }
+    is_on_map = view.shows(footprint.center - reach) and view.shows(footprint.center + reach)
+    if is_on_map and not taken.any(other => other.overlaps(footprint)) { return footprint }
   }
 
   none
 }
 
-fn round_symbol(center: Vec2) -> Spot {
-  Spot { center, reach: vec2(stack_radius + 1, stack_radius + 1) }
+fn round_symbol(center: Vec2) -> Footprint {
+  Footprint { center, reach: vec2(stack_radius + 1, stack_radius + 1) }
 }
 
-fn PlaceMark.dot(self) -> Spot { Spot { center: @at, reach: vec2(3, 3) } }
-fn PlaceBox.spot(self) -> Spot { Spot { center: @center, reach: box_reach } }
+fn PlaceMark.dot(self) -> Footprint { Footprint { center: @at, reach: vec2(3, 3) } }
+fn PlaceBox.footprint(self) -> Footprint { Footprint { center: @center, reach: box_reach } }
 
 // The ways that a box can move, shortest first. There are enough for 50 places in one corner.
 const moves: List<Vec2> = List
@@ -114,7 +114,7 @@ fn PlaceBox.fits(self, view: View, room: Area) -> Bool {
 
 // Moves each box as little as it takes for its number to be read and for it to hide no other mark.
 // `room` is the map and the blank paper beside and below it, which a small map needs.
-pub fn arrange(
+pub fn arrange_boxes(
   view: View,
   room: Area,
   stacks: [StackMark],
@@ -131,13 +131,13 @@ pub fn arrange(
     move = moves.first_where(move => {
       box = PlaceBox { place, center: place.at + move }
       box.fits(view, room)
-        and not taken.any(other => other.overlaps(box.spot()))
-        and not dots.any(other => other.overlaps(box.spot()))
+        and not taken.any(other => other.overlaps(box.footprint()))
+        and not dots.any(other => other.overlaps(box.footprint()))
         and limit_line.all(segment => segment.distance(box.center) > box_reach.length())
     }) else vec2(0, 0)
 
     box = PlaceBox { place, center: place.at + move }
-    taken.push(box.spot())
+    taken.push(box.footprint())
     boxes.push(box)
   }
 
@@ -145,24 +145,24 @@ pub fn arrange(
 }
 
 // A name is left out if it would cover a symbol or an earlier name. The stacks' names come first.
-fn place_names(
+fn arrange_names(
   view: View,
   stacks: [StackMark],
   peak: Vec2?,
   boxes: [PlaceBox] = [],
-) -> List<(Label, Spot)> {
+) -> List<(Label, Footprint)> {
   named = stacks.map(stack => (stack.name, round_symbol(stack.at)))
-    + boxes.map(box => (box.place.name, box.spot()))
+    + boxes.map(box => (box.place.name, box.footprint()))
   var taken = named.map(((_, symbol)) => symbol) + boxes.map(box => box.place.dot())
   if peak is some(center) { taken.push(round_symbol(center)) }
 
-  var names = List<(Label, Spot)>()
+  var names = List<(Label, Footprint)>()
   for (text, symbol) in named {
     if text.is_blank() { continue }
     name = theme.body.label(text, name_room)
-    spot = find_spot(view, symbol, name, taken) else continue
-    taken.push(spot)
-    names.push((name, spot))
+    footprint = room_for_name(view, symbol, name, taken) else continue
+    taken.push(footprint)
+    names.push((name, footprint))
   }
 
   names
@@ -176,9 +176,9 @@ pub fn draw(
   boxes: [PlaceBox] = [],
 ) {
   draw_pointers(edit picture, boxes)
-  for (name, spot) in place_names(view, stacks, peak, boxes) {
-    name.halo().draw(edit picture, spot.center, :middle)
-    name.draw(edit picture, spot.center, :middle)
+  for (name, footprint) in arrange_names(view, stacks, peak, boxes) {
+    name.halo().draw(edit picture, footprint.center, :middle)
+    name.draw(edit picture, footprint.center, :middle)
   }
 
   for box in boxes { draw_box(edit picture, box.center, box.place.number) }

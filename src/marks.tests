@@ -7,8 +7,8 @@ fn kiln(x: F32, y: F32) -> StackMark { StackMark { name: "Kiln", at: vec2(x, y) 
 
 // Which way each name lies from a point.
 fn sides(stacks: [StackMark], peak: Vec2?) -> List<Vec2> {
-  place_names(whole_map, stacks, peak)
-    .map(((_, spot)) => (spot.center - stacks[0].at).normalize_or_zero())
+  arrange_names(whole_map, stacks, peak)
+    .map(((_, footprint)) => (footprint.center - stacks[0].at).normalize_or_zero())
 }
 
 test "a name goes upwind of its stack, unless the edge or the peak is in the way" {
@@ -18,17 +18,19 @@ test "a name goes upwind of its stack, unless the edge or the peak is in the way
   expect sides([kiln(200, 100)], vec2(180, 100)) == [vec2(0, -1)]
 }
 
-test "of many stacks in one place, only those with room are named" {
+test "of many stacks at one point, only those with room are named" {
   expect sides(List.filled(9, kiln(200, 100)), none)
     == [vec2(-1, 0), vec2(0, -1), vec2(0, 1), vec2(1, 0)]
 }
 
-test "no name covers another, or a stack" (places: List<(u8, u8)>) {
-  stacks = places.map(((x, y)) => kiln(F32(x), F32(y)))
-  spots = place_names(whole_map, stacks, none).map(((_, spot)) => spot)
-  for spot in spots {
-    expect spots.count(other => other.overlaps(spot)) == 1
-    expect not stacks.any(stack => Spot { center: stack.at, reach: vec2(6, 6) }.overlaps(spot))
+test "no name covers another, or a stack" (positions: List<(u8, u8)>) {
+  stacks = positions.map(((x, y)) => kiln(F32(x), F32(y)))
+  footprints = arrange_names(whole_map, stacks, none).map(((_, footprint)) => footprint)
+  for footprint in footprints {
+    expect footprints.count(other => other.overlaps(footprint)) == 1
+    expect not stacks.any(
+      stack => Footprint { center: stack.at, reach: vec2(6, 6) }.overlaps(footprint)
+    )
   }
 }
 
@@ -66,7 +68,7 @@ test "each place's number fits in its box, and looks like no other" {
 
 test "a place's name goes beside its box, in the room that the stacks' names leave" {
   // Both names would go between the two symbols, since there's no room for the stack's upwind.
-  names = place_names(whole_map, [kiln(2, 100)], none, [
+  names = arrange_names(whole_map, [kiln(2, 100)], none, [
     PlaceBox { place: school(85, 100), center: vec2(85, 100) },
   ])
   expect names.map(((name, _)) => name.width())
@@ -76,7 +78,7 @@ test "a place's name goes beside its box, in the room that the stacks' names lea
 }
 
 fn box_center(place: PlaceMark, stacks: [StackMark], peak: Vec2?, limit_line: [Segment]) -> Vec2 {
-  arrange(whole_map, whole_map.area(), stacks, peak, [place], limit_line)[0].center
+  arrange_boxes(whole_map, whole_map.area(), stacks, peak, [place], limit_line)[0].center
 }
 
 test "a box stays on its place, unless a stack, the peak, the limit's line or an edge is there" {
@@ -123,14 +125,17 @@ test "50 crowded places all get boxes and names that cover nothing, however smal
   })
 
   stacks = [kiln(0, 0)]
-  boxes = arrange(view, room, stacks, none, places, [])
+  boxes = arrange_boxes(view, room, stacks, none, places, [])
   expect boxes.map(box => box.place) == places and boxes.all(box => box.fits(view, room))
 
-  spots = [round_symbol(stacks[0].at)]
-    + boxes.map(box => box.spot())
-    + place_names(view, stacks, none, boxes).map(((_, spot)) => spot)
-  for spot in spots { expect spots.count(other => other.overlaps(spot)) == 1 }
+  footprints = [round_symbol(stacks[0].at)]
+    + boxes.map(box => box.footprint())
+    + arrange_names(view, stacks, none, boxes).map(((_, footprint)) => footprint)
+  for footprint in footprints {
+    expect footprints.count(other => other.overlaps(footprint)) == 1
+  }
+
   for box in boxes {
-    expect places.all(place => place == box.place or not place.dot().overlaps(box.spot()))
+    expect places.all(place => place == box.place or not place.dot().overlaps(box.footprint()))
   }
 }

@@ -19,7 +19,8 @@ fn draw_bands(edit picture: Image, view: View, field: Field, key: Key) {
 }
 
 fn contour(view: View, field: Field, level: F64) -> List<Segment> {
-  field.contour(level).map(line => Segment { from: view.place(line.from), to: view.place(line.to) })
+  field.contour(level)
+    .map(line => Segment { from: view.to_pixels(line.from), to: view.to_pixels(line.to) })
 }
 
 // The marks go under the limit's line, since one could hide the whole of a patch that's over the

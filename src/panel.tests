@@ -102,12 +102,12 @@ test "each threshold and the limit has a line where the cells cross it, and nowh
 }
 
 test "any map's colors and lines are true to its cells" (
-  places: List<(u8, i8)>,
+  positions: List<(u8, i8)>,
   stability: Stability,
   lowest: u8,
   limit: u8?,
 ) {
-  stacks = places.map(((x, y)) => Stack {
+  stacks = positions.map(((x, y)) => Stack {
     x: F64(x) * 4 - 200,
     y: F64(y) * 3,
     height: 15,

@@ -44,7 +44,7 @@ fn Heading.new(key: Key, map: AirMap, pollutant: Pollutant) -> Heading {
   fits_beside =
     name.width() <= name_room or beside + theme.body.label(words).width() <= F32(min_map_room)
   (indent, drop): (F32, Int) = if fits_beside { (beside, 0) } else { (0, summary_line_height) }
-  summary = theme.body.whole_label(words, room: F32(min_map_room) - indent)
+  summary = theme.body.shrunk_label(words, room: F32(min_map_room) - indent)
   Heading { name, summary, indent, drop, warnings }
 }
 
@@ -155,7 +155,7 @@ fn subtitle(scenario: Scenario, view: View) -> Text {
 fn draw_header(edit picture: Image, scenario: Scenario, view: View) {
   room = F32(min_map_room - 80)
   theme.title.label(scenario.title, room).draw(edit picture, vec2(F32(map_left), 40))
-  theme.body.whole_label(subtitle(scenario, view), room)
+  theme.body.shrunk_label(subtitle(scenario, view), room)
     .draw(edit picture, vec2(F32(map_left), 72.5))
   compass.draw(edit picture, vec2(F32(picture.width - margin - 36), 54), scenario.wind.from)
 }
@@ -167,7 +167,7 @@ fn draw_warning(edit picture: Image, view: View, top: Int, warning: Str) {
   picture.fill(banner, pixel(theme.banner))
 
   padding = 10
-  theme.warning.whole_label(warning, room: F32(width - 2 * padding))
+  theme.warning.shrunk_label(warning, room: F32(width - 2 * padding))
     .draw(edit picture, vec2(F32(banner.left + padding), F32(top + banner_height / 2)))
 }
 
@@ -193,7 +193,7 @@ pub fn draw(scenario: Scenario, map: AirMap) -> Image {
     peak = peak_in_view(key, map, section.pollutant, view)
     (stacks, places) = (stacks_in_view(scenario, view), places_in_view(scenario, view))
     panel.draw_map(edit picture, view, map, section.pollutant, key, (edit under, limit_line) => {
-      boxes = marks.arrange(view, section.room(), stacks, peak, places, limit_line)
+      boxes = marks.arrange_boxes(view, section.room(), stacks, peak, places, limit_line)
       marks.draw(edit under, view, stacks, peak, boxes)
     })
 

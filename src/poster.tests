@@ -289,7 +289,7 @@ test "a name of up to 60 characters is whole in its heading, and overlaps nothin
   area = Area { left: 80, top: section.top, right: poster.picture.width, bottom: bottom - 1 }
   expect_only(poster.picture, area, (edit alone) => {
     name.draw(edit alone, vec2(84, F32(section.top + 18)))
-    theme.body.whole_label(summary, room: 1000 - indent)
+    theme.body.shrunk_label(summary, room: 1000 - indent)
       .draw(edit alone, vec2(84 + indent, F32(bottom) - 15.5))
     section.legend.draw(edit alone, poster.layout.legend_left, section.view.top)
   })
@@ -380,7 +380,7 @@ test "the longest warning is whole, and larger than the other words, over the na
   poster = Poster(scenario)
   [words] = report.findings(key, poster.map, :first).warnings else panic("the stack is off the map")
   expect words.ends_with("y -100000007 m), over the limit of 0.0000012345678901234567")
-  label = theme.warning.whole_label(words, room: 980)
+  label = theme.warning.shrunk_label(words, room: 980)
   expect label.width() > theme.body.label(words).width()
 
   top = poster.view(0).top - 34
@@ -405,7 +405,7 @@ test "each map has its own pollutant's legend beside it" {
 }
 
 fn middle_of(view: View, column: Int, row: Int) -> Vec2 {
-  view.place(vec2(F32(column) + 0.5, F32(row) + 0.5))
+  view.to_pixels(vec2(F32(column) + 0.5, F32(row) + 0.5))
 }
 
 test "each map has its own pollutant's cells, lines and peak, with the axes and the named stacks" {
@@ -575,11 +575,11 @@ test "a small patch that's over the limit isn't hidden by its stack or the peak'
 }
 
 test "in the finished picture, the limit's line shows wherever the cells cross the limit" (
-  places: List<(u8, i8, Bool)>,
+  positions: List<(u8, i8, Bool)>,
   limit: u8,
 ) {
   set_time_limit(120s)
-  stacks = places.map(((x, y, is_named)) => Stack {
+  stacks = positions.map(((x, y, is_named)) => Stack {
     name: if is_named { "Main boiler house" } else { "" },
     x: F64(x) * 3,
     y: F64(y),

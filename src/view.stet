@@ -31,12 +31,14 @@ pub fn View.cell_area(self, cell: Cell) -> Area {
 }
 
 // `cells` is measured from the grid's top left corner.
-pub fn View.place(self, cells: Vec2) -> Vec2 { vec2(F32(@left), F32(@top)) + cells * F32(@zoom) }
+pub fn View.to_pixels(self, cells: Vec2) -> Vec2 {
+  vec2(F32(@left), F32(@top)) + cells * F32(@zoom)
+}
 
 pub fn View.locate(self, point: WindPoint) -> Vec2 {
   pin = @grid.pin()
   cells = (point / F64(@grid.cell_size)).to_f32()
-  @place(vec2(F32(pin.column) + 0.5 + cells.x, F32(pin.row) + 0.5 - cells.y))
+  @to_pixels(vec2(F32(pin.column) + 0.5 + cells.x, F32(pin.row) + 0.5 - cells.y))
 }
 
 pub fn View.shows(self, at: Vec2) -> Bool {
