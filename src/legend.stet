@@ -26,7 +26,7 @@ fn band_name(thresholds: Thresholds, band: Int) -> Text {
 }
 
 // The highest band is at the top.
-pub fn Legend.new(key: Key, has_places: Bool = false) -> Legend {
+pub fn Legend.new(key: Key, has_places: Bool) -> Legend {
   var rows = List<Row>()
   for band in reverse 0..key.thresholds.size + 1 {
     rows.push(Row { symbol: :band(band), label: theme.body.label(band_name(key.thresholds, band)) })
@@ -46,8 +46,8 @@ pub fn Legend.new(key: Key, has_places: Bool = false) -> Legend {
 }
 
 pub fn Legend.width(self) -> Int {
-  widest = @rows.map(row => row.label.width()).max() else panic("there are always bands")
-  label_indent + (widest.ceil().to_int() else panic("a label has a finite width"))
+  widest = @rows.map(row => row.label.pixel_width()).max() else panic("there are always bands")
+  label_indent + widest
 }
 
 pub fn Legend.height(self) -> Int { @rows.size * row_height }

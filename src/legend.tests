@@ -9,7 +9,7 @@ test "each band's name is beside its color, with the highest at the top" {
   (row, band, name) =
     each((0, 3, "1500 or more"), (1, 2, "10 to 1500"), (2, 1, "0.25 to 10"), (3, 0, "under 0.25"))
   var picture = Image.blank(200, 200), only_name = Image.blank(200, 200)
-  Legend(key).draw(edit picture, 0, 30)
+  Legend(key, has_places: false).draw(edit picture, 0, 30)
   middle = 30 + row * row_height + row_height / 2
   expect picture.get(swatch_width / 2, middle) == pixel(bands.color(key.thresholds, band))
 
@@ -19,7 +19,8 @@ test "each band's name is beside its color, with the highest at the top" {
 
 test "the units are above the bands, and the limit and the marks are explained below them" {
   var picture = Image.blank(200, 200)
-  Legend(Key { name: "a", thresholds: [10], limit: 37.5 }).draw(edit picture, 10, 30)
+  Legend(Key { name: "a", thresholds: [10], limit: 37.5 }, has_places: false)
+    .draw(edit picture, 10, 30)
   expect_only(picture, Area { ..picture.area(), bottom: 29 }, (edit alone) => {
     theme.body.label("µg/m³").draw(edit alone, vec2(10, 14))
   })
@@ -35,12 +36,13 @@ test "the units are above the bands, and the limit and the marks are explained b
 }
 
 test "a place's box is explained last, if there are places" {
-  expect Legend(key, has_places: true).height() == Legend(key).height() + row_height
+  expect Legend(key, has_places: true).height()
+    == Legend(key, has_places: false).height() + row_height
 
   var picture = Image.blank(200, 200)
   Legend(key, has_places: true).draw(edit picture, 10, 30)
   expect_only(picture, picture.area(), (edit alone) => {
-    Legend(key).draw(edit alone, 10, 30)
+    Legend(key, has_places: false).draw(edit alone, 10, 30)
     marks.draw_box(edit alone, vec2(24, 173), 1)
     theme.body.label("place (see table)").draw(edit alone, vec2(48, 173))
   })

@@ -149,7 +149,7 @@ fn arrange_names(
   view: View,
   stacks: [StackMark],
   peak: Vec2?,
-  boxes: [PlaceBox] = [],
+  boxes: [PlaceBox],
 ) -> List<(Label, Footprint)> {
   named = stacks.map(stack => (stack.name, round_symbol(stack.at)))
     + boxes.map(box => (box.place.name, box.footprint()))
@@ -168,13 +168,7 @@ fn arrange_names(
   names
 }
 
-pub fn draw(
-  edit picture: Image,
-  view: View,
-  stacks: [StackMark],
-  peak: Vec2?,
-  boxes: [PlaceBox] = [],
-) {
+pub fn draw(edit picture: Image, view: View, stacks: [StackMark], peak: Vec2?, boxes: [PlaceBox]) {
   draw_pointers(edit picture, boxes)
   for (name, footprint) in arrange_names(view, stacks, peak, boxes) {
     name.halo().draw(edit picture, footprint.center, :middle)

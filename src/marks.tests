@@ -7,7 +7,7 @@ fn kiln(x: F32, y: F32) -> StackMark { StackMark { name: "Kiln", at: vec2(x, y) 
 
 // Which way each name lies from a point.
 fn sides(stacks: [StackMark], peak: Vec2?) -> List<Vec2> {
-  arrange_names(whole_map, stacks, peak)
+  arrange_names(whole_map, stacks, peak, [])
     .map(((_, footprint)) => (footprint.center - stacks[0].at).normalize_or_zero())
 }
 
@@ -25,7 +25,7 @@ test "of many stacks at one point, only those with room are named" {
 
 test "no name covers another, or a stack" (positions: List<(u8, u8)>) {
   stacks = positions.map(((x, y)) => kiln(F32(x), F32(y)))
-  footprints = arrange_names(whole_map, stacks, none).map(((_, footprint)) => footprint)
+  footprints = arrange_names(whole_map, stacks, none, []).map(((_, footprint)) => footprint)
   for footprint in footprints {
     expect footprints.count(other => other.overlaps(footprint)) == 1
     expect not stacks.any(
@@ -41,7 +41,7 @@ test "every stack is drawn, with its own name" {
     StackMark { name: "Dryer", at: vec2(100, 80) },
   ]
   var picture = Image.blank(200, 100)
-  draw(edit picture, whole_map, stacks, vec2(180, 20))
+  draw(edit picture, whole_map, stacks, vec2(180, 20), [])
   expect_only(picture, picture.area(), (edit alone) => {
     for (name, y) in [("Kiln", F32(20)), ("Dryer", F32(80))] {
       label = theme.body.label(name)

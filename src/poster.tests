@@ -401,7 +401,7 @@ fn Poster.expect_legends(self, legends: [Legend]) {
 }
 
 test "each map has its own pollutant's legend beside it" {
-  Poster(works).expect_legends(works.pollutants.map(key => Legend(key)))
+  Poster(works).expect_legends(works.pollutants.map(key => Legend(key, has_places: false)))
 }
 
 fn middle_of(view: View, column: Int, row: Int) -> Vec2 {
@@ -427,7 +427,7 @@ test "each map has its own pollutant's cells, lines and peak, with the axes and 
         poster.map,
         pollutant,
         works.pollutants[index],
-        (edit under, _) => { marks.draw(edit under, view, stacks, peak) },
+        (edit under, _) => { marks.draw(edit under, view, stacks, peak, []) },
       )
     })
   }
@@ -457,7 +457,7 @@ test "a peak that's a trace has no number and no cross, but 1% of a low limit ha
   expect_only(poster.picture, view.area(), (edit alone) => {
     panel.draw_map(edit alone, view, poster.map, :first, key, (edit under, _) => {
       peak = if is_marked { some(middle_of(view, 5, 5)) } else { none }
-      marks.draw(edit under, view, [StackMark { name: "", at: middle_of(view, 3, 5) }], peak)
+      marks.draw(edit under, view, [StackMark { name: "", at: middle_of(view, 3, 5) }], peak, [])
     })
   })
 }

@@ -72,7 +72,8 @@ fn spot_words(key: Key, spot: Spot, pollutant: Pollutant) -> Text {
     and result.contains(numbers.position(spot.at))
 
   amount = spot.air.amount(pollutant)
-  "{amounts.rounded(key, amount)} µg/m³ {numbers.position(spot.at)}{amounts.against_limit(key, amount)}"
+  verdict = amounts.against_limit(key, amount)
+  "{amounts.rounded(key, amount)} µg/m³ {numbers.position(spot.at)}{verdict}"
 }
 
 // The warning of worse air than the cells show, on the map or off it.
