@@ -1,7 +1,7 @@
 // Distances along the edges of a map, measured from the grid's pin.
 import shading { vec2 }
 import vectors
-import ./image { Image }
+import ./image { Area, Image }
 import ./pen { polyline }
 import ./theme
 import ./view { View }
@@ -28,6 +28,21 @@ fn ticks(behind: Int, ahead: Int, step: Int) -> List<Int> {
 
 fn tick_name(meters: Int, step: Int) -> Text {
   if meters == 0 { "0" } else if step >= 1000 { "{meters / 1000} km" } else { "{meters} m" }
+}
+
+// The ticks and distances under a map stay within this many pixels of its bottom. A distance is
+// centered on its tick, so it can run this far past either side.
+const lettering_depth = 26
+const lettering_overhang = 40
+
+// The paper under a map that other marks have to keep off.
+pub fn area_below(view: View) -> Area {
+  Area {
+    left: view.left - lettering_overhang,
+    top: view.bottom(),
+    right: view.right() + lettering_overhang,
+    bottom: view.bottom() + lettering_depth,
+  }
 }
 
 pub fn draw(edit picture: Image, view: View) {

@@ -1,5 +1,4 @@
 import ./grid { Grid }
-import ./image { Area }
 import ./pixels { expect_only }
 
 expect [5, 10, 1000].map(cell_size => tick_step(View {
@@ -42,4 +41,17 @@ test "each tick is labeled with its distance from the pin" {
       theme.note.label(name).draw(edit alone, vec2(89, y), :end)
     }
   })
+}
+
+// The last tick is on the map's last column, and the largest cells give it the longest name.
+test "the ticks and distances under a map stay in the area that's kept for them" {
+  cell_size = each(1, 5, 100_000)
+  grid = Grid { cell_size, upwind: 100 * cell_size, downwind: 100 * cell_size, crosswind: 0 }
+  view = View { grid, left: 100, top: 10, zoom: 1 }
+  var picture = Image.blank(400, 80)
+  draw(edit picture, view)
+  picture.fill(area_below(view), [255, 255, 255])
+
+  // The distance across the wind is lettered to the left of the map.
+  expect_only(picture, Area { ..picture.area(), left: view.left }, (edit _alone) => {})
 }

@@ -1,5 +1,6 @@
 // The symbols for stacks, peaks and places, and the names beside them.
 import shading { Vec2, vec2, white }
+import ./axes
 import ./image { Area, Image, pixel }
 import ./lettering { Label }
 import ./pen { Pen, Segment, circle, outline, polyline }
@@ -102,9 +103,8 @@ const moves: List<Vec2> = List
 // Whether a box is inside `room`, and clear of the distances that are lettered below the map.
 fn PlaceBox.fits(self, view: View, room: Area) -> Bool {
   (low, high) = (@center - box_reach, @center + box_reach)
-  is_on_axis = high.y > F32(view.bottom())
-    and low.y < F32(view.bottom() + 26)
-    and low.x < F32(view.right() + 40)
+  axis = axes.area_below(view)
+  is_on_axis = high.y > F32(axis.top) and low.y < F32(axis.bottom) and low.x < F32(axis.right)
   F32(room.left) <= low.x
     and high.x <= F32(room.right)
     and F32(room.top) <= low.y
