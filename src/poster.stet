@@ -4,58 +4,29 @@ import shading { Vec2, vec2 }
 import ./air_map { AirMap }
 import ./axes
 import ./compass
-import ./image { Area, Image, pixel }
+import ./heading { Heading }
+import ./image { Area, Image }
 import ./legend { Legend }
-import ./lettering { Label }
 import ./marks { PlaceMark, StackMark }
 import ./mix { Pollutant }
 import ./numbers
 import ./panel
 import ./place_table { PlaceTable }
-import ./report { Findings }
+import ./report
 import ./scenario { Key, Scenario, Wind }
 import ./theme
 import ./view { View }
 
 const margin = 32
 const header_height = 100
-const heading_height = 36
-const summary_line_height = 24
 const symbol_gap = 4
-const banner_height = 28
-const warning_height = banner_height + 6
 const map_left = 84
 const axis_height = 12
 
 // A narrow map still gets this much room, for the words above it.
 const min_map_room = 1000
 
-// A name that's no wider than this always leaves room for the summary beside it.
-const name_room: F32 = 260
-
-// The summary is `indent` to the right of the name's start and `drop` below it. Each warning has
-// another line.
-data Heading { name: Label, summary: Label, indent: F32, drop: Int, warnings: List<Text> }
-
-fn Heading.new(key: Key, map: AirMap, pollutant: Pollutant) -> Heading {
-  name = theme.heading.name_label(key.name, name_room)
-  Findings { summary: words, warnings } = report.findings(key, map, pollutant)
-  beside = name.width() + 16
-  fits_beside =
-    name.width() <= name_room or beside + theme.body.label(words).width() <= F32(min_map_room)
-  (indent, drop): (F32, Int) = if fits_beside { (beside, 0) } else { (0, summary_line_height) }
-  summary = theme.body.shrunk_label(words, room: F32(min_map_room) - indent)
-  Heading { name, summary, indent, drop, warnings }
-}
-
-// How far down a warning starts.
-fn Heading.warning_top(self, index: Int) -> Int { heading_height + @drop + index * warning_height }
-fn Heading.height(self) -> Int { @warning_top(@warnings.size) }
-
-fn name_start(top: Int) -> Vec2 { vec2(F32(map_left), F32(top + heading_height / 2)) }
-
-// The heading starts at `top`.
-data Section { pollutant: Pollutant, top: Int, heading: Heading, view: View, legend: Legend }
+data Section { pollutant: Pollutant, heading: Heading, view: View, legend: Legend }
 
 // The map, with any paper that's left blank beside and below it.
 fn Section.room(self) -> Area {
@@ -79,24 +50,22 @@ fn lay_out(scenario: Scenario, map: AirMap) -> Layout {
   var layout = Layout { sections: [], legend_left: 0, width: 0, height: header_height }
   for pollutant in Pollutant.all {
     key = scenario.key(pollutant)
-    top = layout.height
-    heading = Heading(key, map, pollutant)
-    var view = View(scenario.grid, map_left, top + heading.height())
+    findings = report.findings(key, map, pollutant)
+    heading = Heading(key.name, findings, map_left, layout.height, F32(min_map_room))
+    var view = View(scenario.grid, map_left, heading.bottom())
 
     // A symbol on the map's top edge sticks out above it, and mustn't touch the name.
     var symbols = stacks_in_view(scenario, view).map(stack => stack.at)
     if peak_in_view(key, map, pollutant, view) is some(peak) { symbols.push(peak) }
-    if symbols.any(at => heading.name.is_near(name_start(top), at, marks.symbol_reach)) {
-      view.top += symbol_gap
-    }
+    if symbols.any(at => heading.is_name_near(at, marks.symbol_reach)) { view.top += symbol_gap }
 
     legend = Legend(key, has_places: not scenario.places.is_empty())
-    section = Section { pollutant, top, heading, view, legend }
+    section = Section { pollutant, heading, view, legend }
     layout.legend_left = section.room().right + margin
     layout.width = max(layout.width, layout.legend_left + section.legend.width() + margin)
 
     // A name that's wider than the map has a line to itself, so it can run on above the legend.
-    layout.width = max(layout.width, map_left + heading.name.pixel_width() + margin)
+    layout.width = max(layout.width, heading.name_right() + margin)
     layout.height = section.room().bottom + margin
     layout.sections.push(section)
   }
@@ -160,27 +129,6 @@ fn draw_header(edit picture: Image, scenario: Scenario, view: View) {
   compass.draw(edit picture, vec2(F32(picture.width - margin - 36), 54), scenario.wind.from)
 }
 
-// The banner runs along the top of the map, and past its end if it's narrow.
-fn draw_warning(edit picture: Image, view: View, top: Int, warning: Str) {
-  width = max(view.width(), min_map_room)
-  banner = Area { left: view.left, top, right: view.left + width, bottom: top + banner_height }
-  picture.fill(banner, pixel(theme.banner))
-
-  padding = 10
-  theme.warning.shrunk_label(warning, room: F32(width - 2 * padding))
-    .draw(edit picture, vec2(F32(banner.left + padding), F32(top + banner_height / 2)))
-}
-
-fn draw_heading(edit picture: Image, section: Section) {
-  heading = section.heading
-  start = name_start(section.top)
-  heading.name.draw(edit picture, start)
-  heading.summary.draw(edit picture, start + vec2(heading.indent, F32(heading.drop) + 2.5))
-  for index, warning in heading.warnings {
-    draw_warning(edit picture, section.view, section.top + heading.warning_top(index), warning)
-  }
-}
-
 pub fn draw(scenario: Scenario, map: AirMap) -> Image {
   layout = lay_out(scenario, map)
   var picture = Image.blank(layout.width, layout.height)
@@ -188,7 +136,7 @@ pub fn draw(scenario: Scenario, map: AirMap) -> Image {
   for section in layout.sections {
     view = section.view
     key = scenario.key(section.pollutant)
-    draw_heading(edit picture, section)
+    section.heading.draw(edit picture, section.room().right)
     axes.draw(edit picture, view)
     peak = peak_in_view(key, map, section.pollutant, view)
     (stacks, places) = (stacks_in_view(scenario, view), places_in_view(scenario, view))

@@ -1,9 +1,10 @@
 import shading { Vec2 }
 import ./bands { Level }
 import ./grid { Bearing, Cell, CellSize, Grid }
-import ./image { Pixel }
+import ./image { Pixel, pixel }
 import ./names { DrawnName }
 import ./pixels { expect_only }
+import ./report { Findings }
 import ./samples { NearbyPlace, NearbyStack, few_places, few_stacks, map_of, turned_by }
 import ./scenario { Place, Places, Stack }
 
@@ -158,7 +159,7 @@ test "any scenario can be drawn, with no part overlapping the next" (
   poster = Poster(scenario)
   var bottom = header_height
   for section in poster.layout.sections {
-    expect section.view.top > section.top >= bottom
+    expect section.view.top > section.heading.top >= bottom
       and section.view.right() < poster.layout.legend_left
     expect poster.layout.legend_left + section.legend.width() < poster.picture.width
     bottom = max(section.view.bottom(), section.view.top + section.legend.height())
@@ -222,7 +223,7 @@ fn Poster.expect_heading(
 ) {
   view = @view(index)
   top = view.top - 36 - 34 * warnings.size
-  expect top == @layout.sections[index].top
+  expect top == @layout.sections[index].heading.top
 
   area = Area { left: 80, top, right: @layout.legend_left - 2, bottom: view.top - 1 }
   expect_only(@picture, area, (edit alone) => {
@@ -283,20 +284,27 @@ test "a name of up to 60 characters is whole in its heading, and overlaps nothin
   // The words about the peak are beside the name, or else on a line of their own.
   Findings { summary, warnings } = report.findings(key, poster.map, :first)
   bottom = section.view.top - 34 * warnings.size
-  indent = if bottom == section.top + 36 { name.width() + 16 } else { 0 }
+  indent = if bottom == section.heading.top + 36 { name.width() + 16 } else { 0 }
   expect indent <= 276 or indent + theme.body.label(summary).width() <= 1000
 
-  area = Area { left: 80, top: section.top, right: poster.picture.width, bottom: bottom - 1 }
+  area = Area {
+    left: 80,
+    top: section.heading.top,
+    right: poster.picture.width,
+    bottom: bottom - 1,
+  }
+
   expect_only(poster.picture, area, (edit alone) => {
-    name.draw(edit alone, vec2(84, F32(section.top + 18)))
+    name.draw(edit alone, vec2(84, F32(section.heading.top + 18)))
     theme.body.shrunk_label(summary, room: 1000 - indent)
       .draw(edit alone, vec2(84 + indent, F32(bottom) - 15.5))
     section.legend.draw(edit alone, poster.layout.legend_left, section.view.top)
   })
 
   // The legend's units are level with the heading's last line.
-  expect 84 + name.width() < F32(poster.layout.legend_left) or section.view.top - section.top >= 56
-  expect indent > 0 or bottom - section.top >= 56
+  expect 84 + name.width() < F32(poster.layout.legend_left)
+    or section.view.top - section.heading.top >= 56
+  expect indent > 0 or bottom - section.heading.top >= 56
 }
 
 test "a stack on the map's top edge is marked whole, though that sticks out above the map" {
@@ -626,7 +634,13 @@ test "each map marks and names the places that are on it, and nothing else chang
   poster = Poster(town)
   for section in poster.layout.sections {
     view = section.view
-    area = Area { left: 0, top: section.top, right: view.right() + 30, bottom: view.bottom() + 30 }
+    area = Area {
+      left: 0,
+      top: section.heading.top,
+      right: view.right() + 30,
+      bottom: view.bottom() + 30,
+    }
+
     expect_only(poster.picture, area, (edit alone) => {
       alone = Poster(works).picture
       for (number, name, at) in [
