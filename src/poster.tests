@@ -31,6 +31,10 @@ fn Poster.new(scenario: Scenario) -> Poster {
 }
 
 fn Poster.view(self, index: Int) -> View { @layout.sections[index].view }
+fn Poster.in_view(self, index: Int) -> InView { @layout.sections[index].in_view }
+
+// The legends are one above another.
+fn Poster.legend_left(self) -> Int { @layout.sections[0].legend_left() }
 
 // Returns the color that most of a cell has, which ignores the lines and marks that cross it.
 fn main_color(picture: Image, view: View, column: Int, row: Int) -> Pixel {
@@ -123,8 +127,9 @@ test "a stack is marked where it stands, and one that's off the map is mentioned
   area = view.cell_area(Cell { column: 3 + 1, row: 5 + 3 })
   expect poster.picture.get(area.left + view.zoom / 2, area.top + view.zoom / 2)
     == pixel(theme.arrow.color)
-  expect subtitle(scenario, view).ends_with("in cells of 100 m. Includes 1 stack off the map.")
-  expect subtitle(site, view).ends_with("in cells of 100 m.")
+  expect subtitle(scenario, poster.in_view(0))
+    .ends_with("in cells of 100 m. Includes 1 stack off the map.")
+  expect subtitle(site, Poster(site).in_view(0)).ends_with("in cells of 100 m.")
 }
 
 test "the peak's cell has a cross" {
@@ -160,8 +165,8 @@ test "any scenario can be drawn, with no part overlapping the next" (
   var bottom = header_height
   for section in poster.layout.sections {
     expect section.view.top > section.heading.top >= bottom
-      and section.view.right() < poster.layout.legend_left
-    expect poster.layout.legend_left + section.legend.width() < poster.picture.width
+      and section.view.right() < poster.legend_left()
+    expect poster.legend_left() + section.legend.width() < poster.picture.width
     bottom = max(section.view.bottom(), section.view.top + section.legend.height())
   }
 
@@ -225,7 +230,7 @@ fn Poster.expect_heading(
   top = view.top - 36 - 34 * warnings.size
   expect top == @layout.sections[index].heading.top
 
-  area = Area { left: 80, top, right: @layout.legend_left - 2, bottom: view.top - 1 }
+  area = Area { left: 80, top, right: @legend_left() - 2, bottom: view.top - 1 }
   expect_only(@picture, area, (edit alone) => {
     label = theme.heading.label(name)
     start = vec2(84, F32(top + 18))
@@ -233,7 +238,7 @@ fn Poster.expect_heading(
     theme.body.label(summary).draw(edit alone, start + vec2(label.width() + 16, 2.5))
     for line, words in warnings {
       below = top + 36 + 34 * line
-      banner = Area { left: 84, top: below, right: @layout.legend_left - 32, bottom: below + 28 }
+      banner = Area { left: 84, top: below, right: @legend_left() - 32, bottom: below + 28 }
       alone.fill(banner, pixel(theme.banner))
       theme.warning.label(words).draw(edit alone, vec2(94, F32(below + 14)))
     }
@@ -298,11 +303,11 @@ test "a name of up to 60 characters is whole in its heading, and overlaps nothin
     name.draw(edit alone, vec2(84, F32(section.heading.top + 18)))
     theme.body.shrunk_label(summary, room: 1000 - indent)
       .draw(edit alone, vec2(84 + indent, F32(bottom) - 15.5))
-    section.legend.draw(edit alone, poster.layout.legend_left, section.view.top)
+    section.legend.draw(edit alone, poster.legend_left(), section.view.top)
   })
 
   // The legend's units are level with the heading's last line.
-  expect 84 + name.width() < F32(poster.layout.legend_left)
+  expect 84 + name.width() < F32(poster.legend_left())
     or section.view.top - section.heading.top >= 56
   expect indent > 0 or bottom - section.heading.top >= 56
 }
@@ -317,7 +322,7 @@ test "a stack on the map's top edge is marked whole, though that sticks out abov
   poster = Poster(scenario)
   view = poster.view(1)
   expect poster.picture.get(view.left + 40, view.top - 2) != [255, 255, 255]
-  poster.expect_heading(1, "NO₂", "zero in every cell", [], stacks_in_view(scenario, view))
+  poster.expect_heading(1, "NO₂", "zero in every cell", [], poster.in_view(1).stacks)
 }
 
 // The map is one row of pixels, so its marks stick out above it.
@@ -371,7 +376,7 @@ test "a heading says all that its printed line does, but for where the peak is" 
     parts = marked.split('|').map(part => "{part}")
     (peak, location) = parts[0].cut_text(" in column ")
     verdict = location?.cut(')').1 else ""
-    stacks = stacks_in_view(scenario, poster.view(index))
+    stacks = poster.in_view(index).stacks
     poster.expect_heading(index, name, "{peak}{verdict}", parts[1..], stacks)
   }
 }
@@ -400,7 +405,7 @@ test "the longest warning is whole, and larger than the other words, over the na
 }
 
 fn Poster.expect_legends(self, legends: [Legend]) {
-  left = @layout.legend_left
+  left = @legend_left()
   for index, legend in legends {
     view = @view(index)
     area = Area { left: left - 2, top: view.top - 30, right: @picture.width, bottom: view.bottom() }
@@ -675,7 +680,7 @@ test "the limit's line stays whole, and doesn't cross the number of a place that
   blue = pixel(theme.limit.color)
   expect count_pixels(poster.picture, view, blue) == count_pixels(plain, view, blue)
 
-  at = places_in_view(scenario, view)[0].at
+  at = poster.in_view(0).places[0].at
   expect poster.picture.get(Int(at.x), Int(at.y)) == blue
 
   box = Area {
@@ -715,7 +720,8 @@ test "the picture grows to hold 50 long names and the longest numbers, under the
   }
 
   poster = Poster(scenario)
-  (places, top) = (PlaceTable(scenario, []), poster.layout.places_top)
+  places = PlaceTable(scenario, [])
+  top = poster.layout.footer?.top else panic("there are places")
   expect places.width() > 1500
   expect poster.picture.width == 84 + places.width() + 32
   expect poster.picture.height == top + places.height() + 32
@@ -745,10 +751,10 @@ test "any places can be drawn, wherever they are and whatever they're called" (
   }
 
   poster = Poster(scenario)
-  expect (poster.layout.places is none) == scenario.places.is_empty()
-  if poster.layout.places is some(places) {
-    expect poster.layout.places_top > poster.layout.sections[2].room().bottom
+  expect (poster.layout.footer is none) == scenario.places.is_empty()
+  if poster.layout.footer is some(Footer { places, top }) {
+    expect top > poster.layout.sections[2].room().bottom
     expect 84 + places.width() < poster.picture.width
-      and poster.layout.places_top + places.height() < poster.picture.height
+      and top + places.height() < poster.picture.height
   }
 }
