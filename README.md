@@ -1,11 +1,36 @@
 # Gaussian Plume Air Map
 
-`plume` draws where the smoke from several chimneys goes. It works out the ground-level concentration of three pollutants over a grid that's turned to match the wind, saves one PPM picture with a banded map, contour lines and a legend for each, and prints each one's peak cell. It warns if it finds worse air that the grid misses, or air off the map that's over a limit. For each place that you list, such as a school, it says what gets there, from which stacks, and in the worst wind.
+`plume` shows where the smoke from several chimneys goes, in one picture that you can take to a town meeting. You describe the weather and the chimneys, which it calls stacks, and it maps the concentration of three pollutants at ground level. It prints the peak of each pollutant, and says whether that's over your limit. For each place that you list, such as a school, it also says how much gets there and from which stacks.
+
+## Running it
+The input is a *scenario*, which is a JSON file. This one is examples/riverside.json:
+
+    {
+      "title": "Riverside Works on a summer afternoon",
+      "wind": {"speed": 4, "from": 250, "stability": "C"},
+      "pollutants": [
+        {"name": "SO₂", "thresholds": [5, 10, 20, 50, 100, 150, 250], "limit": 196},
+        {"name": "NO₂", "thresholds": [5, 10, 20, 50, 100, 150, 250], "limit": 188},
+        {"name": "PM₁₀", "thresholds": [1, 2, 5, 10, 20, 50, 100], "limit": 150}
+      ],
+      "stacks": [
+        {"name": "Boilers", "x": 0, "y": 0, "height": 70, "rates": [32, 12, 1.5]},
+        {"name": "Lime kiln", "x": 160, "y": 380, "height": 45, "rates": [5, 8, 2.5]},
+        {"name": "Dryer", "x": 620, "y": -90, "height": 25, "rates": [0, 1.2, 3]}
+      ],
+      "places": [
+        {"name": "School", "x": 420, "y": 820},
+        {"name": "Mill Lane", "x": 1500, "y": 600},
+        {"name": "Care home", "x": -650, "y": -200}
+      ]
+    }
+
+From the project's folder, build the program, and give it the scenario and the name of the picture to save:
 
     stet build -o tmp/plume
     tmp/plume examples/riverside.json tmp/riverside.ppm
 
-That prints:
+It saves the picture in the PPM format, and prints:
 
     SO₂: peak 269.9 µg/m³ in column 231, row 140 (x 615 m, y 224 m), over the limit of 196
     NO₂: peak 164.8 µg/m³ in column 239, row 80 (x 550 m, y 520 m), within the limit of 188
@@ -13,20 +38,40 @@ That prints:
     1. School (x 420 m, y 820 m)
       SO₂: under 0.001 µg/m³
       SO₂ at worst: 312.5 µg/m³ in a wind from 208°, over the limit of 196 (Boilers 72%, Lime kiln 28%)
+      NO₂: under 0.001 µg/m³
+      NO₂ at worst: 229.2 µg/m³ in a wind from 209°, over the limit of 188 (Lime kiln 65%, Boilers 35%)
+      PM₁₀: under 0.001 µg/m³
+      PM₁₀ at worst: 57.09 µg/m³ in a wind from 210°, within the limit of 150 (Lime kiln 83%, Boilers 17%)
+    2. Mill Lane (x 1500 m, y 600 m)
+      SO₂: 113.2 µg/m³, within the limit of 196 (Boilers 95%, Lime kiln 5%)
+      SO₂ at worst: 115.9 µg/m³ in a wind from 249°, within the limit of 196 (Boilers 97%, Lime kiln 3%)
+      NO₂: 48.82 µg/m³, within the limit of 188 (Boilers 83%, Lime kiln 17%)
+      NO₂ at worst: 49.04 µg/m³ in a wind from 251°, within the limit of 188 (Boilers 77%, Lime kiln 23%)
+      PM₁₀: 7.836 µg/m³, within the limit of 150 (Boilers 65%, Lime kiln 33%, Dryer 2%)
+      PM₁₀ at worst: 24.22 µg/m³ in a wind from 232°, within the limit of 150 (Dryer 100%)
+    3. Care home (x -650 m, y -200 m)
+      SO₂: zero
+      SO₂ at worst: 269.4 µg/m³ in a wind from 73°, over the limit of 196 (Boilers 100%)
+      NO₂: zero
+      NO₂ at worst: 102.3 µg/m³ in a wind from 73°, within the limit of 188 (Boilers 99%, Dryer 1%)
+      PM₁₀: zero
+      PM₁₀ at worst: 21.63 µg/m³ in a wind from 54°, within the limit of 150 (Lime kiln 100%)
 
-and goes on with the school's other pollutants, and two more places.
+The first three lines give each pollutant's *peak*, which is the highest cell of its map. Columns and rows count from 0 at the map's top left, and x and y are on your site plan. Each place then has two lines for each pollutant, one for the given wind and one for the worst wind direction.
 
-In the picture, the wind blows from left to right, and a compass shows north. Columns and rows count from 0 at a map's top left, and x and y are on your site plan. The exit code is 2 for a mistake in the command or the scenario, and 3 if the output couldn't be written.
+The exit code is 0 if all went well, even if the air is over a limit. It's 2 for a mistake in the command or the scenario, and 3 if the output couldn't be written. An existing file is only replaced if it's empty or begins with "P6", as a PPM does. Any other file is kept, and the exit code is 2, or 3 if the file can't be read.
 
-An existing file is only replaced if it's empty or begins with "P6", as a PPM does. Any other is kept, whatever its name, and the exit code is 2. One that can't be read is kept too, and the exit code is 3.
+## The picture
+The picture has the title and the weather at the top, then a map for each pollutant, and then a table of the places.
+
+- Each map is a grid of cells that's turned so that the wind blows from left to right. A compass shows north.
+- The cells are colored in bands, darker where the air is worse, and the legend beside the map gives each band's range. A thin contour line runs between two bands, and a bold blue one shows the limit.
+- A ring marks each stack, a cross marks the peak, and a numbered box marks each place. A box that has had to move aside points to a dot on its place.
+- The heading above a map gives its peak. Each [warning](#warnings) is on a red banner under the heading.
+- The table lists every place, on the map or off it. An amount that's over its limit is white on red, and is followed by "(over)".
 
 ## The scenario
-Only the wind and the stacks are needed:
-
-    {
-      "wind": {"speed": 5, "from": 270, "stability": "D"},
-      "stacks": [{"x": 0, "y": 0, "height": 50, "rates": [100, 50, 5]}]
-    }
+Only `wind` and `stacks` have to be given.
 
 | Field | Meaning | Default |
 |-|-|-|
@@ -36,7 +81,7 @@ Only the wind and the stacks are needed:
 | `stacks[].x`, `y` | meters on the site plan: east and north, unless the plan is rotated | |
 | `stacks[].height` | meters, including any rise of the plume | |
 | `stacks[].rates` | grams a second of each of the three pollutants | |
-| `stacks[].name` | its label on the map and in a place's shares | none on the map, and "stack 2" in shares |
+| `stacks[].name` | its label on the map and in a place's shares | with a blank name or none, the second stack is "stack 2" in shares, and has no label |
 | `places` | up to 50 | none |
 | `places[].name` | its name, which can't be blank | |
 | `places[].x`, `y` | meters on the site plan, as for a stack | |
@@ -50,42 +95,33 @@ Only the wind and the stacks are needed:
 | `grid.cell_size` | whole meters | 5 |
 | `grid.rotation` | turns the plan, with its grid, stacks and places, by degrees clockwise: it's the bearing of the plan's y axis | 0 |
 
-The model is the steady Gaussian plume over flat, open country, with Briggs's spreads. It knows nothing of buildings, hills, inversions or background pollution.
-
 ## Places
-A place's amount is what a cell centered on it would read, on the grid or off it. Unless it's zero or shown as a [trace](#traces), it's split among the stacks in whole percents that add up to 100, with the largest first and any of 0% left out.
+A place's amount is what a cell centered on it would read, on the grid or off it. Unless it's zero or a [trace](#traces), it's split into the stacks' shares. Those are whole percents that add up to 100, with the largest first and any of 0% left out.
 
 "At worst" is the most that the place gets in 360 winds: the given one, turned clockwise by 0 to 359 whole degrees. To see the map in the worst wind, run again with its bearing as `wind.from`, and leave `grid.rotation` as it is.
 
-Each map marks the places on it with their numbers, in boxes. A box that has had to move aside points to a dot on its place. The table under the maps lists every place, and shows an amount that's over its limit in white on red, followed by "(over)".
+## Warnings
+A cell reads the air at its center, so a coarse grid can miss a narrow plume, and a short grid can miss a distant peak. To catch that, `plume` also works out the air, from all the stacks together, at 311 *spots* straight downwind of each stack. They're a meter apart from 10 m, 10 m apart from 100 m, 100 m apart from 1 km, and a kilometer apart from 10 km to 50 km. Each place is a spot too. Only the given wind can cause a warning.
 
-## When the grid misses the worst air
-A peak is the highest of the cells' centers, so a coarse grid can miss a narrow plume, and a short one a distant peak. So `plume` also works out the air, from all the stacks together, at 311 *spots* straight downwind of each stack, on the grid or off it. They're a meter apart from 10 m, 10 m apart from 100 m, 100 m apart from 1 km, and a kilometer apart from 10 km to 50 km. In the given wind, each listed place is a spot too. Other winds never cause a warning.
-
-A peak on the grid's edge comes with a remark that it may be higher outside, unless one of the warnings below takes its place.
-
-If a pollutant's highest spot is more than 1.1 times its peak, or is over its limit when the peak isn't, its line gets a warning, unless that spot is only a trace. The picture has the same warning, on a red banner above that map.
+**"The grid misses"** names a pollutant's highest spot, if that's more than 1.1 times the peak, or is over the limit when the peak isn't. A spot that's only a trace causes no warning.
 
     SO₂: peak 166.9 µg/m³ in column 199, row 60 (x 495 m, y 400 m), within the limit of 196; but the grid misses 467.3 µg/m³ (x 16000 m, y 0 m), over the limit of 196
 
-A spot is *off the map* if it's outside every cell's square. If the highest of those is over the limit, the line names it, however high the peak is:
+**"Off the map it reaches"** names the highest spot that's outside every cell's square, if that's over the limit, however high the peak is. It's left out if the first warning already names that spot, and otherwise comes after it.
 
     SO₂: peak 556.4 µg/m³ in column 199, row 60 (x 495 m, y 400 m), over the limit of 196; off the map it reaches 472.3 µg/m³ (x 16000 m, y 0 m), over the limit of 196
 
-That's left out if "the grid misses" already names that spot, and comes after it if it names another. Each warning has its own banner.
+If there's no warning and the peak is on the grid's edge, the line says that it may be higher outside.
 
 ## Traces
-A *trace* is above zero and under 0.001 µg/m³, going by the exact amount, so 0.00099998 is one. It's too small to matter, and is shown without a number. Zero is still "zero".
+A *trace* is an amount that's above zero but too small to matter. It's less than 0.001 µg/m³, and is shown as "under 0.001". Where a pollutant's limit is below 0.1, a trace is instead less than a hundredth of that limit, and is shown as "under 1% of the limit". The exact amount decides, and any larger amount is shown as a number.
 
-At a place, a trace is just "under 0.001", in print and in the table, with no wind, verdict or shares. A peak that's a trace has no position, verdict, remark about the grid's edge or cross on its map, though its bands and contours are drawn as usual. A highest spot that's a trace causes no warning, but a larger one still does:
+At a place, a trace has no wind or shares, and isn't compared with the limit. A peak that's a trace isn't compared either, and has no position, cross or remark about the grid's edge. Its bands and contours are still drawn, and a larger spot can still cause a warning:
 
     SO₂: under 0.001 µg/m³ in every cell; but the grid misses 231.1 µg/m³ (x 13000 m, y 0 m), over the limit of 196
 
-**Where a limit is below 0.1, a trace is above zero and under a hundredth of that limit,** and reads "under 1% of the limit". Anything larger is shown in full, whether it's a peak, a spot or at a place. So a trace is always under 1% of its limit.
-
-    Cadmium: under 1% of the limit in every cell
-
 ## What it can't tell you
+- The model is the steady Gaussian plume over flat, open country. It knows nothing of buildings, hills, inversions or background pollution.
 - **Cells, spots and winds are samples.** There can be worse air between two plumes, between two spots, less than 10 m from a stack, beyond 50 km or in a wind between two of the 360. So a line that never says "over the limit" means that no cell's center and no spot is over it, and not that the air is within it everywhere.
 - **"At worst" tries no other speed or stability class,** so other weather can bring much more.
 - **On a coarse grid, the limit's line can take in a place that's clean,** since it's drawn between the cells' centers. Trust the table, whose amounts are worked out at each place.
@@ -94,57 +130,31 @@ At a place, a trace is just "under 0.001", in print and in the table, with no wi
 - A character that the font lacks, such as a Greek letter or ≤, is drawn as an empty box.
 
 ## What's proved and what's tested
-The rules below are proved for every scenario, unless the run stops at one of the run-time checks at the end. They're about the amounts that the program works out, and don't show that those amounts are right.
+**These rules are proved** for every scenario, unless the run stops at one of the checks below. They're about the amounts that the program works out, and don't show that those amounts are right.
 
-### Proved
-The map:
-- The map for all stacks is the sum of each stack's own map, pollutant by pollutant. It's exact when they're added in the order listed.
-- Adding the same angle to `wind.from` and `grid.rotation` changes no cell, spot or peak's line, and no place's amounts or shares. Each worst wind turns by that angle.
-- A cell that's upwind of every stack reads zero.
-- Every concentration is a finite number, and none is negative.
-- A cell's concentration lies between its band's thresholds, and its band never falls as its concentration rises.
-- The grid goes as far as each reach asks, and less than a cell farther. It's never larger than 4001 by 4001 cells.
-- Places change no cell.
+- The map for all stacks is the sum of each stack's own map. A cell that's upwind of every stack reads zero, and no cell is negative or infinite.
+- Turning the wind and the grid by the same angle changes no cell, no peak's line and no place's amounts or shares.
+- A cell's band never falls as its concentration rises, and no cell is higher than the peak.
+- If any cell, spot or place is over a limit in the given wind, that pollutant's line says "over the limit". If a spot that's found to be off the map is over it, the line names the highest of those.
+- A peak, or the amount that's found for a place, is called zero or a trace just when it is one.
+- None of the 360 winds brings a place more than its "at worst". The shares of an amount add up to 100.
+- The picture and the printed lines are made from the one scenario that was read. The saved file is a PPM header and three bytes for each pixel that it declares.
+- A file is only replaced if, just before the save, it was found to be empty or to begin with "P6".
 
-Peaks and warnings:
-- The peak is the highest cell, and the first in reading order if several are equal. Its exact amount is what's compared with the limit.
-- A pollutant is called "zero in every cell" just when it is. It's called "under 0.001 µg/m³ in every cell", or with a limit below 0.1 "under 1% of the limit in every cell", just when its highest cell is a trace. In those cases no cell is chosen for a cross. Otherwise the peak's is.
-- An amount that's 1% of its limit or more is never called a trace, as a peak or at a place.
-- If any cell or spot is over a pollutant's limit, its line says "over the limit". In the given wind, each place is a spot.
-- A spot reads what a cell centered on it would.
-- "The grid misses" is called for just when the highest spot is over the limit and the peak isn't, or when it's more than 1.1 times the peak and is more than a trace. It's about the first of the highest spots. That the line then has the warning is only tested.
-- If any spot that's found to be off the map is over the limit, the line gives the amount and position of the first of the highest such spots, and so does the last warning that's worded for the heading. "Off the map it reaches" is called for just then, unless "the grid misses" is about that spot. Finding which spots are off the map is only tested.
+`stet prove --list-claims` prints all the claims, including finer ones about ties, the grid's size and when a warning is due.
 
-Places:
-- No wind that's a whole number of degrees from the given one brings a place more than its "at worst". Of equal winds, the least turn clockwise is chosen. Running again in that wind gives exactly that amount and those shares.
-- If the amount that's found for a place is over the limit, its line says so. That amount is called "zero" just when it is, and "under 0.001 µg/m³" or "under 1% of the limit", whichever suits its limit, just when it's a trace. That it's the same amount as at the place's spot is only tested.
-- The shares of an amount above zero add up to 100. Each is rounded by less than a point, and the spare points go to the largest remainders. The largest is listed first, none is 0%, and ties go to the stack listed first. Working out each stack's share before it's rounded is only tested.
+**These parts are only tested,** though the proved rules rely on them:
 
-The output:
-- The saved picture and the printed lines are all made from the one scenario that was read. A run that exits with 0 has saved the picture and printed the lines, unless it only gave help.
-- A saved file is a PPM header followed by exactly three bytes for each pixel that it declares. It's only saved to MAP, after a check that MAP isn't the scenario's file.
-- A file is only replaced if it was found to be empty or to begin with "P6". It's looked at just before the save, so what another program writes there during the save isn't protected.
+- The concentrations are compared with worked examples, a separate version of the textbook formula and the conservation of mass.
+- Tests check how the scenario is read, that each pollutant gets its own rates and limit, which way the wind blows, where cells and spots lie, and which spots are off the map.
+- They check each stack's share before it's rounded, and the rest of the wording of each line, including its numbers.
+- They check all of the drawing, including the headings, the banners and the table, by reading the picture's pixels.
+- They check that an older picture is replaced whole or not at all, through a kill, a power loss or a failing disk.
 
-### Only tested
-The proved rules rely on these parts, which aren't proved themselves:
-- Reading the scenario, and pairing each pollutant with its own rates, name, thresholds and limit.
-- The concentrations themselves, in cells, at spots and at places. They're tested against worked examples, a separate version of the textbook formula and the conservation of mass.
-- Which way the wind blows across the plan, and where the stacks, the spots and the cells between the grid's corners lie. That includes how many spots there are.
-- Turning the results into text: rounding amounts, writing positions, bearings and names, and putting each line together.
-- All of the drawing, including the headings, the banners and the table.
+**These are checked on every run:** the ranges of the scenario's numbers, the ranges of what `exp`, sine and cosine return, that unrounded shares add up to about 100, and that a rounded amount stays in its band and on its side of the limit. So are the indexes and whole-number sums that aren't proved safe.
 
-The tests also cover:
-- Each map's pixels, against its cells: the bands' colors, and a line for each threshold and the limit, where the cells cross it and nowhere else. No mark or name covers the limit's line in the finished picture.
-- The legend, compass, axes, marks and lettering, both alone and in the whole picture, where each map has to have its own pollutant's heading, warning, legend and peak. Each letter in the font has a shape of its own, and a struck-through sign keeps its stroke or is the box, but no test can tell that they look right.
-- That a pollutant's or a place's name of up to 60 characters is whole in the headings and the table, and overlaps nothing.
-- The places' boxes and names, which cover no other mark even with 50 in one corner of a map, and the table, whose rows have to say what the printed lines do.
-- That an older map is replaced whole or not at all, through a kill, a power loss or a failing disk, and that the map can't go to standard output.
-- The largest grid. With three stacks and 50 places it takes about 8 seconds and 700 MB.
-- Many stacks. The spots' time grows with the square of their number: about 0.1 seconds for 100 stacks, 12 for 1000 and 100 for 3000. 50 places add about 2 seconds for each 1000 stacks.
+## Speed
+The largest grid, of 4001 by 4001 cells, takes about 8 seconds and 700 MB with three stacks and 50 places. The time for the spots grows with the square of the number of stacks, so 100 stacks take about 0.1 seconds, 1000 take 12 and 3000 take 100. Listing 50 places adds about 2 seconds for each 1000 stacks.
 
-### Checked at run time
-- Each number's range, as the scenario is read.
-- That `exp` gives a number from 0 to 1, and sine and cosine one from -1 to 1, since the prover can't follow them. The proof that concentrations are finite rests on this. The argument of `exp` is proved to be a number that isn't positive, and a test tries every angle that can be given.
-- That the stacks' shares of an amount, to nine decimal places, aren't negative and add up to within a point of 100.
-- That a peak, a spot or a place's amount, if it's shown as a number, is in the same band and on the same side of its limit as the exact one.
-- Indexes and whole-number arithmetic that aren't proved safe.
+## Changing it
+NOTES.md has the rules that a change has to keep. Run `stet prove --thorough` and then `stet test --thorough --scripts` to check one. Each module's tests are beside it in src/, and those of the whole command are in src/main.tests, src/end_to_end/ and test/.
