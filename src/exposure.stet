@@ -75,6 +75,7 @@ proof fn no_turn_is_worse(
     tried <= amount(site, place, pollutant, turned(site.wind.from, worst_at))
   }
 
+  // The two bearings are the same or a full turn apart, so they bring the same amount.
   turning_keeps_an_amount(site, site, place, pollutant, turned(site.wind.from, turn), from)
 }
 

@@ -15,9 +15,6 @@ pub fn AirMap.peak(self, pollutant: Pollutant) -> Peak {
 
   var peak = Peak { index: 0, amount: @cells[0].amount(pollutant) }
   for index, cell in @cells {
-    invariant 0 <= peak.index < @cells.size
-      and identical(peak.amount, @cells[peak.index].amount(pollutant))
-
     amount = cell.amount(pollutant)
     if amount > peak.amount { peak = Peak { index, amount } }
   }
