@@ -132,7 +132,7 @@ At a place, a trace has no wind or shares, and isn't compared with the limit. A 
 ## What's proved and what's tested
 **These rules are proved** for every scenario, unless the run stops at one of the checks below. They're about the amounts that the program works out, and don't show that those amounts are right.
 
-- The map for all stacks is the sum of each stack's own map. A cell that's upwind of every stack reads zero, and no cell is negative or infinite.
+- The map for all stacks is the sum of each stack's own map, added in the order listed. A cell that's upwind of every stack reads zero, and no cell is negative or infinite.
 - Turning the wind and the grid by the same angle changes no cell, no peak's line and no place's amounts or shares.
 - A cell's band never falls as its concentration rises, and no cell is higher than the peak.
 - If any cell, spot or place is over a limit in the given wind, that pollutant's line says "over the limit". If a spot that's found to be off the map is over it, the line names the highest of those.
